@@ -1,0 +1,2 @@
+# feasible
+Hard limits on a value and its rate, from timed readings whose error is bounded.
