@@ -1,0 +1,22 @@
+// The grid of whole numbers that corners lie on. Values run to the right, and rates run upward.
+
+// Corners count millionths of a unit, so that rounding one outward costs next to nothing.
+pub const steps_per_unit = 1_000_000
+
+// No true value or rate is further than this from 0, in units.
+pub const largest = 1_000_000_000_000
+
+// The same limit, in the grid's steps.
+pub const extent = largest * steps_per_unit
+
+// A corner can overshoot the extent while it's being stretched. This leaves room for that, and
+// still lets a difference fit in an Int, and a cross product in an i128.
+pub type Coordinate = Int where -4 * extent <= it <= 4 * extent
+
+// A value in millionths of a unit, and a rate in millionths of a unit per second.
+pub data Corner { value: Coordinate, rate: Coordinate }
+
+// Whether a path from a through b to c turns to the left at b, as opposed to right or not at all.
+pub fn turns_left(a: Corner, b: Corner, c: Corner) -> Bool {
+  i128(b.value - a.value) * (c.rate - b.rate) > i128(b.rate - a.rate) * (c.value - b.value)
+}

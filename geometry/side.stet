@@ -1,0 +1,41 @@
+// One side of the polygon: the chain of corners that says how high the value and how low the rate
+// can be. A side allows all that's above it and to its left.
+//
+//               |
+//     allowed   o  last: the highest value
+//              /
+//            o
+//     ----o´       first: the lowest rate
+//
+// So for a side, outward means a higher value or a lower rate.
+
+import ./grid { Corner, turns_left }
+
+// Both the values and the rates rise along the chain, and it turns left at every corner.
+pub type Side { pub readonly corners: List<Corner> } where corners.size > 0
+
+pub fn Side.new(corner: Corner) -> Side { Side { corners: [corner] } }
+
+pub fn Side.first(self) -> Corner { @corners[0] }
+
+pub fn Side.last(self) -> Corner { @corners[@corners.size - 1] }
+
+// Grows the side just enough to allow one more corner, and drops the corners that end up inside.
+// Every new side is built this way, so rounding can't leave a dent in one.
+fn Side.include(edit self, corner: Corner) {
+  require corner.value >= @last().value
+
+  if corner.value == @last().value and corner.rate >= @last().rate { return }
+
+  var kept = @corners.size
+  while kept > 0 and not stays_outside(@corners, kept - 1, corner) { kept -= 1 }
+  @corners.push(corner)
+  @corners.remove_range(kept, @corners.size - 1)
+}
+
+// Whether a corner is still needed if `next` comes straight after it.
+fn stays_outside(corners: [Corner], at: Size, next: Corner) -> Bool {
+  require at < corners.size
+
+  corners[at].rate < next.rate and (at == 0 or turns_left(corners[at - 1], corners[at], next))
+}

@@ -1,0 +1,48 @@
+fn side_of(points: [(Int, Int)]) -> Side {
+  corners = points.map(((value, rate)) => Corner { value, rate })
+  var side = Side.new(corners[0])
+  for corner in corners[1..] { side.include(corner) }
+  side
+}
+
+fn Side.points(self) -> List<(Int, Int)> { @corners.map(corner => (corner.value, corner.rate)) }
+
+// Small numbers make ties and straight lines common, and let a test try every point.
+type Small = Int where -12 <= it <= 12
+data Sample { first: (Small, Small), rest: List<(Small, Small)> }
+
+fn Sample.points(self) -> List<(Int, Int)> {
+  ([@first] + @rest).map(((value, rate)) => (Int(value), Int(rate))).sorted_by(point => point.0)
+}
+
+fn Sample.side(self) -> Side { side_of(@points()) }
+
+fn Side.allows(self, value: Int, rate: Int) -> Bool {
+  value <= @last().value and rate >= @first().rate and every i in 1..@corners.size {
+    not turns_left(@corners[i], @corners[i - 1], Corner { value, rate })
+  }
+}
+
+fn Side.is_convex(self) -> Bool {
+  every i in 1..@corners.size {
+    @corners[i - 1].value < @corners[i].value
+      and @corners[i - 1].rate < @corners[i].rate
+      and (i == 1 or turns_left(@corners[i - 2], @corners[i - 1], @corners[i]))
+  }
+}
+
+test "corners in a dent or on a straight edge are dropped" {
+  expect side_of([(0, 0), (1, 3), (2, 2), (4, 4), (5, 9)]).points() == [(0, 0), (4, 4), (5, 9)]
+}
+
+test "a corner with a higher value and a lower rate replaces the others" {
+  expect side_of([(0, 0), (3, 1), (4, 0)]).points() == [(4, 0)]
+  expect side_of([(0, 0), (0, 5), (0, -1)]).points() == [(0, -1)]
+}
+
+test "a side is the convex hull of the corners that it was given" (sample: Sample) {
+  side = sample.side()
+  expect side.is_convex()
+  expect sample.points().all(((value, rate)) => side.allows(value, rate))
+  expect side.points().all(point => sample.points().has(point))
+}
