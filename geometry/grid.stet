@@ -20,3 +20,9 @@ pub data Corner { value: Coordinate, rate: Coordinate }
 pub fn turns_left(a: Corner, b: Corner, c: Corner) -> Bool {
   i128(b.value - a.value) * (c.rate - b.rate) > i128(b.rate - a.rate) * (c.value - b.value)
 }
+
+// The same corner, seen with both axes reversed.
+pub fn Corner.mirrored(self) -> Corner { Corner { value: -@value, rate: -@rate } }
+
+// The same corner, seen with the axes swapped so that down becomes right.
+pub fn Corner.transposed(self) -> Corner { Corner { value: -@rate, rate: -@value } }

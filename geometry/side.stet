@@ -9,7 +9,7 @@
 //
 // So for a side, outward means a higher value or a lower rate.
 
-import ./grid { Corner, turns_left }
+import ./grid { Coordinate, Corner, turns_left }
 
 // Both the values and the rates rise along the chain, and it turns left at every corner.
 pub type Side { pub readonly corners: List<Corner> } where corners.size > 0
@@ -38,4 +38,46 @@ fn stays_outside(corners: [Corner], at: Size, next: Corner) -> Bool {
   require at < corners.size
 
   corners[at].rate < next.rate and (at == 0 or turns_left(corners[at - 1], corners[at], next))
+}
+
+// Cuts the side down to the states whose value is in a range. Returns none if it allows none.
+pub fn Side.clip_values(self, low: Coordinate, high: Coordinate) -> Side? {
+  require low <= high
+
+  if low > @last().value { return none }
+
+  end = min(high, @last().value)
+  var clipped = Side.new(@corner_at(low))
+  clipped.corners.reserve(@corners.size + 2)
+  for corner in @corners {
+    if low < corner.value < end { clipped.include(corner) }
+  }
+
+  clipped.include(@corner_at(end))
+  clipped
+}
+
+// Cuts the side down to the states whose rate is in a range. Returns none if it allows none.
+pub fn Side.clip_rates(take self, low: Coordinate, high: Coordinate) -> Side? {
+  require low <= high
+
+  if low <= @first().rate and @last().rate <= high { return self }
+  (try @transposed().clip_values(-high, -low)).transposed()
+}
+
+// Where the side crosses a value, with the rate rounded outward.
+fn Side.corner_at(self, value: Coordinate) -> Corner {
+  require value <= @last().value
+
+  var at: Size = 0
+  while @corners[at].value < value { at += 1 }
+  if at == 0 { return Corner { value, rate: @first().rate } }
+
+  (before, after) = (@corners[at - 1], @corners[at])
+  rise = i128(value - before.value) * (after.rate - before.rate) / (after.value - before.value)
+  Corner { value, rate: before.rate + Int(rise) }
+}
+
+fn Side.transposed(self) -> Side {
+  Side { corners: @corners.reversed().map(corner => corner.transposed()) }
 }

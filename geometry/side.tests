@@ -46,3 +46,51 @@ test "a side is the convex hull of the corners that it was given" (sample: Sampl
   expect sample.points().all(((value, rate)) => side.allows(value, rate))
   expect side.points().all(point => sample.points().has(point))
 }
+
+fn Side.clipped(self, low: Int, high: Int) -> List<(Int, Int)>? {
+  (try @clip_values(low, high)).points()
+}
+
+test "clipping rounds each crossing to a lower rate" {
+  side = side_of([(-10, -7), (0, -4), (10, 5)])
+  expect side.clipped(-5, 5) == [(-5, -6), (0, -4), (5, 0)]
+}
+
+test "clipping at or beyond the ends" {
+  side = side_of([(0, 0), (10, 5)])
+  expect side.clipped(-20, 20) == side.points()
+  expect side.clipped(10, 20) == [(10, 5)]
+  expect side.clipped(-9, -3) == [(-3, 0)]
+  expect side.clipped(11, 20) is none
+}
+
+test "clipping the rates rounds each crossing to a higher value" {
+  clipped = side_of([(0, 0), (10, 3)]).clip_rates(1, 2) else panic("there are states left")
+  expect clipped.points() == [(4, 1), (7, 2)]
+}
+
+test "clipping keeps each state in the range, and adds under a step" (
+  sample: Sample,
+  a: Small,
+  b: Small,
+) {
+  (side, low, high) = (sample.side(), min(a, b), max(a, b))
+  by_value = side.clip_values(low, high)
+  by_rate = side.clip_rates(low, high)
+  for value in -13..=13 {
+    for rate in -13..=13 {
+      if low <= value <= high {
+        is_kept = by_value is some(clipped) and clipped.allows(value, rate)
+        expect if is_kept { side.allows(value, rate + 1) } else { not side.allows(value, rate) }
+      }
+
+      if low <= rate <= high {
+        is_kept = by_rate is some(clipped) and clipped.allows(value, rate)
+        expect if is_kept { side.allows(value - 1, rate) } else { not side.allows(value, rate) }
+      }
+    }
+  }
+
+  if by_value is some(clipped) { expect clipped.is_convex() and clipped.last().value <= high }
+  if by_rate is some(clipped) { expect clipped.is_convex() and clipped.first().rate >= low }
+}
