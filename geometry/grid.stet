@@ -3,6 +3,12 @@
 // Corners count millionths of a unit, so that rounding one outward costs next to nothing.
 pub const steps_per_unit = 1_000_000
 
+// Time is counted in microseconds, as a Duration counts it.
+pub const ticks_per_second = 1_000_000
+
+// The time from one Duration to a later one.
+pub type Ticks = Int where 0 <= it <= 1 << 61
+
 // No true value or rate is further than this from 0, in units.
 pub const largest = 1_000_000_000_000
 

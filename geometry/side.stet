@@ -9,7 +9,7 @@
 //
 // So for a side, outward means a higher value or a lower rate.
 
-import ./grid { Coordinate, Corner, turns_left }
+import ./grid { Coordinate, Corner, Ticks, ticks_per_second, turns_left }
 
 // Both the values and the rates rise along the chain, and it turns left at every corner.
 pub type Side { pub readonly corners: List<Corner> } where corners.size > 0
@@ -80,4 +80,27 @@ fn Side.corner_at(self, value: Coordinate) -> Corner {
 
 fn Side.transposed(self) -> Side {
   Side { corners: @corners.reversed().map(corner => corner.transposed()) }
+}
+
+// Lets the rate be lower by up to `change`.
+pub fn Side.lower_rates(take self, change: Int) -> Side {
+  Side { corners: @corners.map(corner => Corner { ..corner, rate: corner.rate - change }) }
+}
+
+// Moves each state on at its own rate. A side allows any higher rate, and those states would run
+// off without limit, so the caller says how high the rate can really be.
+pub fn Side.drift(self, ticks: Ticks, highest_rate: Coordinate) -> Side {
+  var drifted = Side.new(drift_corner(@first(), ticks))
+  drifted.corners.reserve(@corners.size + 2)
+  for corner in @corners[1..] { drifted.include(drift_corner(corner, ticks)) }
+
+  fastest = Corner { value: @last().value, rate: max(highest_rate, @last().rate) }
+  drifted.include(drift_corner(fastest, ticks))
+  drifted
+}
+
+// The value is rounded up, which is outward.
+fn drift_corner(corner: Corner, ticks: Ticks) -> Corner {
+  distance = (i128(corner.rate) * ticks + (ticks_per_second - 1)).floor_div(ticks_per_second)
+  Corner { ..corner, value: corner.value + Int(distance) }
 }

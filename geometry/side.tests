@@ -94,3 +94,8 @@ test "clipping keeps each state in the range, and adds under a step" (
   if by_value is some(clipped) { expect clipped.is_convex() and clipped.last().value <= high }
   if by_rate is some(clipped) { expect clipped.is_convex() and clipped.first().rate >= low }
 }
+
+test "drifting rounds each value up, and adds a corner for the highest rate" {
+  drifted = side_of([(0, -3), (10, 1)]).drift(500_000, 7)
+  expect drifted.points() == [(-1, -3), (11, 1), (14, 7)]
+}

@@ -1,0 +1,47 @@
+import ./grid
+
+const second = ticks_per_second
+
+fn box(values: (Int, Int), rates: (Int, Int)) -> Polygon {
+  Polygon {
+    ahead: Side.new(Corner { value: values.1, rate: rates.0 }),
+    behind: Side.new(Corner { value: values.0, rate: rates.1 }.mirrored()),
+  }
+}
+
+fn points(polygon: Polygon?) -> List<(Int, Int)>? {
+  (try polygon).corners().map(corner => (corner.value, corner.rate))
+}
+
+test "the corners run counterclockwise, and none is repeated" {
+  expect points(box((1, 2), (3, 4))) == [(1, 3), (2, 3), (2, 4), (1, 4)]
+  expect points(box((1, 1), (3, 4))) == [(1, 3), (1, 4)]
+  expect points(box((1, 1), (3, 3))) == [(1, 3)]
+}
+
+test "at a steady rate, a box leans over" {
+  expect points(box((0, 10), (1, 3)).stretch(2 * second, 0)) == [(2, 1), (12, 1), (16, 3), (6, 3)]
+}
+
+test "from rest, 2 units/s² can reach 1 unit and 2 units/s in a second" {
+  unit = grid.steps_per_unit
+  expect points(box((0, 0), (0, 0)).stretch(second, 2))
+    == [(-unit, -2 * unit), (unit, 0), (unit, 2 * unit), (-unit, 0)]
+}
+
+test "clipping the values narrows the rates too" {
+  leaning = box((0, 0), (0, 10)).stretch(3 * second, 0) else panic("it's in range")
+  expect points(leaning.clip_values(10, 20)) == [(10, 3), (20, 6), (20, 7), (10, 4)]
+  expect leaning.clip_values(31, 40) is none and leaning.clip_values(-5, -1) is none
+}
+
+test "a polygon that has wholly left the extent is empty" {
+  expect box((0, 0), (extent, extent)).stretch(second, 0) is not none
+  expect box((1, 1), (extent, extent)).stretch(second, 0) is none
+}
+
+test "stretching never leaves the extent" {
+  ticks = each(1, second, 2 * second, 2 * second + 1, 1000 * second, 1 << 61)
+  stretched = Polygon.everything().stretch(ticks, each(0, 1, largest)) else panic("0 stays put")
+  expect stretched.corners().all(corner => max(corner.value.abs(), corner.rate.abs()) <= extent)
+}
