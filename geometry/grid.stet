@@ -12,7 +12,10 @@ pub type Ticks = Int where 0 <= it <= 1 << 61
 // No true value or rate is further than this from 0, in units.
 pub const largest = 1_000_000_000_000
 
-// The same limit, in the grid's steps.
+// A value in units, or a rate in units per second.
+pub type Amount = Int where -largest <= it <= largest
+
+// `largest`, in the grid's steps.
 pub const extent = largest * steps_per_unit
 
 // A corner can overshoot the extent while it's being stretched. This leaves room for that, and
