@@ -50,7 +50,7 @@ pub fn Polygon.clip_values(self, low: Coordinate, high: Coordinate) -> Polygon? 
 // rate at each end. So the polygon is widened by that much to hold the average rate, drifts at that
 // rate, and is widened again to hold the final rate.
 pub fn Polygon.stretch(take self, ticks: Ticks, acceleration: Acceleration) -> Polygon? {
-  require ticks > 0
+  if ticks == 0 { return self }
 
   // No two rates are further apart than twice the extent, and nor are two values. Using that keeps
   // the corners in range, however long the time is.

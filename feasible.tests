@@ -1,0 +1,86 @@
+fn tracker_of(max_error: Int, max_acceleration: Int, readings: [(Duration, Int)]) -> Tracker {
+  all = readings.map(((time, value)) => Reading { time, value })
+  var tracker = Tracker.new(Bounds { max_error, max_acceleration }, all[0])
+  for reading in all[1..] { tracker.add(reading) }
+  tracker
+}
+
+fn between(low: Int, high: Int) -> Interval { Interval { low, high } }
+
+test "one reading bounds the value, and says nothing about the rate" {
+  tracker = tracker_of(5, 2, [(0s, 100)])
+  expect tracker.value() == between(95, 105)
+  expect tracker.rate() == between(-largest, largest)
+}
+
+test "two readings bound the rate, and so the future" {
+  // The average rate is 20 ± 10, and the last rate can be another 2 / 2 from that.
+  tracker = tracker_of(5, 2, [(0s, 100), (1s, 120)])
+  expect tracker.value() == between(115, 125) and tracker.rate() == between(9, 31)
+  expect tracker.value_at(3s) == between(115 + 18 - 4, 125 + 62 + 4)
+  expect tracker.rate_at(3s) == between(5, 35)
+}
+
+test "intervals are rounded outward to whole units" {
+  tracker = tracker_of(0, 0, [(0s, 0), (3s, -10)])
+  expect tracker.rate() == between(-4, -3) and tracker.value_at(4s) == between(-14, -13)
+}
+
+test "readings at the same time narrow each other, down to a single value" {
+  var tracker = tracker_of(5, 2, [(-7s, 100), (-7s, 104)])
+  expect tracker.value() == between(99, 105)
+  tracker.add(Reading { time: -7s, value: 110 })
+  expect tracker.value() == between(105, 105)
+}
+
+test "a contradiction is reported and set aside" {
+  var tracker = tracker_of(5, 2, [(0s, 100), (1s, 120)])
+  before = copy tracker
+  reading = Reading { time: 3s, value: each(123, 197, Int.min_value(), Int.max_value()) }
+  expect tracker.add(reading) fails Contradiction { reading, expected: between(129, 191) }
+  expect tracker == before
+
+  // Its time is set aside too, so an earlier reading is still welcome.
+  tracker.add(Reading { time: 2s, value: 140 })
+}
+
+test "a reading that only just fits is accepted" {
+  expect tracker_of(5, 2, [(0s, 100), (1s, 120), (3s, 124)]).value() == between(129, 129)
+  expect tracker_of(5, 2, [(0s, 100), (1s, 120), (3s, 196)]).value() == between(191, 191)
+}
+
+test "a reading that fits the rounded interval, but not the polygon, is a contradiction" {
+  var tracker = tracker_of(0, 0, [(0s, 0), (3s, 10)])
+  expect tracker.add(Reading { time: 4s, value: each(13, 14) }) fails Contradiction { .. }
+}
+
+test "a time before the latest reading is refused" {
+  var tracker = tracker_of(5, 2, [(0s, 100), (1s, 120)])
+  before = copy tracker
+  time = 1s - 1us
+  expect tracker.add(Reading { time, value: 120 }) fails OutOfOrder { time, latest: 1s }
+  expect tracker == before
+  expect tracker.value_at(time) fails OutOfOrder { .. }
+  expect tracker.rate_at(time) fails OutOfOrder { .. }
+}
+
+test "a first reading can be beyond the largest value by its error, and no further" {
+  expect tracker_of(5, 2, [(0s, largest + 5)]).value() == between(largest, largest)
+  expect tracker_of(5, 2, [(0s, -largest - 6)]) fails Contradiction { .. }
+}
+
+test "after the longest possible gap, tracking starts again" {
+  end = (1 << 60) * 1us
+  var tracker = tracker_of(5, 2, [(-end, 100), (-end + 1s, 120)])
+  expect tracker.value_at(end) == between(-largest, largest)
+  tracker.add(Reading { time: end - 1s, value: -500 })
+  tracker.add(Reading { time: end, value: -480 })
+  expect tracker.rate() == between(9, 31)
+}
+
+test "refusals explain themselves" {
+  contradiction = Contradiction { reading: Reading { time: 3s, value: 7 }, expected: between(1, 2) }
+  expect "{contradiction}" == "the reading 7 at 3s is too far from the possible values, 1 to 2"
+  expect "{OutOfOrder { time: 1s, latest: 2s }}"
+    == "the time 1s is before the latest reading, at 2s"
+}
