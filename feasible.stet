@@ -9,8 +9,6 @@ import ./geometry/climb { Climb }
 import ./geometry/grid { Ticks }
 import ./geometry/polygon { Polygon }
 
-pub type Coordinate = grid.Coordinate
-
 // The true value has to stay within this many units of 0, and its rate within this many per second.
 pub const largest = grid.largest
 
@@ -20,6 +18,8 @@ pub const steps_per_unit = grid.steps_per_unit
 pub type Amount = grid.Amount
 pub type Magnitude = Int where 0 <= it <= largest
 pub type Corner = grid.Corner
+pub type Coordinate = grid.Coordinate
+pub type CornerLimit = polygon.CornerLimit
 
 // What the caller promises. Every guarantee depends on it.
 pub data Bounds {
@@ -58,12 +58,18 @@ OutOfOrder is Shown {
 }
 
 // The values and rates that are possible at `time`, which is that of the latest accepted reading.
-pub type Tracker { pub readonly bounds: Bounds, pub readonly time: Duration, polygon: Polygon }
+pub type Tracker {
+  pub readonly bounds: Bounds,
+  pub readonly max_corners: CornerLimit,
+  pub readonly time: Duration,
+  polygon: Polygon,
+}
 
 // Starts from one reading, which says nothing about the rate. It only fails if the reading puts the
-// value beyond `largest`.
-pub fn Tracker.new(bounds: Bounds, first: Reading) -> Tracker fails Contradiction {
-  unknown = Tracker { bounds, time: first.time, polygon: Polygon.everything() }
+// value beyond `largest`. More corners give tighter answers, and take more time.
+pub fn Tracker.new(bounds: Bounds, first: Reading, max_corners: CornerLimit = 32) -> Tracker
+    fails Contradiction {
+  unknown = Tracker { bounds, max_corners, time: first.time, polygon: Polygon.everything() }
   Tracker { ..unknown, polygon: unknown.polygon_with(first, 0) }
 }
 
@@ -71,6 +77,7 @@ pub fn Tracker.new(bounds: Bounds, first: Reading) -> Tracker fails Contradictio
 // Several readings may share a time. A reading that's refused changes nothing.
 pub fn Tracker.add(edit self, reading: Reading) fails Contradiction | OutOfOrder {
   @polygon = @polygon_with(reading, @ticks_until(reading.time))
+  @polygon.simplify(@max_corners)
   @time = reading.time
 }
 
@@ -115,14 +122,14 @@ fn Tracker.polygon_with(self, reading: Reading, ticks: Ticks) -> Polygon fails C
 
 fn Tracker.value_after(self, ticks: Ticks) -> Interval {
   Interval {
-    low: -@value_climb(@polygon.lowest().mirrored()).highest_after(ticks),
+    low: -@value_climb(@polygon.mirrored_lowest()).highest_after(ticks),
     high: @value_climb(@polygon.highest()).highest_after(ticks),
   }
 }
 
 fn Tracker.rate_after(self, ticks: Ticks) -> Interval {
   Interval {
-    low: -@rate_climb(@polygon.lowest().mirrored()).highest_after(ticks),
+    low: -@rate_climb(@polygon.mirrored_lowest()).highest_after(ticks),
     high: @rate_climb(@polygon.highest()).highest_after(ticks),
   }
 }

@@ -84,3 +84,16 @@ test "refusals explain themselves" {
   expect "{OutOfOrder { time: 1s, latest: 2s }}"
     == "the time 1s is before the latest reading, at 2s"
 }
+
+test "the polygon never has more corners than it's allowed" {
+  max_corners = each(4, 5, 6, 32)
+  bounds = Bounds { max_error: 1000, max_acceleration: 10 }
+  var tracker = Tracker.new(bounds, Reading { time: 0s, value: 0 }, max_corners), most = 0
+  for count in 1..500 {
+    tracker.add(Reading { time: count * 100ms, value: 0 })
+    most = max(most, tracker.corners().size)
+  }
+
+  // An odd limit is rounded down, and each side may share an end with the lowest or highest corner.
+  expect max_corners - 3 <= most <= max_corners
+}

@@ -25,13 +25,22 @@ pub type Coordinate = Int where -4 * extent <= it <= 4 * extent
 // A value in millionths of a unit, and a rate in millionths of a unit per second.
 pub data Corner { value: Coordinate, rate: Coordinate }
 
-// Whether a path from a through b to c turns to the left at b, as opposed to right or not at all.
-pub fn turns_left(a: Corner, b: Corner, c: Corner) -> Bool {
-  i128(b.value - a.value) * (c.rate - b.rate) > i128(b.rate - a.rate) * (c.value - b.value)
+// The way from one corner to another.
+internal data Edge { run: Difference, rise: Difference }
+internal type Difference = Int where -8 * extent <= it <= 8 * extent
+
+internal fn Corner.to(self, other: Corner) -> Edge {
+  Edge { run: other.value - @value, rise: other.rate - @rate }
 }
 
+// Positive if `next` heads to the left of this edge, and 0 if they're parallel.
+internal fn Edge.cross(self, next: Edge) -> i128 { i128(@run) * next.rise - i128(@rise) * next.run }
+
+// Whether a path from a through b to c turns to the left at b, as opposed to right or not at all.
+internal fn turns_left(a: Corner, b: Corner, c: Corner) -> Bool { a.to(b).cross(b.to(c)) > 0 }
+
 // The same corner, seen with both axes reversed.
-pub fn Corner.mirrored(self) -> Corner { Corner { value: -@value, rate: -@rate } }
+internal fn Corner.mirrored(self) -> Corner { Corner { value: -@value, rate: -@rate } }
 
 // The same corner, seen with the axes swapped so that down becomes right.
-pub fn Corner.transposed(self) -> Corner { Corner { value: -@rate, rate: -@value } }
+internal fn Corner.transposed(self) -> Corner { Corner { value: -@rate, rate: -@value } }

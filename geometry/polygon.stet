@@ -10,6 +10,9 @@ import ./side { Side }
 // In units per second, per second. That's also steps of the rate per tick.
 pub type Acceleration = Int where 0 <= it <= largest
 
+// A box is the simplest shape that a polygon can be reduced to.
+pub type CornerLimit = Int where it >= 4
+
 // `ahead` limits how high the value can be for each rate. `behind` limits how low, and is mirrored.
 pub type Polygon { ahead: Side, behind: Side }
 
@@ -23,14 +26,15 @@ pub fn Polygon.highest(self) -> Corner {
   Corner { value: @ahead.last().value, rate: -@behind.first().rate }
 }
 
-pub fn Polygon.lowest(self) -> Corner {
-  Corner { value: -@behind.last().value, rate: @ahead.first().rate }
+// The highest corner of the mirror image, so that code about one extreme can serve for both.
+pub fn Polygon.mirrored_lowest(self) -> Corner {
+  Corner { value: @behind.last().value, rate: -@ahead.first().rate }
 }
 
 // The corners, counterclockwise from the lowest. There are fewer than three if it has no area.
 pub fn Polygon.corners(self) -> List<Corner> {
   behind = @behind.corners.map(corner => corner.mirrored())
-  var corners = [@lowest()] + @ahead.corners + [@highest()] + behind
+  var corners = [@mirrored_lowest().mirrored()] + @ahead.corners + [@highest()] + behind
   corners.dedup()
   if corners.size > 1 and corners.last() == corners.first() { _ = corners.pop() }
   corners
@@ -41,6 +45,13 @@ pub fn Polygon.clip_values(self, low: Coordinate, high: Coordinate) -> Polygon? 
   require low <= high
 
   Polygon { ahead: try @ahead.clip_values(low, high), behind: try @behind.clip_values(-high, -low) }
+}
+
+// Grows the polygon until it has at most this many corners. Its lowest and highest stay put.
+pub fn Polygon.simplify(edit self, max_corners: CornerLimit) {
+  per_side = (max_corners - 2) / 2
+  @ahead.simplify(per_side)
+  @behind.simplify(per_side)
 }
 
 // Grows the polygon to hold every state that one of its own can reach in this time. Returns none if
@@ -74,6 +85,6 @@ fn Polygon.widen_rates(take self, change: Int, top_speed: Coordinate) -> Polygon
 fn Polygon.drift(self, ticks: Ticks) -> Polygon {
   Polygon {
     ahead: @ahead.drift(ticks, @highest().rate),
-    behind: @behind.drift(ticks, -@lowest().rate),
+    behind: @behind.drift(ticks, @mirrored_lowest().rate),
   }
 }

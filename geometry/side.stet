@@ -9,7 +9,7 @@
 //
 // So for a side, outward means a higher value or a lower rate.
 
-import ./grid { Coordinate, Corner, Ticks, ticks_per_second, turns_left }
+import ./grid { Coordinate, Corner, Edge, Ticks, ticks_per_second, turns_left }
 
 // Both the values and the rates rise along the chain, and it turns left at every corner.
 pub type Side { pub readonly corners: List<Corner> } where corners.size > 0
@@ -103,4 +103,66 @@ pub fn Side.drift(self, ticks: Ticks, highest_rate: Coordinate) -> Side {
 fn drift_corner(corner: Corner, ticks: Ticks) -> Corner {
   distance = (i128(corner.rate) * ticks + (ticks_per_second - 1)).floor_div(ticks_per_second)
   Corner { ..corner, value: corner.value + Int(distance) }
+}
+
+// Removes edges until there are at most this many corners. An edge goes by extending its neighbors
+// until they meet, so the side only ever moves outward.
+pub fn Side.simplify(edit self, max_corners: Int) {
+  require max_corners >= 1
+
+  while @corners.size > max_corners { self = @without_edge(@cheapest_edge()) }
+}
+
+// The edge whose removal adds the least area. Any edge would be safe, so floats are good enough.
+fn Side.cheapest_edge(self) -> Size {
+  require @corners.size >= 2
+
+  var cheapest: Size = 0, least_area = F64.infinity()
+  for at in 0..@corners.size - 1 {
+    (incoming, edge, outgoing) = @edges_around(at)
+    area = F64(incoming.cross(edge)) * F64(edge.cross(outgoing)) / F64(incoming.cross(outgoing))
+    if area < least_area { (cheapest, least_area) = (at, area) }
+  }
+
+  cheapest
+}
+
+fn Side.without_edge(self, at: Size) -> Side {
+  require at + 1 < @corners.size
+
+  apex = @apex(at)
+  var simpler = Side.new(if at == 0 { apex } else { @first() })
+  simpler.corners.reserve(@corners.size)
+  for index in 1..@corners.size {
+    simpler.include(if at <= index <= at + 1 { apex } else { @corners[index] })
+  }
+
+  simpler
+}
+
+// Where the neighbors of an edge would meet, rounded outward.
+fn Side.apex(self, at: Size) -> Corner {
+  require at + 1 < @corners.size
+
+  (incoming, edge, outgoing) = @edges_around(at)
+  (part, whole) = (edge.cross(outgoing), incoming.cross(outgoing))
+  run = part.mul_div(incoming.run, whole, :ceiling) else panic("the apex is beside its edge")
+  rise = part.mul_div(incoming.rise, whole, :floor) else panic("the apex is beside its edge")
+  Corner { value: @corners[at].value + Int(run), rate: @corners[at].rate + Int(rise) }
+}
+
+// The edge that starts at a corner, with the ones before and after it. A side comes in level to its
+// first corner, and goes straight up from its last.
+fn Side.edges_around(self, at: Size) -> (Edge, Edge, Edge) {
+  require at + 1 < @corners.size
+
+  (start, end) = (@corners[at], @corners[at + 1])
+  incoming = if at > 0 { @corners[at - 1].to(start) } else { Edge { run: 1, rise: 0 } }
+  outgoing = if at + 2 < @corners.size {
+    end.to(@corners[at + 2])
+  } else {
+    Edge { run: 0, rise: 1 }
+  }
+
+  (incoming, start.to(end), outgoing)
 }

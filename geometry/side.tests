@@ -1,3 +1,5 @@
+import ./grid
+
 fn side_of(points: [(Int, Int)]) -> Side {
   corners = points.map(((value, rate)) => Corner { value, rate })
   var side = Side.new(corners[0])
@@ -98,4 +100,38 @@ test "clipping keeps each state in the range, and adds under a step" (
 test "drifting rounds each value up, and adds a corner for the highest rate" {
   drifted = side_of([(0, -3), (10, 1)]).drift(500_000, 7)
   expect drifted.points() == [(-1, -3), (11, 1), (14, 7)]
+}
+
+fn Side.simplified(self, max_corners: Int) -> Side {
+  var simpler = copy self
+  simpler.simplify(max_corners)
+  simpler
+}
+
+test "simplifying removes the edge that adds the least area, and rounds outward" {
+  side = side_of([(0, 0), (100, 50), (103, 53), (153, 153)])
+  expect side.simplified(4) == side
+  expect side.simplified(3).points() == [(0, 0), (102, 51), (153, 153)]
+  expect side.simplified(1).points() == [(153, 0)]
+
+  // These neighbors meet at (102.7, 51.3).
+  expect side_of([(0, 0), (100, 50), (104, 54), (154, 154)]).simplified(3).points()
+    == [(0, 0), (103, 51), (154, 154)]
+}
+
+test "simplifying works on the largest corners" {
+  far = 4 * grid.extent
+  side = side_of([(-far, -far), (far / 2, -far / 2 - 7), (far / 2 + 9, -far / 2), (far, far)])
+  simpler = side.simplified(each(1..4))
+  expect simpler.is_convex() and side.points().all(((value, rate)) => simpler.allows(value, rate))
+}
+
+test "simplifying excludes nothing, and leaves the limits alone" (sample: Sample) {
+  side = sample.side()
+  for max_corners in 1..=side.corners.size {
+    simpler = side.simplified(max_corners)
+    expect simpler.is_convex() and simpler.corners.size <= max_corners
+    expect side.points().all(((value, rate)) => simpler.allows(value, rate))
+    expect simpler.first().rate == side.first().rate and simpler.last().value == side.last().value
+  }
 }
