@@ -15,6 +15,9 @@ pub const largest = grid.largest
 // A Corner counts in these fractions of a unit.
 pub const steps_per_unit = grid.steps_per_unit
 
+// The longest Duration, in microseconds.
+const last_tick = 1 << 60
+
 pub type Amount = grid.Amount
 pub type Magnitude = Int where 0 <= it <= largest
 pub type Corner = grid.Corner
@@ -37,6 +40,13 @@ pub data Interval { low: Amount, high: Amount }
 Interval is Shown {
   fn text(self) -> Text { "{@low} to {@high}" }
 }
+
+// Something that a safety check wants to stay clear of. Touching a limit counts as reaching it.
+pub type Limit =
+  | value_at_least(Amount)
+  | value_at_most(Amount)
+  | rate_at_least(Amount)
+  | rate_at_most(Amount)
 
 // No state that the earlier readings allow could have given this reading, so a bound has been
 // broken, by this reading or before it. `expected` is what the true value could have been.
@@ -95,6 +105,21 @@ pub fn Tracker.value_at(self, time: Duration) -> Interval fails OutOfOrder {
 // What the rate can be at the latest reading's time, or any later one.
 pub fn Tracker.rate_at(self, time: Duration) -> Interval fails OutOfOrder {
   @rate_after(@ticks_until(time))
+}
+
+// The earliest time, from the latest reading on, at which a limit could be reached. It's rounded
+// down to a microsecond. Returns none if the limit can't be reached at any time that a Duration
+// holds.
+pub fn Tracker.earliest(self, limit: Limit) -> Duration? {
+  (climb, amount) = match limit {
+    :value_at_least(value) => (@value_climb(@polygon.highest()), value)
+    :value_at_most(value) => (@value_climb(@polygon.mirrored_lowest()), -value)
+    :rate_at_least(rate) => (@rate_climb(@polygon.highest()), rate)
+    :rate_at_most(rate) => (@rate_climb(@polygon.mirrored_lowest()), -rate)
+  }
+
+  ticks = try climb.ticks_to_reach(amount, last_tick - @time.micros())
+  (@time.micros() + ticks) * 1us
 }
 
 // The polygon at the latest reading, counterclockwise with the value across and the rate up. It has

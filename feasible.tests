@@ -97,3 +97,36 @@ test "the polygon never has more corners than it's allowed" {
   // An odd limit is rounded down, and each side may share an end with the lowest or highest corner.
   expect max_corners - 3 <= most <= max_corners
 }
+
+test "the earliest moment for each kind of limit" {
+  // The value is 115 to 125, and the rate 9 to 31.
+  tracker = tracker_of(5, 2, [(0s, 100), (1s, 120)])
+  expect tracker.earliest(:value_at_least(191)) == 3s
+  expect tracker.earliest(:value_at_most(105)) == 11s
+  expect tracker.earliest(:rate_at_least(36)) == 3.5s
+  expect tracker.earliest(:rate_at_most(0)) == 5.5s
+}
+
+test "a limit that may already have been reached gives the latest reading's time" {
+  tracker = tracker_of(5, 2, [(0s, 100), (1s, 120)])
+  limit: Limit =
+    each(:value_at_least(125), :value_at_most(115), :rate_at_least(0), :rate_at_most(9))
+  expect tracker.earliest(limit) == 1s
+}
+
+test "at a steady rate, some limits are never reached" {
+  tracker = tracker_of(5, 0, [(0s, 100), (1s, 120)])
+  expect tracker.earliest(:value_at_most(114)) is none
+  expect tracker.earliest(:rate_at_least(31)) is none
+  expect tracker.earliest(:value_at_least(155)) == 2s
+}
+
+test "after one reading, a limit could be reached at once" {
+  expect tracker_of(5, 2, [(4s, 100)]).earliest(:value_at_least(1000)) == 4s
+}
+
+test "the earliest moment can be further off than the longest Duration" {
+  start = -last_tick * 1us
+  tracker = tracker_of(0, 0, [(start, -largest), (start + 1s, 1 - largest)])
+  expect tracker.earliest(:value_at_least(largest)) == (2 * largest * 1_000_000 - last_tick) * 1us
+}

@@ -19,6 +19,28 @@ pub fn Climb.highest_after(self, ticks: Ticks) -> Amount {
   Int(units.clamp(-largest, largest))
 }
 
+// How long the quantity needs to reach a limit, rounded down. Returns none if it can't get there
+// within the horizon.
+pub fn Climb.ticks_to_reach(self, limit: Amount, horizon: Ticks) -> Ticks? {
+  if @start >= limit * steps_per_unit { return 0 }
+
+  // A climb only curves upward, so one that starts below the limit crosses it at most once.
+  target = i128(limit * steps_per_unit) * parts_per_step
+  if @height(horizon) is some(height) and height < target { return none }
+
+  var early: Ticks = 0, late = horizon + 1
+  while late - early > 1 {
+    middle = (early + late) / 2
+    if @height(middle) is some(height) and height <= target {
+      early = middle
+    } else {
+      late = middle
+    }
+  }
+
+  early
+}
+
 // The exact height after this long, in parts. Returns none if it's far above every Amount.
 fn Climb.height(self, ticks: Ticks) -> i128? {
   twice_average_rate = i128(@rate) * 2 + i128(@acceleration) * ticks

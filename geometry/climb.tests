@@ -14,3 +14,21 @@ test "a climb stops at the largest amounts" {
   expect Climb { start: 0, rate: 0, acceleration }.highest_after(1 << 61) == largest
   expect Climb { start: 0, rate: -grid.extent, acceleration: 0 }.highest_after(1 << 61) == -largest
 }
+
+test "the time to reach a limit is rounded down" {
+  climb = Climb { start: 0, rate: 0, acceleration: 2 }
+  expect climb.ticks_to_reach(4, 1 << 61) == 2 * second
+  expect climb.ticks_to_reach(2, 1 << 61) == 1_414_213
+}
+
+test "a limit counts if it's reached right at the horizon" {
+  climb = Climb { start: 0, rate: unit, acceleration: 0 }
+  expect climb.ticks_to_reach(1, second) == second
+  expect climb.ticks_to_reach(1, second - 1) is none
+}
+
+test "a falling quantity has reached the limits up to its start, and may come back for others" {
+  climb = Climb { start: 5 * unit, rate: -10 * unit, acceleration: 2 }
+  expect climb.ticks_to_reach(each(-100, 5), 1 << 61) == 0
+  expect climb.ticks_to_reach(16, 1 << 61) == 11 * second
+}
