@@ -1,0 +1,152 @@
+// Drives a simulated object as hard as its bounds allow, and compares the tracker's answers with
+// where it really is. The simulation's arithmetic is exact, so nothing here has a tolerance.
+
+import big { Integer }
+import feasible { Bounds, Contradiction, Corner, Interval, Limit, Reading, Tracker, largest }
+import random { Rng }
+
+const million = 1_000_000
+
+// In these parts of a unit, a steady acceleration moves a whole number each microsecond.
+const parts = 2 * million * million
+
+// The time is in microseconds, the value in parts, and the rate in millionths of a unit per second.
+data Truth { micros: Int, value: i128, rate: i128 }
+
+fn Truth.after(self, micros: Int, acceleration: Int) -> Truth {
+  gain = i128(acceleration) * micros
+  Truth {
+    micros: @micros + micros,
+    value: @value + (2 * @rate + gain) * micros,
+    rate: @rate + gain,
+  }
+}
+
+// Leaves room for a value to overshoot between two looks at it.
+fn Truth.is_in_range(self) -> Bool {
+  @value.abs() <= i128(largest / 2) * parts and @rate.abs() <= largest * million
+}
+
+// Usually as far off as a reading may be.
+fn Truth.reading(self, max_error: Int, edit rng: Rng) -> Reading {
+  (low, high) = (-Int((-@value).floor_div(parts)), Int(@value.floor_div(parts)))
+  Reading {
+    time: @micros * 1us,
+    value: mostly_extreme(low - max_error, high + max_error, edit rng),
+  }
+}
+
+fn mostly_extreme(low: Int, high: Int, edit rng: Rng) -> Int {
+  [low, high, low + rng.below(high - low + 1)][rng.below(3)]
+}
+
+// Each count of digits is as likely as any other.
+fn any_size(max_digits: Int, edit rng: Rng) -> Int {
+  1 + rng.below(10.pow(rng.below(max_digits + 1)))
+}
+
+// Which side of the line from a to b a point is on: positive for the left. The point's value is in
+// `scale` parts of a step.
+fn side_of(a: Corner, b: Corner, value: i128, rate: i128, scale: Int) -> Int {
+  across = Integer.from_i128(value - i128(a.value) * scale).mul_int(b.rate - a.rate)
+  Integer.from_i128((rate - a.rate) * scale).mul_int(b.value - a.value).sub(across).sign()
+}
+
+fn is_inside(truth: Truth, corners: [Corner]) -> Bool {
+  every i, corner in corners {
+    side_of(corner, corners[(i + 1) % corners.size], truth.value, truth.rate, parts / million) >= 0
+  }
+}
+
+fn is_convex(corners: [Corner]) -> Bool {
+  every i, corner in corners {
+    corners.all(
+      other => side_of(corner, corners[(i + 1) % corners.size], other.value, other.rate, 1) >= 0
+    )
+  }
+}
+
+fn is_within(amount: i128, scale: Int, interval: Interval) -> Bool {
+  i128(interval.low) * scale <= amount <= i128(interval.high) * scale
+}
+
+// The tightest limits that the truth has reached.
+fn Truth.limits(self) -> List<Limit> {
+  [
+    :value_at_least(Int(@value.floor_div(parts))),
+    :value_at_most(-Int((-@value).floor_div(parts))),
+    :rate_at_least(Int(@rate.floor_div(million))),
+    :rate_at_most(-Int((-@rate).floor_div(million))),
+  ]
+}
+
+fn check_forecasts(tracker: Tracker, truth: Truth) {
+  time = truth.micros * 1us
+  expect is_within(truth.value, parts, tracker.value_at(time))
+  expect is_within(truth.rate, million, tracker.rate_at(time))
+  expect truth.limits().all(limit => tracker.earliest(limit) is some(earliest) and earliest <= time)
+}
+
+// Returns how many readings it took before the object left the range.
+fn follow(seed: Int, readings: Int) -> Int {
+  var rng = random.new(seed)
+  hardest = if rng.chance(0.1) { 0 } else { any_size(12, edit rng) }
+  bounds = Bounds { max_error: any_size(11, edit rng), max_acceleration: hardest }
+  longest_gap = any_size(9, edit rng)
+
+  var truth = Truth {
+    micros: rng.below(1 << 50) - (1 << 49),
+    value: i128(any_size(17, edit rng)) * million,
+    rate: -any_size(16, edit rng),
+  }
+
+  var tracker = Tracker.new(bounds, truth.reading(bounds.max_error, edit rng), 4 + rng.below(30))
+  var acceleration = hardest
+  for count in 0..readings {
+    for _ in 0..rng.below(4) {
+      if rng.chance(0.3) { acceleration = mostly_extreme(-hardest, hardest, edit rng) }
+      micros = mostly_extreme(1, longest_gap, edit rng)
+      halfway = truth.after(micros / 2, acceleration)
+      truth = truth.after(micros, acceleration)
+      if not halfway.is_in_range() or not truth.is_in_range() { return count }
+      check_forecasts(tracker, truth)
+    }
+
+    before = copy tracker
+    wild = tracker.value_at(truth.micros * 1us).high + bounds.max_error + 1
+    expect tracker.add(Reading { time: truth.micros * 1us, value: wild }) fails Contradiction { .. }
+    expect tracker == before
+
+    tracker.add(truth.reading(bounds.max_error, edit rng))
+    check_forecasts(tracker, truth)
+    expect is_inside(truth, tracker.corners()) and is_convex(tracker.corners())
+  }
+
+  readings
+}
+
+test "the truth is inside every answer, at every scale" {
+  set_time_limit(120s)
+  var total = 0
+  for seed in 0..200 { total += follow(seed, 50) }
+  expect total > 7000
+}
+
+// Here the readings are anything at all, so nothing is true but the shape.
+test "no readings can crash the tracker, or put a dent in its polygon" (
+  bounds: Bounds,
+  first: feasible.Amount,
+  steps: List<(Duration, Int)>,
+) {
+  var tracker = Tracker.new(bounds, Reading { time: 0s, value: first })
+  for (gap, offset) in steps {
+    time = tracker.time + gap.abs()
+    near = tracker.value_at(time).high - offset.floor_mod(2 * bounds.max_error + 2)
+    for value in [offset, near] {
+      tracker.add(Reading { time, value }) catch Contradiction(_) {}
+      expect is_convex(tracker.corners())
+      expect tracker.value().low <= tracker.value().high
+        and tracker.rate().low <= tracker.rate().high
+    }
+  }
+}
