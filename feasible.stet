@@ -7,7 +7,7 @@ pub module
 
 import ./geometry/climb { Climb }
 import ./geometry/grid { Ticks }
-import ./geometry/polygon { Polygon }
+import ./geometry/polygon { Polygon, Strides }
 
 // The true value has to stay within this many units of 0, and its rate within this many per second.
 pub const largest = grid.largest
@@ -17,6 +17,8 @@ pub const steps_per_unit = grid.steps_per_unit
 
 // The longest Duration, in microseconds.
 const last_tick = 1 << 60
+
+const max_strides = 16
 
 pub type Amount = grid.Amount
 pub type Magnitude = Int where 0 <= it <= largest
@@ -140,9 +142,20 @@ fn Tracker.polygon_with(self, reading: Reading, ticks: Ticks) -> Polygon fails C
   high = min(i128(reading.value) + @bounds.max_error, expected.high)
   if low > high { fail contradiction }
 
-  stretched = @polygon.stretch(ticks, @bounds.max_acceleration) else fail contradiction
+  strides = strides_for(ticks, @bounds)
+  stretched = @polygon.stretch(ticks, @bounds.max_acceleration, strides) else fail contradiction
   stretched.clip_values(Int(low) * steps_per_unit, Int(high) * steps_per_unit)
     else fail contradiction
+}
+
+// A stride of time t overstates the value by up to acceleration * t² / 4. This takes enough of them
+// to keep that to 1% of the sensor's error, as far as it's worth the time. Any number would be
+// safe.
+fn strides_for(ticks: Ticks, bounds: Bounds) -> Strides {
+  seconds = F64(ticks) / F64(grid.ticks_per_second)
+  slack = F64(bounds.max_acceleration) * seconds * seconds / 4.0
+  wanted_slack = F64(max(bounds.max_error, 1)) / 100.0
+  (slack / wanted_slack).sqrt().ceil().to_int_clamped(1, max_strides)
 }
 
 fn Tracker.value_after(self, ticks: Ticks) -> Interval {

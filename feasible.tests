@@ -75,7 +75,11 @@ test "after the longest possible gap, tracking starts again" {
   expect tracker.value_at(end) == between(-largest, largest)
   tracker.add(Reading { time: end - 1s, value: -500 })
   tracker.add(Reading { time: end, value: -480 })
-  expect tracker.rate() == between(9, 31)
+
+  // The exact rates are 9 to 31. Each stride rounds a corner outward, here by a few millionths in
+  // all.
+  rates = tracker.corners().map(corner => corner.rate)
+  expect (rates.min(), rates.max()) == (8_999_998, 31_000_003)
 }
 
 test "refusals explain themselves" {
@@ -129,4 +133,10 @@ test "the earliest moment can be further off than the longest Duration" {
   start = -last_tick * 1us
   tracker = tracker_of(0, 0, [(start, -largest), (start + 1s, 1 - largest)])
   expect tracker.earliest(:value_at_least(largest)) == (2 * largest * 1_000_000 - last_tick) * 1us
+}
+
+test "an object that has been accelerating flat out can't also have slowed down" {
+  // Only a rate of 2000 * t fits these. The margin is what the rate can change by in one stride.
+  rate = tracker_of(0, 2000, [(0s, 0), (1s, 1000), (2s, 4000)]).rate()
+  expect rate == between(4000 - 2000 / max_strides, 4000)
 }

@@ -10,6 +10,8 @@ import ./side { Side }
 // In units per second, per second. That's also steps of the rate per tick.
 pub type Acceleration = Int where 0 <= it <= largest
 
+pub type Strides = Int where it >= 1
+
 // A box is the simplest shape that a polygon can be reduced to.
 pub type CornerLimit = Int where it >= 4
 
@@ -57,11 +59,29 @@ pub fn Polygon.simplify(edit self, max_corners: CornerLimit) {
 // Grows the polygon to hold every state that one of its own can reach in this time. Returns none if
 // all of those are beyond the extent.
 //
+// The states that one can reach have a curved outline, which more strides follow more closely.
+pub fn Polygon.stretch(
+  take self,
+  ticks: Ticks,
+  acceleration: Acceleration,
+  strides: Strides = 1,
+) -> Polygon? {
+  longest = ticks.ceil_div(strides)
+  var stretched = self, left = ticks
+  while left > 0 {
+    stride = min(longest, left)
+    stretched = try stretched.stride(stride, acceleration)
+    left -= stride
+  }
+
+  stretched
+}
+
 // However the rate changes, its average over the time is within acceleration * ticks / 2 of the
 // rate at each end. So the polygon is widened by that much to hold the average rate, drifts at that
 // rate, and is widened again to hold the final rate.
-pub fn Polygon.stretch(take self, ticks: Ticks, acceleration: Acceleration) -> Polygon? {
-  if ticks == 0 { return self }
+fn Polygon.stride(take self, ticks: Ticks, acceleration: Acceleration) -> Polygon? {
+  require ticks > 0
 
   // No two rates are further apart than twice the extent, and nor are two values. Using that keeps
   // the corners in range, however long the time is.

@@ -1,0 +1,116 @@
+// Compares the tracker with a plain model that holds only states which really are possible: it
+// never simplifies, and it tries actual motions. The exact answer lies between the two, so if
+// they're close, the tracker is tight.
+
+import feasible { Bounds, Interval, Reading, Tracker }
+import random
+
+// A value and a rate.
+type Point = (F64, F64)
+
+fn turn(a: Point, b: Point, c: Point) -> F64 {
+  (b.0 - a.0) * (c.1 - a.1) - (b.1 - a.1) * (c.0 - a.0)
+}
+
+fn half_hull(points: [Point]) -> List<Point> {
+  var hull = List<Point>()
+  for point in points {
+    while hull is [.., a, b] and turn(a, b, point) <= 0.0 { _ = hull.pop() }
+    hull.push(point)
+  }
+
+  hull.truncate(hull.size - 1)
+  hull
+}
+
+fn hull(points: [Point]) -> List<Point> {
+  sorted = points.sorted_by(point => point)
+  half_hull(sorted) + half_hull(sorted.reversed())
+}
+
+// Where the states get to by accelerating flat out, one way or the other, for a time.
+fn moved(shape: [Point], time: F64, hardest: F64) -> List<Point> {
+  var points = List<Point>()
+  for (value, rate) in shape {
+    for push in [-hardest, hardest] {
+      points.push((value + rate * time + push * time * time / 2.0, rate + push * time))
+    }
+  }
+
+  hull(points)
+}
+
+// The part of a shape where sign * value is at most sign * limit.
+fn cut(shape: [Point], sign: F64, limit: F64) -> List<Point> {
+  var kept = List<Point>()
+  for i, a in shape {
+    b = shape[(i + 1) % shape.size]
+    if sign * a.0 <= sign * limit { kept.push(a) }
+    if (a.0 - limit) * (b.0 - limit) < 0.0 {
+      kept.push((limit, a.1 + (b.1 - a.1) * (limit - a.0) / (b.0 - a.0)))
+    }
+  }
+
+  kept
+}
+
+// Checks that the interval holds all of the amounts, and returns its width and theirs.
+fn widths(interval: Interval, amounts: [F64]) -> (F64, F64) {
+  sorted = amounts.sorted_by(amount => amount)
+  (low, high) = (sorted[0], sorted[sorted.size - 1])
+
+  // The allowance is for the model's floats.
+  expect F64(interval.low) <= low + 0.001 and high - 0.001 <= F64(interval.high)
+  (F64(interval.high - interval.low), high - low)
+}
+
+const max_error = 100_000
+const max_acceleration = 100_000
+
+// How many percent wider than the model's the tracker's intervals are over a run, taking whichever
+// is worse of the value's and the rate's.
+fn excess(gap: Duration, readings: Int, model_steps: Int) -> F64 {
+  (error, hardest, seconds) = (F64(max_error), F64(max_acceleration), gap.float_seconds())
+  var rng = random.new(7), value = 0.0, rate = 0.0, push = 0.0
+  var tracker = Tracker.new(Bounds { max_error, max_acceleration }, Reading { time: 0s, value: 0 })
+  var shape: List<Point> = [(-error, -1e9), (error, -1e9), (error, 1e9), (-error, 1e9)]
+  var values = List<(F64, F64)>(), rates = List<(F64, F64)>()
+  for count in 1..=readings {
+    // The polygon's shape matters most when the object is near its limit.
+    if rng.chance(min(seconds, 0.3)) {
+      push = if rng.chance(0.5) { 0.9 * hardest } else { -0.9 * hardest }
+    }
+
+    value += rate * seconds + push * seconds * seconds / 2.0
+    rate += push * seconds
+    reading = (value + (2.0 * rng.float() - 1.0) * (error - 1.0)).round()
+
+    tracker.add(Reading { time: count * gap, value: reading.to_int() else panic("it's small") })
+    for _ in 0..model_steps { shape = moved(shape, seconds / F64(model_steps), hardest) }
+    shape = cut(cut(shape, 1.0, reading + error), -1.0, reading - error)
+
+    // The first intervals are the widest, and would drown out the rest.
+    if count > readings / 4 {
+      values.push(widths(tracker.value(), shape.map(point => point.0)))
+      rates.push(widths(tracker.rate(), shape.map(point => point.1)))
+    }
+  }
+
+  max(percent_wider(values), percent_wider(rates))
+}
+
+fn percent_wider(pairs: [(F64, F64)]) -> F64 {
+  var ours = 0.0, models = 0.0
+  for (our_width, model_width) in pairs {
+    (ours, models) = (ours + our_width, models + model_width)
+  }
+
+  100.0 * (ours / models - 1.0)
+}
+
+test "intervals are within 0.2% of the tightest, from 1000 readings a second to one in 100 s" {
+  set_time_limit(120s)
+  (gap, readings, model_steps) =
+    each((1ms, 4000, 1), (100ms, 200, 4), (1s, 100, 32), (10s, 100, 64), (100s, 50, 256))
+  expect excess(gap, readings, model_steps) < 0.2
+}
