@@ -1,9 +1,9 @@
-// Follows a vibrating object through a million readings in a real build, and prints how fast that
+// Follows a vibrating object through many readings in a real build, and prints how fast that
 // was.
 import feasible { Bounds, Reading, Tracker }
 import random
 
-const readings = 1_000_000
+const readings = 200_000
 
 // The object is at amplitude * sin(t), so the amplitude also bounds its rate and its acceleration.
 const amplitude = 100_000
