@@ -5,8 +5,10 @@
 
 pub module
 
+must not panic
+
 import ./geometry/climb { Climb }
-import ./geometry/grid { Ticks }
+import ./geometry/grid { Ticks, extent }
 import ./geometry/polygon { Polygon, Strides }
 
 // The true value has to stay within this many units of 0, and its rate within this many per second.
@@ -76,6 +78,7 @@ pub type Tracker {
   pub readonly time: Duration,
   polygon: Polygon,
 }
+  claim @polygon.is_within(extent, extent)
 
 // Starts from one reading, which says nothing about the rate. It only fails if the reading puts the
 // value beyond `largest`. More corners give tighter answers, and take more time.

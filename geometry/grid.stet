@@ -37,7 +37,17 @@ internal fn Corner.to(self, other: Corner) -> Edge {
 internal fn Edge.cross(self, next: Edge) -> i128 { i128(@run) * next.rise - i128(@rise) * next.run }
 
 // Whether a path from a through b to c turns to the left at b, as opposed to right or not at all.
-internal fn turns_left(a: Corner, b: Corner, c: Corner) -> Bool { a.to(b).cross(b.to(c)) > 0 }
+internal fn turns_left(a: Corner, b: Corner, c: Corner) -> Bool {
+  claim result == (bend(a, b, c) > 0)
+
+  a.to(b).cross(b.to(c)) > 0
+}
+
+// Twice the area of a triangle, which is negative if its corners run clockwise.
+internal spec fn bend(a: Corner, b: Corner, c: Corner) -> Int {
+  opaque
+  (b.value - a.value) * (c.rate - b.rate) - (b.rate - a.rate) * (c.value - b.value)
+}
 
 // The same corner, seen with both axes reversed.
 internal fn Corner.mirrored(self) -> Corner { Corner { value: -@value, rate: -@rate } }

@@ -9,10 +9,44 @@
 //
 // So for a side, outward means a higher value or a lower rate.
 
-import ./grid { Coordinate, Corner, Edge, Ticks, ticks_per_second, turns_left }
+part proofs/side
 
-// Both the values and the rates rise along the chain, and it turns left at every corner.
+import ./grid { Coordinate, Corner, Edge, Ticks, bend, extent, ticks_per_second, turns_left }
+
 pub type Side { pub readonly corners: List<Corner> } where corners.size > 0
+  claim is_convex_chain(@corners)
+
+// Both the values and the rates rise along the chain, and any three corners make a left turn.
+spec fn is_convex_chain(corners: [Corner]) -> Bool {
+  (every j in 0..corners.size {
+    every i in 0..j { rises(corners[i], corners[j]) }
+  })
+    and every k in 0..corners.size {
+      every j in 0..k {
+        every i in 0..j { bend(corners[i], corners[j], corners[k]) > 0 }
+      }
+    }
+}
+
+spec fn rises(from: Corner, to: Corner) -> Bool { from.value < to.value and from.rate < to.rate }
+
+// Whether all of the side's corners are in a box.
+pub spec fn Side.is_within(
+  self,
+  least_value: Int,
+  most_value: Int,
+  least_rate: Int,
+  most_rate: Int,
+) -> Bool {
+  least_value <= @first().value
+    and @last().value <= most_value
+    and least_rate <= @first().rate
+    and @last().rate <= most_rate
+}
+
+pub spec fn Side.is_within_box_of(self, other: Side) -> Bool {
+  @is_within(other.first().value, other.last().value, other.first().rate, other.last().rate)
+}
 
 pub fn Side.new(corner: Corner) -> Side { Side { corners: [corner] } }
 
@@ -24,11 +58,15 @@ pub fn Side.last(self) -> Corner { @corners[@corners.size - 1] }
 // Every new side is built this way, so rounding can't leave a dent in one.
 fn Side.include(edit self, corner: Corner) {
   require corner.value >= @last().value
+  claim @first() == corner or @first() == (old self).first()
+  claim @last() == corner or (@last() == (old self).last() and @last().value == corner.value)
+  claim @corners.size <= old @corners.size + 1
 
   if corner.value == @last().value and corner.rate >= @last().rate { return }
 
   var kept = @corners.size
   while kept > 0 and not stays_outside(@corners, kept - 1, corner) { kept -= 1 }
+  proof if kept > 0 { extends_convex(@corners[..kept], corner) }
   @corners.push(corner)
   @corners.remove_range(kept, @corners.size - 1)
 }
@@ -43,13 +81,18 @@ fn stays_outside(corners: [Corner], at: Size, next: Corner) -> Bool {
 // Cuts the side down to the states whose value is in a range. Returns none if it allows none.
 pub fn Side.clip_values(self, low: Coordinate, high: Coordinate) -> Side? {
   require low <= high
+  claim if result is some(clipped) { clipped.is_within(low, high, @first().rate, @last().rate) }
 
   if low > @last().value { return none }
 
   end = min(high, @last().value)
   var clipped = Side.new(@corner_at(low))
   clipped.corners.reserve(@corners.size + 2)
-  for corner in @corners {
+  for at, corner in @corners {
+    invariant clipped.is_within(low, end, @first().rate, @last().rate)
+    invariant clipped.last().value == low
+      or (at > 0 and clipped.last().value <= @corners[at - 1].value)
+
     if low < corner.value < end { clipped.include(corner) }
   }
 
@@ -60,6 +103,9 @@ pub fn Side.clip_values(self, low: Coordinate, high: Coordinate) -> Side? {
 // Cuts the side down to the states whose rate is in a range. Returns none if it allows none.
 pub fn Side.clip_rates(take self, low: Coordinate, high: Coordinate) -> Side? {
   require low <= high
+  claim if result is some(clipped) {
+    clipped.is_within((old self).first().value, (old self).last().value, low, high)
+  }
 
   if low <= @first().rate and @last().rate <= high { return self }
   (try @transposed().clip_values(-high, -low)).transposed()
@@ -68,6 +114,7 @@ pub fn Side.clip_rates(take self, low: Coordinate, high: Coordinate) -> Side? {
 // Where the side crosses a value, with the rate rounded outward.
 fn Side.corner_at(self, value: Coordinate) -> Corner {
   require value <= @last().value
+  claim result.value == value and @first().rate <= result.rate <= @last().rate
 
   var at: Size = 0
   while @corners[at].value < value { at += 1 }
@@ -79,28 +126,62 @@ fn Side.corner_at(self, value: Coordinate) -> Corner {
 }
 
 fn Side.transposed(self) -> Side {
-  Side { corners: @corners.reversed().map(corner => corner.transposed()) }
+  claim result.first() == @last().transposed() and result.last() == @first().transposed()
+
+  last = @corners.size - 1
+  corners = List.filled_by(@corners.size, at => @corners[last - at].transposed())
+  proof transposing_keeps_convex(@corners, corners)
+  Side { corners }
 }
 
 // Lets the rate be lower by up to `change`.
-pub fn Side.lower_rates(take self, change: Int) -> Side {
+pub fn Side.lower_rates(self, change: Int) -> Side {
+  require 0 <= change <= 2 * extent, @first().rate >= -extent
+  claim result.first().value == @first().value and result.last().value == @last().value
+
   Side { corners: @corners.map(corner => Corner { ..corner, rate: corner.rate - change }) }
 }
 
 // Moves each state on at its own rate. A side allows any higher rate, and those states would run
 // off without limit, so the caller says how high the rate can really be.
 pub fn Side.drift(self, ticks: Ticks, highest_rate: Coordinate) -> Side {
+  proved require -extent <= @first().value and @last().value <= extent
+  proved require is_short_drift(@first().rate, ticks)
+    and is_short_drift(max(highest_rate, @last().rate), ticks)
+  claim @first().rate <= result.first().rate
+    and result.last().rate <= max(highest_rate, @last().rate)
+
   var drifted = Side.new(drift_corner(@first(), ticks))
   drifted.corners.reserve(@corners.size + 2)
-  for corner in @corners[1..] { drifted.include(drift_corner(corner, ticks)) }
+  for at in 1..@corners.size {
+    invariant drifted.last().value == drifted_value(@corners[at - 1], ticks)
+    invariant @first().rate <= drifted.first().rate and drifted.last().rate <= @last().rate
+
+    proof drift_keeps_order(@first(), @corners[at], ticks)
+    proof drift_keeps_order(@corners[at - 1], @corners[at], ticks)
+    drifted.include(drift_corner(@corners[at], ticks))
+  }
 
   fastest = Corner { value: @last().value, rate: max(highest_rate, @last().rate) }
+  proof drift_keeps_order(@last(), fastest, ticks)
   drifted.include(drift_corner(fastest, ticks))
   drifted
 }
 
+// Whether a corner within the extent still fits the grid after this long at this rate.
+pub spec fn is_short_drift(rate: Int, ticks: Int) -> Bool {
+  -3 * extent * ticks_per_second <= rate * ticks <= 3 * extent * ticks_per_second
+}
+
+spec fn drifted_value(corner: Corner, ticks: Int) -> Int {
+  corner.value + (corner.rate * ticks).ceil_div(ticks_per_second)
+}
+
 // The value is rounded up, which is outward.
 fn drift_corner(corner: Corner, ticks: Ticks) -> Corner {
+  proved require -extent <= corner.value <= extent and is_short_drift(corner.rate, ticks)
+  claim result.value == drifted_value(corner, ticks) and result.rate == corner.rate
+
   distance = (i128(corner.rate) * ticks + (ticks_per_second - 1)).floor_div(ticks_per_second)
   Corner { ..corner, value: corner.value + Int(distance) }
 }
@@ -109,13 +190,21 @@ fn drift_corner(corner: Corner, ticks: Ticks) -> Corner {
 // until they meet, so the side only ever moves outward.
 pub fn Side.simplify(edit self, max_corners: Int) {
   require max_corners >= 1
+  claim @corners.size <= max_corners
+  claim @is_within_box_of(old self)
 
-  while @corners.size > max_corners { self = @without_edge(@cheapest_edge()) }
+  while @corners.size > max_corners {
+    invariant @is_within_box_of(old self)
+    decreases @corners.size
+
+    self = @without_edge(@cheapest_edge())
+  }
 }
 
 // The edge whose removal adds the least area. Any edge would be safe, so floats are good enough.
 fn Side.cheapest_edge(self) -> Size {
   require @corners.size >= 2
+  claim result + 1 < @corners.size
 
   var cheapest: Size = 0, least_area = F64.infinity()
   for at in 0..@corners.size - 1 {
@@ -129,12 +218,20 @@ fn Side.cheapest_edge(self) -> Size {
 
 fn Side.without_edge(self, at: Size) -> Side {
   require at + 1 < @corners.size
+  claim result.corners.size < @corners.size
+  claim result.is_within_box_of(self)
 
   apex = @apex(at)
   var simpler = Side.new(if at == 0 { apex } else { @first() })
   simpler.corners.reserve(@corners.size)
   for index in 1..@corners.size {
-    simpler.include(if at <= index <= at + 1 { apex } else { @corners[index] })
+    invariant simpler.is_within_box_of(self)
+    invariant simpler.last().value
+      == if at < index <= at + 2 { apex.value } else { @corners[index - 1].value }
+    invariant simpler.corners.size <= if index > at + 1 { index - 1 } else { index }
+
+    if index == at + 1 { continue }
+    simpler.include(if index == at { apex } else { @corners[index] })
   }
 
   simpler
@@ -143,18 +240,47 @@ fn Side.without_edge(self, at: Size) -> Side {
 // Where the neighbors of an edge would meet, rounded outward.
 fn Side.apex(self, at: Size) -> Corner {
   require at + 1 < @corners.size
+  claim @corners[at].value <= result.value <= @corners[at + 1].value
+  claim @corners[at].rate <= result.rate <= @corners[at + 1].rate
 
   (incoming, edge, outgoing) = @edges_around(at)
+  offset = apex_offset(incoming, edge, outgoing)
+  Corner { value: @corners[at].value + offset.run, rate: @corners[at].rate + offset.rise }
+}
+
+// The way from the start of an edge to its apex.
+fn apex_offset(incoming: Edge, edge: Edge, outgoing: Edge) -> Edge {
+  proved require are_turning(incoming, edge, outgoing)
+  claim 0 <= result.run <= edge.run and 0 <= result.rise <= edge.rise
+
   (part, whole) = (edge.cross(outgoing), incoming.cross(outgoing))
-  run = part.mul_div(incoming.run, whole, :ceiling) else panic("the apex is beside its edge")
-  rise = part.mul_div(incoming.rise, whole, :floor) else panic("the apex is beside its edge")
-  Corner { value: @corners[at].value + Int(run), rate: @corners[at].rate + Int(rise) }
+  proof apex_is_beside_edge(incoming, edge, outgoing)
+  run = scale(incoming.run, part, whole, :ceiling)
+  rise = scale(incoming.rise, part, whole, :floor)
+  proof rounded_quotient_fits(run, part * incoming.run, whole, edge.run)
+  proof rounded_quotient_fits(rise, part * incoming.rise, whole, edge.rise)
+  Edge { run: Int(run), rise: Int(rise) }
+}
+
+// Returns length * part / whole, whose product may be too large for an i128.
+fn scale(length: Int, part: i128, whole: i128, rounding: Round) -> i128 {
+  require length >= 0, part >= 0, whole > 0
+  proved require part * length <= whole * (8 * extent)
+  claim if rounding is :ceiling { (result - 1) * whole < part * length <= result * whole }
+  claim if rounding is :floor { result * whole <= part * length < (result + 1) * whole }
+
+  // With a fraction that's under 1, `mul_div` is known to have an answer.
+  (times, fraction) = (part / whole, part % whole)
+  prove times * length * whole + fraction * length == part * length
+  proof scaling_keeps_order(times * length, 8 * extent, whole)
+  times * length + (i128(length).mul_div(fraction, whole, rounding) else never)
 }
 
 // The edge that starts at a corner, with the ones before and after it. A side comes in level to its
 // first corner, and goes straight up from its last.
 fn Side.edges_around(self, at: Size) -> (Edge, Edge, Edge) {
   require at + 1 < @corners.size
+  claim are_turning(result.0, result.1, result.2)
 
   (start, end) = (@corners[at], @corners[at + 1])
   incoming = if at > 0 { @corners[at - 1].to(start) } else { Edge { run: 1, rise: 0 } }
