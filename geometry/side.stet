@@ -12,6 +12,7 @@
 part simplify, proofs/side, proofs/simplify
 
 import ./grid { Coordinate, Corner, Edge, Ticks, bend, extent, ticks_per_second, turns_left }
+import ./region { HalfPlane, Move, State, has_lower_state }
 
 pub type Side { pub readonly corners: List<Corner> } where corners.size > 0
   claim is_convex_chain(@corners)
@@ -29,6 +30,18 @@ spec fn is_convex_chain(corners: [Corner]) -> Bool {
 }
 
 spec fn rises(from: Corner, to: Corner) -> Bool { from.value < to.value and from.rate < to.rate }
+
+// Whether a state is on the side, above it or to its left.
+pub spec fn Side.allows(self, state: State) -> Bool {
+  every plane: HalfPlane {
+    if @is_behind(plane) { plane.has_state(state) }
+  }
+}
+
+// Whether all that the side allows is in this half-plane.
+spec fn Side.is_behind(self, plane: HalfPlane) -> Bool {
+  plane.is_outward() and plane.has_all(@corners)
+}
 
 // Whether all of the side's corners are in a box.
 pub spec fn Side.is_within(
@@ -61,11 +74,31 @@ fn Side.include(edit self, corner: Corner) {
   claim @first() == corner or @first() == (old self).first()
   claim @last() == corner or (@last() == (old self).last() and @last().value == corner.value)
   claim @corners.size <= old @corners.size + 1
+  claim every plane: HalfPlane {
+    if @is_behind(plane) { plane.has(corner) and (old self).is_behind(plane) }
+  }
 
-  if corner.value == @last().value and corner.rate >= @last().rate { return }
+  if corner.value == @last().value and corner.rate >= @last().rate {
+    proof is_covered_by_corner(corner, @last())
+    return
+  }
 
   var kept = @corners.size
-  while kept > 0 and not stays_outside(@corners, kept - 1, corner) { kept -= 1 }
+  while kept > 0 and not stays_outside(@corners, kept - 1, corner) {
+    invariant every plane: HalfPlane {
+      if plane.is_outward() and plane.has(corner) and plane.has_all(@corners[..kept]) {
+        plane.has_all(@corners)
+      }
+    }
+
+    kept -= 1
+    proof if @corners[kept].rate >= corner.rate {
+      is_covered_by_corner(@corners[kept], corner)
+    } else {
+      is_covered_by_chord(@corners[kept - 1], @corners[kept], corner)
+    }
+  }
+
   proof if kept > 0 { extends_convex(@corners[..kept], corner) }
   @corners.push(corner)
   @corners.remove_range(kept, @corners.size - 1)
@@ -82,21 +115,49 @@ fn stays_outside(corners: [Corner], at: Size, next: Corner) -> Bool {
 pub fn Side.clip_values(self, low: Coordinate, high: Coordinate) -> Side? {
   require low <= high
   claim if result is some(clipped) { clipped.is_within(low, high, @first().rate, @last().rate) }
+  claim every state: State {
+    if @allows(state) and low * state.scale <= state.value <= high * state.scale {
+      result is some(clipped) and clipped.allows(state)
+    }
+  }
 
-  if low > @last().value { return none }
+  proof limits_hold(self)
+  if low > @last().value {
+    prove every state: State {
+      if @allows(state) { state.value < low * state.scale }
+    } by {
+      scaling_keeps_order(@last().value, low, state.scale)
+    }
+
+    return none
+  }
 
   end = min(high, @last().value)
-  var clipped = Side.new(@corner_at(low))
+  (start, finish) = (@corner_at(low), @corner_at(end))
+  var clipped = Side.new(start)
   clipped.corners.reserve(@corners.size + 2)
   for at, corner in @corners {
     invariant clipped.is_within(low, end, @first().rate, @last().rate)
     invariant clipped.last().value == low
       or (at > 0 and clipped.last().value <= @corners[at - 1].value)
+    invariant every plane: HalfPlane {
+      if clipped.is_behind(plane) {
+        plane.has(start) and has_between(plane, @corners[..at], low, end)
+      }
+    }
 
     if low < corner.value < end { clipped.include(corner) }
   }
 
-  clipped.include(@corner_at(end))
+  clipped.include(finish)
+  prove every state: State {
+    if @allows(state) and low * state.scale <= state.value <= high * state.scale {
+      clipped.allows(state)
+    }
+  } by {
+    clipping_keeps(self, start, finish, clipped, state)
+  }
+
   clipped
 }
 
@@ -107,6 +168,12 @@ pub fn Side.clip_rates(take self, low: Coordinate, high: Coordinate) -> Side? {
     clipped.is_within((old self).first().value, (old self).last().value, low, high)
   }
 
+  claim every state: State {
+    if (old self).allows(state) and low * state.scale <= state.rate <= high * state.scale {
+      result is some(clipped) and clipped.allows(state)
+    }
+  }
+
   if low <= @first().rate and @last().rate <= high { return self }
   (try @transposed().clip_values(-high, -low)).transposed()
 }
@@ -115,31 +182,56 @@ pub fn Side.clip_rates(take self, low: Coordinate, high: Coordinate) -> Side? {
 fn Side.corner_at(self, value: Coordinate) -> Corner {
   require value <= @last().value
   claim result.value == value and @first().rate <= result.rate <= @last().rate
+  claim any edge: HalfPlane { is_edge_for(self, edge, result) }
 
   var at: Size = 0
   while @corners[at].value < value { at += 1 }
-  if at == 0 { return Corner { value, rate: @first().rate } }
+  if at == 0 {
+    corner = Corner { value, rate: @first().rate }
+    proof is_on_floor(self, corner)
+    return corner
+  }
 
   (before, after) = (@corners[at - 1], @corners[at])
   rise = i128(value - before.value) * (after.rate - before.rate) / (after.value - before.value)
-  Corner { value, rate: before.rate + Int(rise) }
+  corner = Corner { value, rate: before.rate + Int(rise) }
+  proof is_outside_edge(self, at, corner)
+  corner
 }
 
 fn Side.transposed(self) -> Side {
   claim result.first() == @last().transposed() and result.last() == @first().transposed()
+  claim every state: State {
+    if @allows(state) { result.allows(state.transposed()) }
+  }
 
   last = @corners.size - 1
   corners = List.filled_by(@corners.size, at => @corners[last - at].transposed())
   proof transposing_keeps_convex(@corners, corners)
-  Side { corners }
+  transposed = Side { corners }
+  prove every state: State {
+    if @allows(state) { transposed.allows(state.transposed()) }
+  } by {
+    transposing_keeps(self, transposed, state)
+  }
+
+  transposed
 }
 
 // Lets the rate be lower by up to `change`.
 pub fn Side.lower_rates(self, change: Int) -> Side {
   require 0 <= change <= 2 * extent, @first().rate >= -extent
   claim result.first().value == @first().value and result.last().value == @last().value
+  claim every move: Move {
+    if @allows(move.from) and move.is_rate_change(change) { result.allows(move.to) }
+  }
 
-  Side { corners: @corners.map(corner => Corner { ..corner, rate: corner.rate - change }) }
+  lowered = Side {
+    corners: @corners.map(corner => Corner { ..corner, rate: corner.rate - change }),
+  }
+
+  proof lowering_keeps_all(self, lowered, change)
+  lowered
 }
 
 // Moves each state on at its own rate. A side allows any higher rate, and those states would run
@@ -150,12 +242,22 @@ pub fn Side.drift(self, ticks: Ticks, highest_rate: Coordinate) -> Side {
     and is_short_drift(max(highest_rate, @last().rate), ticks)
   claim @first().rate <= result.first().rate
     and result.last().rate <= max(highest_rate, @last().rate)
+  claim every move: Move {
+    if @allows(move.from)
+        and move.from.rate <= highest_rate * move.from.scale
+        and move.is_drift(ticks) {
+      result.allows(move.to)
+    }
+  }
 
   var drifted = Side.new(drift_corner(@first(), ticks))
   drifted.corners.reserve(@corners.size + 2)
   for at in 1..@corners.size {
     invariant drifted.last().value == drifted_value(@corners[at - 1], ticks)
     invariant @first().rate <= drifted.first().rate and drifted.last().rate <= @last().rate
+    invariant every plane: HalfPlane {
+      if drifted.is_behind(plane) { before_drift(plane, ticks).has_all(@corners[..at]) }
+    }
 
     proof drift_keeps_order(@first(), @corners[at], ticks)
     proof drift_keeps_order(@corners[at - 1], @corners[at], ticks)
@@ -165,6 +267,17 @@ pub fn Side.drift(self, ticks: Ticks, highest_rate: Coordinate) -> Side {
   fastest = Corner { value: @last().value, rate: max(highest_rate, @last().rate) }
   proof drift_keeps_order(@last(), fastest, ticks)
   drifted.include(drift_corner(fastest, ticks))
+  prove every move: Move {
+    if @allows(move.from)
+        and move.from.rate <= highest_rate * move.from.scale
+        and move.is_drift(ticks) {
+      drifted.allows(move.to)
+    }
+  } by {
+    scaling_keeps_order(highest_rate, fastest.rate, move.from.scale)
+    drifting_keeps(self, drifted, fastest, ticks, move)
+  }
+
   drifted
 }
 
@@ -181,7 +294,12 @@ spec fn drifted_value(corner: Corner, ticks: Int) -> Int {
 fn drift_corner(corner: Corner, ticks: Ticks) -> Corner {
   proved require -extent <= corner.value <= extent and is_short_drift(corner.rate, ticks)
   claim result.value == drifted_value(corner, ticks) and result.rate == corner.rate
+  claim every plane: HalfPlane {
+    if plane.is_outward() and plane.has(result) { before_drift(plane, ticks).has(corner) }
+  }
 
   distance = (i128(corner.rate) * ticks + (ticks_per_second - 1)).floor_div(ticks_per_second)
-  Corner { ..corner, value: corner.value + Int(distance) }
+  drifted = Corner { ..corner, value: corner.value + Int(distance) }
+  proof rounding_drift_is_outward(corner, drifted, ticks)
+  drifted
 }

@@ -19,7 +19,7 @@ fn Sample.points(self) -> List<(Int, Int)> {
 
 fn Sample.side(self) -> Side { side_of(@points()) }
 
-fn Side.allows(self, value: Int, rate: Int) -> Bool {
+fn Side.has_point(self, value: Int, rate: Int) -> Bool {
   value <= @last().value and rate >= @first().rate and every i in 1..@corners.size {
     not turns_left(@corners[i], @corners[i - 1], Corner { value, rate })
   }
@@ -45,7 +45,7 @@ test "a corner with a higher value and a lower rate replaces the others" {
 test "a side is the convex hull of the corners that it was given" (sample: Sample) {
   side = sample.side()
   expect side.is_convex()
-  expect sample.points().all(((value, rate)) => side.allows(value, rate))
+  expect sample.points().all(((value, rate)) => side.has_point(value, rate))
   expect side.points().all(point => sample.points().has(point))
 }
 
@@ -82,13 +82,21 @@ test "clipping keeps each state in the range, and adds under a step" (
   for value in -13..=13 {
     for rate in -13..=13 {
       if low <= value <= high {
-        is_kept = by_value is some(clipped) and clipped.allows(value, rate)
-        expect if is_kept { side.allows(value, rate + 1) } else { not side.allows(value, rate) }
+        is_kept = by_value is some(clipped) and clipped.has_point(value, rate)
+        expect if is_kept {
+          side.has_point(value, rate + 1)
+        } else {
+          not side.has_point(value, rate)
+        }
       }
 
       if low <= rate <= high {
-        is_kept = by_rate is some(clipped) and clipped.allows(value, rate)
-        expect if is_kept { side.allows(value - 1, rate) } else { not side.allows(value, rate) }
+        is_kept = by_rate is some(clipped) and clipped.has_point(value, rate)
+        expect if is_kept {
+          side.has_point(value - 1, rate)
+        } else {
+          not side.has_point(value, rate)
+        }
       }
     }
   }
@@ -123,7 +131,8 @@ test "simplifying works on the largest corners" {
   far = 4 * grid.extent
   side = side_of([(-far, -far), (far / 2, -far / 2 - 7), (far / 2 + 9, -far / 2), (far, far)])
   simpler = side.simplified(each(1..4))
-  expect simpler.is_convex() and side.points().all(((value, rate)) => simpler.allows(value, rate))
+  expect simpler.is_convex()
+    and side.points().all(((value, rate)) => simpler.has_point(value, rate))
 }
 
 test "simplifying excludes nothing, and leaves the limits alone" (sample: Sample) {
@@ -131,7 +140,7 @@ test "simplifying excludes nothing, and leaves the limits alone" (sample: Sample
   for max_corners in 1..=side.corners.size {
     simpler = side.simplified(max_corners)
     expect simpler.is_convex() and simpler.corners.size <= max_corners
-    expect side.points().all(((value, rate)) => simpler.allows(value, rate))
+    expect side.points().all(((value, rate)) => simpler.has_point(value, rate))
     expect simpler.first().rate == side.first().rate and simpler.last().value == side.last().value
   }
 }

@@ -70,3 +70,328 @@ proof fn transposing_keeps_convex(corners: [Corner], transposed: [Corner]) {
     transposing_keeps_bend(corners[last - k], corners[last - j], corners[last - i])
   }
 }
+
+proof fn is_covered_by_corner(inner: Corner, outer: Corner) {
+  require inner.value <= outer.value, inner.rate >= outer.rate
+  claim every plane: HalfPlane {
+    if plane.is_outward() and plane.has(outer) { plane.has(inner) }
+  } by {
+    unfold plane.has(outer)
+    unfold plane.has(inner)
+    mul_monotonic(inner.value, outer.value, plane.value_weight)
+    mul_monotonic(outer.rate, inner.rate, -plane.rate_weight)
+  }
+}
+
+proof fn is_covered_by_chord(a: Corner, b: Corner, c: Corner) {
+  require a.value < b.value <= c.value, bend(a, b, c) <= 0
+  claim every plane: HalfPlane {
+    if plane.is_outward() and plane.has(a) and plane.has(c) { plane.has(b) }
+  } by {
+    unfold plane.has(a)
+    unfold plane.has(b)
+    unfold plane.has(c)
+    unfold bend(a, b, c)
+    prove (c.value - a.value) * excess(plane, b)
+      == (c.value - b.value) * excess(plane, a)
+        + (b.value - a.value) * excess(plane, c)
+        - plane.rate_weight * bend(a, b, c)
+    mul_nonnegative(c.value - b.value, -excess(plane, a))
+    mul_nonnegative(b.value - a.value, -excess(plane, c))
+    mul_nonnegative(-plane.rate_weight, -bend(a, b, c))
+    scaling_keeps_order(excess(plane, b), 0, c.value - a.value)
+  }
+}
+
+// Positive if a corner is outside the half-plane.
+spec fn excess(plane: HalfPlane, corner: Corner) -> Int {
+  plane.weigh(corner.value, corner.rate) - plane.limit
+}
+
+// No state that a side allows has a higher value than its last corner, or a lower rate than its
+// first.
+pub proof fn limits_hold(side: Side) {
+  claim every state: State {
+    if side.allows(state) {
+      state.value <= side.last().value * state.scale
+        and state.rate >= side.first().rate * state.scale
+    }
+  } by {
+    wall = HalfPlane { value_weight: 1, rate_weight: 0, limit: side.last().value }
+    prove side.is_behind(wall) and side.is_behind(floor_of(side))
+    prove wall.has_state(state) and floor_of(side).has_state(state)
+  }
+}
+
+spec fn floor_of(side: Side) -> HalfPlane {
+  HalfPlane { value_weight: 0, rate_weight: -1, limit: -side.first().rate }
+}
+
+// Whether the side is behind an edge that isn't upright, and the corner is on that edge or beyond
+// it.
+spec fn is_edge_for(side: Side, edge: HalfPlane, corner: Corner) -> Bool {
+  side.is_behind(edge) and edge.rate_weight < 0 and excess(edge, corner) >= 0
+}
+
+proof fn is_on_floor(side: Side, corner: Corner) {
+  require corner.rate == side.first().rate
+  claim any edge: HalfPlane { is_edge_for(side, edge, corner) }
+
+  prove is_edge_for(side, floor_of(side), corner)
+}
+
+proof fn is_outside_edge(side: Side, at: Int, corner: Corner) {
+  require 0 < at < side.corners.size
+  require bend(side.corners[at - 1], side.corners[at], corner) <= 0
+  claim any edge: HalfPlane { is_edge_for(side, edge, corner) }
+
+  (a, b) = (side.corners[at - 1], side.corners[at])
+  prove every other in side.corners { left_of(a, b).has(other) } by {
+    prove bend(a, b, other) >= 0 by { bend_rotates(a, b, other) }
+    left_of_is_by_bend(a, b, other)
+  }
+
+  left_of_is_by_bend(a, b, corner)
+  prove is_edge_for(side, left_of(a, b), corner)
+}
+
+proof fn bend_rotates(a: Corner, b: Corner, c: Corner) {
+  claim bend(a, b, c) == bend(c, a, b) and bend(a, b, a) == 0 and bend(a, b, b) == 0
+}
+
+// All that's to the left of the line from a to b.
+spec fn left_of(a: Corner, b: Corner) -> HalfPlane {
+  (run, rise) = (b.value - a.value, b.rate - a.rate)
+  HalfPlane { value_weight: rise, rate_weight: -run, limit: rise * a.value - run * a.rate }
+}
+
+proof fn left_of_is_by_bend(a: Corner, b: Corner, c: Corner) {
+  claim excess(left_of(a, b), c) == -bend(a, b, c)
+  claim left_of(a, b).has(c) == (bend(a, b, c) >= 0)
+}
+
+spec fn has_between(plane: HalfPlane, corners: [Corner], low: Int, high: Int) -> Bool {
+  every corner in corners {
+    if low < corner.value < high { plane.has(corner) }
+  }
+}
+
+// A half-plane that has the clipped side, but not the state, must lack a corner that was cut off.
+// The line from the state to that corner passes over one of the two new corners, so it can't be
+// outside all the way.
+proof fn clipping_keeps(side: Side, start: Corner, finish: Corner, clipped: Side, state: State) {
+  require side.allows(state), start.value * state.scale <= state.value <= finish.value * state.scale
+  require any edge: HalfPlane { is_edge_for(side, edge, start) }
+  require any edge: HalfPlane { is_edge_for(side, edge, finish) }
+  require every plane: HalfPlane {
+    if clipped.is_behind(plane) {
+      plane.has(start)
+        and plane.has(finish)
+        and has_between(plane, side.corners, start.value, finish.value)
+    }
+  }
+
+  claim clipped.allows(state)
+
+  prove every plane: HalfPlane {
+    if clipped.is_behind(plane) { plane.has_state(state) }
+  } by {
+    prove every corner in side.corners { plane.has(corner) or plane.has_state(state) } by {
+      if corner.value <= start.value { one_end_is_inside(side, plane, state, start, corner) }
+      if corner.value >= finish.value { one_end_is_inside(side, plane, state, finish, corner) }
+    }
+
+    prove side.is_behind(plane) or plane.has_state(state)
+  }
+}
+
+spec fn straddles(state: State, corner: Corner, value: Int) -> Bool {
+  (state.value <= value * state.scale and value <= corner.value)
+    or (corner.value <= value and value * state.scale <= state.value)
+}
+
+proof fn one_end_is_inside(
+  side: Side,
+  plane: HalfPlane,
+  state: State,
+  cut: Corner,
+  corner: Corner,
+) {
+  require side.allows(state), side.corners.has(corner), straddles(state, corner, cut.value)
+  require plane.is_outward(), plane.has(cut), any edge: HalfPlane { is_edge_for(side, edge, cut) }
+  claim plane.has(corner) or plane.has_state(state)
+
+  prove every edge: HalfPlane {
+    if is_edge_for(side, edge, cut) { plane.has(corner) or plane.has_state(state) }
+  } by {
+    prove edge.has(corner) and edge.has_state(state)
+    one_end_is_inside_past(edge, plane, state, cut, corner)
+  }
+}
+
+proof fn one_end_is_inside_past(
+  edge: HalfPlane,
+  plane: HalfPlane,
+  state: State,
+  cut: Corner,
+  corner: Corner,
+) {
+  require edge.has(corner), edge.has_state(state), edge.rate_weight < 0, excess(edge, cut) >= 0
+  require plane.is_outward(), plane.has(cut), straddles(state, corner, cut.value)
+  claim plane.has(corner) or plane.has_state(state)
+
+  unfold edge.has(corner)
+  unfold edge.has_state(state)
+  unfold plane.has(cut)
+  unfold plane.has(corner)
+  unfold plane.has_state(state)
+
+  // The slope of `plane` relative to `edge` decides which end it is.
+  tilt = edge.value_weight * plane.rate_weight - plane.value_weight * edge.rate_weight
+  (x, v, s) = (state.value, state.rate, state.scale)
+  if tilt * (corner.value - cut.value) <= 0 {
+    is_inside_by_tilt(edge, plane, corner.value - cut.value, corner.rate - cut.rate)
+  } else {
+    prove tilt * (x - cut.value * s) <= 0
+    mul_nonnegative(excess(edge, cut), s)
+    mul_nonnegative(-excess(plane, cut), s)
+    is_inside_by_tilt(edge, plane, x - cut.value * s, v - cut.rate * s)
+  }
+}
+
+proof fn is_inside_by_tilt(edge: HalfPlane, plane: HalfPlane, run: Int, rise: Int) {
+  spec tilt = edge.value_weight * plane.rate_weight - plane.value_weight * edge.rate_weight
+
+  require edge.rate_weight < 0, plane.rate_weight <= 0, edge.weigh(run, rise) <= 0, tilt * run <= 0
+
+  claim plane.weigh(run, rise) <= 0
+
+  prove plane.weigh(run, rise) * -edge.rate_weight
+    == tilt * run - plane.rate_weight * edge.weigh(run, rise)
+  mul_nonnegative(-plane.rate_weight, -edge.weigh(run, rise))
+  scaling_keeps_order(plane.weigh(run, rise), 0, -edge.rate_weight)
+}
+
+proof fn transposing_keeps(side: Side, transposed: Side, state: State) {
+  require side.allows(state), is_transposed(side.corners, transposed.corners)
+  claim transposed.allows(state.transposed())
+
+  prove every plane: HalfPlane {
+    if transposed.is_behind(plane) { plane.has_state(state.transposed()) }
+  } by {
+    back = HalfPlane { ..plane, value_weight: -plane.rate_weight, rate_weight: -plane.value_weight }
+    prove every i, corner in side.corners { back.has(corner) } by {
+      prove plane.has(transposed.corners[side.corners.size - 1 - i])
+      prove plane.has(corner.transposed())
+    }
+
+    prove side.is_behind(back)
+    prove back.has_state(state)
+  }
+}
+
+spec fn is_lowered(corners: [Corner], lowered: [Corner], change: Int) -> Bool {
+  lowered.size == corners.size and every i in 0..corners.size {
+    lowered[i].value == corners[i].value and lowered[i].rate == corners[i].rate - change
+  }
+}
+
+proof fn lowering_keeps_all(side: Side, lowered: Side, change: Int) {
+  require is_lowered(side.corners, lowered.corners, change)
+  claim every move: Move {
+    if side.allows(move.from) and move.is_rate_change(change) { lowered.allows(move.to) }
+  } by {
+    lowering_keeps(side, lowered, change, move)
+  }
+}
+
+proof fn lowering_keeps(side: Side, lowered: Side, change: Int, move: Move) {
+  require side.allows(move.from),
+    move.is_rate_change(change),
+    is_lowered(side.corners, lowered.corners, change)
+  claim lowered.allows(move.to)
+
+  prove every plane: HalfPlane {
+    if lowered.is_behind(plane) { plane.has_state(move.to) }
+  } by {
+    back = HalfPlane { ..plane, limit: plane.limit + plane.rate_weight * change }
+    prove every i, corner in side.corners { back.has(corner) } by {
+      prove plane.has(lowered.corners[i])
+      unfold plane.has(lowered.corners[i])
+      unfold back.has(corner)
+      multiply_both_sides(lowered.corners[i].rate, corner.rate - change, plane.rate_weight)
+    }
+
+    prove side.is_behind(back)
+    prove back.has_state(move.from)
+    unfold back.has_state(move.from)
+    unfold plane.has_state(move.to)
+    mul_monotonic(move.from.rate - change * move.from.scale, move.to.rate, -plane.rate_weight)
+  }
+}
+
+// The states that drift into a half-plane.
+spec fn before_drift(plane: HalfPlane, ticks: Int) -> HalfPlane {
+  HalfPlane {
+    value_weight: plane.value_weight * ticks_per_second,
+    rate_weight: plane.rate_weight * ticks_per_second + plane.value_weight * ticks,
+    limit: plane.limit * ticks_per_second,
+  }
+}
+
+proof fn rounding_drift_is_outward(corner: Corner, drifted: Corner, ticks: Int) {
+  require drifted.rate == corner.rate,
+    (drifted.value - corner.value) * ticks_per_second >= corner.rate * ticks
+  claim every plane: HalfPlane {
+    if plane.is_outward() and plane.has(drifted) { before_drift(plane, ticks).has(corner) }
+  } by {
+    unfold plane.has(drifted)
+    unfold before_drift(plane, ticks).has(corner)
+    mul_monotonic(
+      corner.rate * ticks,
+      (drifted.value - corner.value) * ticks_per_second,
+      plane.value_weight,
+    )
+  }
+}
+
+// Before the drift, a half-plane either faces outward, or shuts out only high values and high
+// rates.
+proof fn drifting_keeps(side: Side, drifted: Side, fastest: Corner, ticks: Int, move: Move) {
+  require side.allows(move.from), move.is_drift(ticks)
+  require fastest.value == side.last().value, move.from.rate <= fastest.rate * move.from.scale
+  require every plane: HalfPlane {
+    if drifted.is_behind(plane) {
+      before_drift(plane, ticks).has_all(side.corners) and before_drift(plane, ticks).has(fastest)
+    }
+  }
+
+  claim drifted.allows(move.to)
+
+  limits_hold(side)
+  prove every plane: HalfPlane {
+    if drifted.is_behind(plane) { plane.has_state(move.to) }
+  } by {
+    back = before_drift(plane, ticks)
+    if back.rate_weight <= 0 {
+      prove side.is_behind(back)
+    } else {
+      has_lower_state(back, fastest, move.from)
+    }
+
+    drifts_into(plane, ticks, move)
+  }
+}
+
+proof fn drifts_into(plane: HalfPlane, ticks: Int, move: Move) {
+  require before_drift(plane, ticks).has_state(move.from), move.is_drift(ticks)
+  claim plane.has_state(move.to)
+
+  unfold before_drift(plane, ticks).has_state(move.from)
+  unfold plane.has_state(move.to)
+  multiply_both_sides(
+    (move.to.value - move.from.value) * ticks_per_second,
+    move.from.rate * ticks,
+    plane.value_weight,
+  )
+}

@@ -1,0 +1,70 @@
+// The words in which the claims say that a state is inside a shape. None of this is compiled.
+
+import ./grid { Corner, ticks_per_second }
+
+// An exact value and rate, which can lie between the grid's points: each is a number of steps,
+// multiplied by `scale`.
+pub spec data State { value: Int, rate: Int, scale: Int } where scale > 0
+
+pub spec fn State.mirrored(self) -> State { State { ..self, value: -@value, rate: -@rate } }
+
+internal spec fn State.transposed(self) -> State { State { ..self, value: -@rate, rate: -@value } }
+
+pub spec data Move { from: State, to: State }
+
+// Whether the rate moves by at most `change` steps, while the value stays put.
+internal spec fn Move.is_rate_change(self, change: Int) -> Bool {
+  @to.scale == @from.scale
+    and @to.value == @from.value
+    and -change * @from.scale <= @to.rate - @from.rate <= change * @from.scale
+}
+
+// Whether the value moves at a steady rate for this long.
+internal spec fn Move.is_drift(self, ticks: Int) -> Bool {
+  @to.scale == @from.scale
+    and @to.rate == @from.rate
+    and (@to.value - @from.value) * ticks_per_second == @from.rate * ticks
+}
+
+// All that's on one side of a straight line, or on the line.
+pub spec data HalfPlane { value_weight: Int, rate_weight: Int, limit: Int }
+
+pub spec fn HalfPlane.weigh(self, value: Int, rate: Int) -> Int {
+  @value_weight * value + @rate_weight * rate
+}
+
+pub spec fn HalfPlane.has(self, corner: Corner) -> Bool {
+  opaque
+  @weigh(corner.value, corner.rate) <= @limit
+}
+
+pub spec fn HalfPlane.has_all(self, corners: [Corner]) -> Bool {
+  every corner in corners { @has(corner) }
+}
+
+pub spec fn HalfPlane.has_state(self, state: State) -> Bool {
+  opaque
+  @weigh(state.value, state.rate) <= @limit * state.scale
+}
+
+// Whether it only shuts out high values and low rates, as a side does.
+internal spec fn HalfPlane.is_outward(self) -> Bool { @value_weight >= 0 and @rate_weight <= 0 }
+
+// Whether a state is in the convex polygon with these corners: no line separates it from them.
+pub spec fn encloses(corners: [Corner], state: State) -> Bool {
+  every plane: HalfPlane {
+    if plane.has_all(corners) { plane.has_state(state) }
+  }
+}
+
+internal proof fn has_lower_state(plane: HalfPlane, corner: Corner, state: State) {
+  require plane.value_weight >= 0, plane.rate_weight >= 0, plane.has(corner)
+  require state.value <= corner.value * state.scale, state.rate <= corner.rate * state.scale
+  claim plane.has_state(state)
+
+  unfold plane.has(corner)
+  unfold plane.has_state(state)
+  mul_monotonic(state.value, corner.value * state.scale, plane.value_weight)
+  mul_monotonic(state.rate, corner.rate * state.scale, plane.rate_weight)
+  mul_monotonic(plane.weigh(corner.value, corner.rate), plane.limit, state.scale)
+}
