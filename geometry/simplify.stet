@@ -8,9 +8,13 @@ pub fn Side.simplify(edit self, max_corners: Int) {
   require max_corners >= 1
   claim @corners.size <= max_corners
   claim @is_within_box_of(old self)
+  claim every state: State {
+    if (old self).allows(state) { @allows(state) }
+  }
 
   while @corners.size > max_corners {
     invariant @is_within_box_of(old self)
+    invariant @covers(old self)
     decreases @corners.size
 
     self = @without_edge(@cheapest_edge())
@@ -35,7 +39,7 @@ fn Side.cheapest_edge(self) -> Size {
 fn Side.without_edge(self, at: Size) -> Side {
   require at + 1 < @corners.size
   claim result.corners.size < @corners.size
-  claim result.is_within_box_of(self)
+  claim result.is_within_box_of(self) and result.covers(self)
 
   apex = @apex(at)
   var simpler = Side.new(if at == 0 { apex } else { @first() })
@@ -45,6 +49,11 @@ fn Side.without_edge(self, at: Size) -> Side {
     invariant simpler.last().value
       == if at < index <= at + 2 { apex.value } else { @corners[index - 1].value }
     invariant simpler.corners.size <= if index > at + 1 { index - 1 } else { index }
+    invariant every plane: HalfPlane {
+      if simpler.is_behind(plane) {
+        has_all_but_edge(plane, @corners[..index], at) and (index <= at or plane.has(apex))
+      }
+    }
 
     if index == at + 1 { continue }
     simpler.include(if index == at { apex } else { @corners[index] })
@@ -58,16 +67,24 @@ fn Side.apex(self, at: Size) -> Corner {
   require at + 1 < @corners.size
   claim @corners[at].value <= result.value <= @corners[at + 1].value
   claim @corners[at].rate <= result.rate <= @corners[at + 1].rate
+  claim every plane: HalfPlane {
+    if plane.is_outward() and plane.has(result) and has_all_but_edge(plane, @corners, at) {
+      plane.has_all(@corners)
+    }
+  }
 
   (incoming, edge, outgoing) = @edges_around(at)
   offset = apex_offset(incoming, edge, outgoing)
-  Corner { value: @corners[at].value + offset.run, rate: @corners[at].rate + offset.rise }
+  apex = Corner { value: @corners[at].value + offset.run, rate: @corners[at].rate + offset.rise }
+  proof apex_covers_edge(@corners, at, apex, incoming, edge, outgoing)
+  apex
 }
 
 // The way from the start of an edge to its apex.
 fn apex_offset(incoming: Edge, edge: Edge, outgoing: Edge) -> Edge {
   proved require are_turning(incoming, edge, outgoing)
   claim 0 <= result.run <= edge.run and 0 <= result.rise <= edge.rise
+  claim is_past_apex(result, incoming, edge, outgoing)
 
   (part, whole) = (edge.cross(outgoing), incoming.cross(outgoing))
   proof apex_is_beside_edge(incoming, edge, outgoing)

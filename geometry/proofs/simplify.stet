@@ -38,3 +38,92 @@ proof fn rounded_quotient_fits(quotient: Int, dividend: Int, divisor: Int, most:
   require (quotient - 1) * divisor < dividend < (quotient + 1) * divisor
   claim 0 <= quotient <= most
 }
+
+// Whether this side allows all that another one does.
+spec fn Side.covers(self, other: Side) -> Bool {
+  every plane: HalfPlane {
+    if @is_behind(plane) { other.is_behind(plane) }
+  }
+}
+
+spec fn has_all_but_edge(plane: HalfPlane, corners: [Corner], at: Int) -> Bool {
+  every i, corner in corners { at <= i <= at + 1 or plane.has(corner) }
+}
+
+// Whether an offset from the edge's start leads to its exact apex, or outward from there.
+spec fn is_past_apex(offset: Edge, incoming: Edge, edge: Edge, outgoing: Edge) -> Bool {
+  (part, whole) = (edge.cross(outgoing), incoming.cross(outgoing))
+  offset.run * whole >= part * incoming.run and offset.rise * whole <= part * incoming.rise
+}
+
+// How much nearer an edge leads to leaving a half-plane.
+spec fn gain(plane: HalfPlane, edge: Edge) -> Int { plane.weigh(edge.run, edge.rise) }
+
+// Each end of the edge is no nearer to leaving a half-plane than either its neighbor or the apex
+// is.
+proof fn apex_gains(plane: HalfPlane, offset: Edge, incoming: Edge, edge: Edge, outgoing: Edge) {
+  require plane.is_outward(),
+    are_turning(incoming, edge, outgoing),
+    is_past_apex(offset, incoming, edge, outgoing)
+  claim gain(plane, incoming) < 0 or gain(plane, offset) >= 0
+  claim gain(plane, outgoing) > 0 or gain(plane, offset) >= gain(plane, edge)
+
+  (part, rest, whole) = (edge.cross(outgoing), incoming.cross(edge), incoming.cross(outgoing))
+  prove whole > 0 by { apex_is_beside_edge(incoming, edge, outgoing) }
+  prove gain(plane, offset) * whole >= part * gain(plane, incoming) by {
+    mul_monotonic(part * incoming.run, offset.run * whole, plane.value_weight)
+    mul_monotonic(offset.rise * whole, part * incoming.rise, -plane.rate_weight)
+  }
+
+  prove gain(plane, edge) * whole == part * gain(plane, incoming) + rest * gain(plane, outgoing)
+  scaling_keeps_order(gain(plane, incoming), 0, part)
+  scaling_keeps_order(gain(plane, outgoing), 0, rest)
+  scaling_keeps_order(gain(plane, offset), 0, whole)
+  scaling_keeps_order(gain(plane, offset), gain(plane, edge), whole)
+}
+
+proof fn gain_is_difference(plane: HalfPlane, from: Corner, to: Corner) {
+  claim gain(plane, from.to(to)) == excess(plane, to) - excess(plane, from)
+  claim plane.has(from) == (excess(plane, from) <= 0) and plane.has(to) == (excess(plane, to) <= 0)
+}
+
+proof fn apex_covers_edge(
+  corners: [Corner],
+  at: Int,
+  apex: Corner,
+  incoming: Edge,
+  edge: Edge,
+  outgoing: Edge,
+) {
+  require 0 <= at, at + 1 < corners.size, edge == corners[at].to(corners[at + 1])
+  require if at > 0 {
+    incoming == corners[at - 1].to(corners[at])
+  } else {
+    incoming == Edge { run: 1, rise: 0 }
+  }
+
+  require if at + 2 < corners.size {
+    outgoing == corners[at + 1].to(corners[at + 2])
+  } else {
+    outgoing == Edge { run: 0, rise: 1 }
+  }
+
+  require are_turning(incoming, edge, outgoing),
+    is_past_apex(corners[at].to(apex), incoming, edge, outgoing)
+  claim every plane: HalfPlane {
+    if plane.is_outward() and plane.has(apex) and has_all_but_edge(plane, corners, at) {
+      plane.has_all(corners)
+    }
+  } by {
+    apex_gains(plane, corners[at].to(apex), incoming, edge, outgoing)
+    gain_is_difference(plane, corners[at], apex)
+    gain_is_difference(plane, corners[at], corners[at + 1])
+    prove plane.has(corners[at]) by {
+      if at > 0 { gain_is_difference(plane, corners[at - 1], corners[at]) }
+    }
+
+    prove plane.has(corners[at + 1]) by {
+      if at + 2 < corners.size { gain_is_difference(plane, corners[at + 1], corners[at + 2]) }
+    }
+  }
+}
