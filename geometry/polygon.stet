@@ -4,7 +4,11 @@
 // that runs from its lowest corner, which has both the lowest value and the lowest rate, to its
 // highest. The two sides between those obey the same rules if one of them is mirrored.
 
+part proofs/polygon
+
 import ./grid { Coordinate, Corner, Ticks, extent, largest, ticks_per_second }
+import ./motion { Motion, can_become, is_in_range, obeys_over }
+import ./region { HalfPlane, Move, State, encloses, has_lower_state }
 import ./side { Side }
 
 // In units per second, per second. That's also steps of the rate per tick.
@@ -18,6 +22,10 @@ pub type CornerLimit = Int where it >= 4
 // `ahead` limits how high the value can be for each rate. `behind` limits how low, and is mirrored.
 pub type Polygon { ahead: Side, behind: Side }
 
+pub spec fn Polygon.holds(self, state: State) -> Bool {
+  @ahead.allows(state) and @behind.allows(state.mirrored())
+}
+
 // Whether the corners' values and rates are no further than this from 0.
 pub spec fn Polygon.is_within(self, values: Int, rates: Int) -> Bool {
   @ahead.is_within(-values, values, -rates, rates)
@@ -27,27 +35,66 @@ pub spec fn Polygon.is_within(self, values: Int, rates: Int) -> Bool {
 // Holds every value and rate that there can be.
 pub fn Polygon.everything() -> Polygon {
   claim result.is_within(extent, extent)
+  claim every state: State {
+    if is_in_range(state) { result.holds(state) }
+  }
 
   widest = Side.new(Corner { value: extent, rate: -extent })
+  proof allows_all_in_range(widest)
   Polygon { ahead: widest, behind: widest }
 }
 
 pub fn Polygon.highest(self) -> Corner {
+  claim every state: State {
+    if @holds(state) { state.is_at_most(result) }
+  }
+
+  proof {
+    side.limits_hold(@ahead)
+    side.limits_hold(@behind)
+  }
+
   Corner { value: @ahead.last().value, rate: -@behind.first().rate }
 }
 
 // The highest corner of the mirror image, so that code about one extreme can serve for both.
 pub fn Polygon.mirrored_lowest(self) -> Corner {
+  claim every state: State {
+    if @holds(state) { state.mirrored().is_at_most(result) }
+  }
+
+  proof {
+    side.limits_hold(@ahead)
+    side.limits_hold(@behind)
+  }
+
   Corner { value: @behind.last().value, rate: -@ahead.first().rate }
 }
 
+// This counts a corner twice if it's both the end of a side and the lowest or highest.
+pub spec fn Polygon.corner_count(self) -> Int { @ahead.corners.size + @behind.corners.size + 2 }
+
 // The corners, counterclockwise from the lowest. There are fewer than three if it has no area.
 pub fn Polygon.corners(self) -> List<Corner> {
+  claim every state: State {
+    if @holds(state) { encloses(result, state) }
+  }
+
+  claim result.size <= @corner_count()
+
   behind = @behind.corners.map(corner => corner.mirrored())
   var corners = [@mirrored_lowest().mirrored()] + @ahead.corners + [@highest()] + behind
+  spec all = corners
+  prove lists_corners(all, self)
   corners.dedup()
   if corners.size > 1 and corners.last() == corners.first() { _ = corners.pop() }
+  prove every corner in all { corners.has(corner) }
+  proof corners_enclose(self, corners)
   corners
+}
+
+pub spec fn Polygon.values_are_within(self, low: Int, high: Int) -> Bool {
+  @highest().value <= high and @mirrored_lowest().value <= -low
 }
 
 // Keeps the states whose value is in a range. Returns none if there aren't any.
@@ -57,16 +104,33 @@ pub fn Polygon.clip_values(self, low: Coordinate, high: Coordinate) -> Polygon? 
     clipped.is_within(extent, extent)
   }
 
+  claim if result is some(clipped) { clipped.values_are_within(low, high) }
+  claim every state: State {
+    if @holds(state) and low * state.scale <= state.value <= high * state.scale {
+      result is some(clipped) and clipped.holds(state)
+    }
+  }
+
   Polygon { ahead: try @ahead.clip_values(low, high), behind: try @behind.clip_values(-high, -low) }
 }
 
-// Grows the polygon until it has at most this many corners. Its lowest and highest stay put.
+// Grows the polygon until it has at most this many corners. Its extremes stay put.
 pub fn Polygon.simplify(edit self, max_corners: CornerLimit) {
   claim if (old self).is_within(extent, extent) { @is_within(extent, extent) }
+  claim @corner_count() <= max_corners
+  claim @values_are_within(-(old self).mirrored_lowest().value, (old self).highest().value)
+  claim every state: State {
+    if (old self).holds(state) { @holds(state) }
+  }
 
   per_side = (max_corners - 2) / 2
   @ahead.simplify(per_side)
   @behind.simplify(per_side)
+}
+
+// Whether a motion obeys the limit on its acceleration, and is in the polygon at this tick.
+pub spec fn Polygon.follows(self, motion: Motion, tick: Int, acceleration: Int) -> Bool {
+  motion.obeys(acceleration) and motion.covers(tick) and @holds(motion.at(tick))
 }
 
 // Grows the polygon to hold every state that one of its own can reach in this time. Returns none if
@@ -74,22 +138,54 @@ pub fn Polygon.simplify(edit self, max_corners: CornerLimit) {
 //
 // The states that one can reach have a curved outline, which more strides follow more closely.
 pub fn Polygon.stretch(
-  take self,
+  self,
   ticks: Ticks,
   acceleration: Acceleration,
   strides: Strides = 1,
 ) -> Polygon? {
   proved require @is_within(extent, extent)
   claim if result is some(stretched) { stretched.is_within(extent, extent) }
+  claim every motion: Motion {
+    every start: Int {
+      if @follows(motion, start, acceleration) and motion.covers(start + ticks) {
+        result is some(stretched) and stretched.holds(motion.at(start + ticks))
+      }
+    }
+  }
 
   longest = ticks.ceil_div(strides)
-  var stretched = self, left = ticks
+  var stretched = copy self, left = ticks
   while left > 0 {
-    invariant stretched.is_within(extent, extent) and left <= ticks
+    invariant stretched.is_within(extent, extent) and 0 <= left <= ticks
+    invariant every motion: Motion {
+      every start: Int {
+        if @follows(motion, start, acceleration) and motion.covers(start + ticks) {
+          stretched.holds(motion.at(start + ticks - left))
+        }
+      }
+    }
+
     decreases left
 
     stride = min(longest, left)
-    stretched = try stretched.stride(stride, acceleration)
+    next = stretched.stride(stride, acceleration)
+    prove every motion: Motion {
+      every start: Int {
+        if @follows(motion, start, acceleration) and motion.covers(start + ticks) {
+          next is some(shape) and shape.holds(motion.at(start + ticks - left + stride))
+        }
+      }
+    } by {
+      obeys_over(motion, acceleration, start + ticks - left, stride)
+      move = Move {
+        from: motion.at(start + ticks - left),
+        to: motion.at(start + ticks - left + stride),
+      }
+
+      prove stretched.holds(move.from) and is_possible(move, stride, acceleration)
+    }
+
+    stretched = try next
     left -= stride
   }
 
@@ -103,15 +199,49 @@ fn Polygon.stride(self, ticks: Ticks, acceleration: Acceleration) -> Polygon? {
   require ticks > 0
   proved require @is_within(extent, extent)
   claim if result is some(stretched) { stretched.is_within(extent, extent) }
+  claim every move: Move {
+    if @holds(move.from) and is_possible(move, ticks, acceleration) {
+      result is some(stretched) and stretched.holds(move.to)
+    }
+  }
 
   // No two rates are further apart than twice the extent, and nor are two values. Using that keeps
   // the corners in range, however long the time is.
   change = Int(min((i128(acceleration) * ticks + 1) / 2, 2 * extent))
   top_speed = Int(min(i128(2 * extent) * ticks_per_second / ticks + 1, extent))
 
-  averaged = try @widen_rates(change, top_speed)
-  drifted = try averaged.drift(ticks, proof_only(top_speed)).clip_values(-extent, extent)
-  drifted.widen_rates(change, extent)
+  prove is_enough(change, top_speed, ticks, acceleration)
+
+  averaged = @widen_rates(change, top_speed)
+  prove every move: Move {
+    if @holds(move.from) and is_possible(move, ticks, acceleration) {
+      averaged is some(shape) and shape.holds(coasting(move, move.from, ticks))
+    }
+  } by {
+    splits_in_three(move, ticks, acceleration, change, top_speed)
+    rescaling_keeps(self, move.from, ticks)
+  }
+
+  drifted = (try averaged).drift(ticks, proof_only(top_speed)).clip_values(-extent, extent)
+  prove every move: Move {
+    if @holds(move.from) and is_possible(move, ticks, acceleration) {
+      drifted is some(shape) and shape.holds(coasting(move, move.to, ticks))
+    }
+  } by {
+    splits_in_three(move, ticks, acceleration, change, top_speed)
+  }
+
+  stretched = (try drifted).widen_rates(change, extent)
+  prove every move: Move {
+    if @holds(move.from) and is_possible(move, ticks, acceleration) {
+      stretched is some(shape) and shape.holds(move.to)
+    }
+  } by {
+    splits_in_three(move, ticks, acceleration, change, top_speed)
+    if stretched is some(shape) { rescaling_keeps(shape, move.to, ticks) }
+  }
+
+  stretched
 }
 
 // Lets the rate move by up to `change` either way, as long as it stays within `top_speed` of 0.
@@ -119,6 +249,15 @@ fn Polygon.widen_rates(self, change: Int, top_speed: Int) -> Polygon? {
   require 0 <= change <= 2 * extent, 0 <= top_speed <= extent
   proved require @is_within(extent, extent)
   claim if result is some(widened) { widened.is_within(extent, top_speed) }
+  claim every move: Move {
+    if @holds(move.from) and move.is_rate_change(change) and is_slower_than(move.to, top_speed) {
+      result is some(widened) and widened.holds(move.to)
+    }
+  }
+
+  prove every move: Move {
+    if move.is_rate_change(change) { move.mirrored().is_rate_change(change) }
+  }
 
   Polygon {
     ahead: try @ahead.lower_rates(change).clip_rates(-top_speed, top_speed),
@@ -131,6 +270,13 @@ fn Polygon.drift(self, ticks: Ticks, top_speed: ProofOnly<Int>) -> Polygon {
     and top_speed <= extent
     and side.is_short_drift(top_speed, ticks)
   claim result.is_within(4 * extent, extent)
+  claim every move: Move {
+    if @holds(move.from) and move.is_drift(ticks) { result.holds(move.to) }
+  }
+
+  prove every move: Move {
+    if move.is_drift(ticks) { move.mirrored().is_drift(ticks) }
+  }
 
   Polygon {
     ahead: @ahead.drift(ticks, @highest().rate),

@@ -8,9 +8,16 @@ pub spec data State { value: Int, rate: Int, scale: Int } where scale > 0
 
 pub spec fn State.mirrored(self) -> State { State { ..self, value: -@value, rate: -@rate } }
 
+// Whether neither the value nor the rate is above a corner's.
+pub spec fn State.is_at_most(self, corner: Corner) -> Bool {
+  @value <= corner.value * @scale and @rate <= corner.rate * @scale
+}
+
 internal spec fn State.transposed(self) -> State { State { ..self, value: -@rate, rate: -@value } }
 
 pub spec data Move { from: State, to: State }
+
+internal spec fn Move.mirrored(self) -> Move { Move { from: @from.mirrored(), to: @to.mirrored() } }
 
 // Whether the rate moves by at most `change` steps, while the value stays put.
 internal spec fn Move.is_rate_change(self, change: Int) -> Bool {
@@ -59,7 +66,7 @@ pub spec fn encloses(corners: [Corner], state: State) -> Bool {
 
 internal proof fn has_lower_state(plane: HalfPlane, corner: Corner, state: State) {
   require plane.value_weight >= 0, plane.rate_weight >= 0, plane.has(corner)
-  require state.value <= corner.value * state.scale, state.rate <= corner.rate * state.scale
+  require state.is_at_most(corner)
   claim plane.has_state(state)
 
   unfold plane.has(corner)
