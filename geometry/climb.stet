@@ -1,19 +1,49 @@
 // The worst case for a quantity: it starts as high and as fast as it can, and keeps speeding up.
 // The worst case the other way is the climb of its negative.
 
-import ./grid { Amount, Coordinate, Ticks, largest, steps_per_unit, ticks_per_second }
+import ./grid { Amount, Coordinate, Ticks, extent, largest, steps_per_unit, ticks_per_second }
 import ./polygon { Acceleration }
 
 // `start` is in the grid's steps, and `rate` in steps per second.
 pub data Climb { start: Coordinate, rate: Coordinate, acceleration: Acceleration }
 
 // Heights are counted in parts of a step, which makes acceleration * time² / 2 a whole number.
-const parts_per_step = 2 * ticks_per_second
+pub const parts_per_step = 2 * ticks_per_second
+const parts_per_unit = parts_per_step * steps_per_unit
+
+// The height after this long, in parts.
+pub spec fn Climb.exact_height(self, ticks: Int) -> Int {
+  opaque
+  @start * parts_per_step + 2 * @rate * ticks + @acceleration * ticks * ticks
+}
+
+// A number of steps, multiplied by `scale`.
+pub spec data Fraction { steps: Int, scale: Int } where scale > 0
+
+// Whether a quantity is in range, and is no higher than the climb after this long.
+pub spec fn Climb.is_above(self, quantity: Fraction, ticks: Int) -> Bool {
+  quantity.steps <= extent * quantity.scale
+    and quantity.steps * parts_per_step <= @exact_height(ticks) * quantity.scale
+}
 
 // The highest that the quantity can be after this long, in units, rounded up.
 pub fn Climb.highest_after(self, ticks: Ticks) -> Amount {
+  claim every quantity: Fraction {
+    if @is_above(quantity, ticks) { quantity.steps <= result * steps_per_unit * quantity.scale }
+  }
+
+  // It's less than a unit too high.
+  claim result == -largest or (result - 1) * parts_per_unit < @exact_height(ticks)
+
   height = @height(ticks) else return largest
-  units = -(-height).floor_div(parts_per_step * steps_per_unit)
+  units = -(-height).floor_div(parts_per_unit)
+  prove every quantity: Fraction {
+    if @is_above(quantity, ticks) {
+      quantity.steps <= max(units, -largest) * steps_per_unit * quantity.scale
+    }
+  } by {
+    mul_monotonic(height, max(units, -largest) * parts_per_unit, quantity.scale)
+  }
 
   // The true quantity is never beyond these limits, so stopping at them loses nothing.
   Int(units.clamp(-largest, largest))
@@ -22,14 +52,31 @@ pub fn Climb.highest_after(self, ticks: Ticks) -> Amount {
 // How long the quantity needs to reach a limit, rounded down. Returns none if it can't get there
 // within the horizon.
 pub fn Climb.ticks_to_reach(self, limit: Amount, horizon: Ticks) -> Ticks? {
+  claim if result is some(ticks) { ticks <= horizon }
+  claim every ticks in 0..(result else (horizon + 1)) {
+    @exact_height(ticks) < limit * parts_per_unit
+  }
+
+  // It's rounded down, and by less than a tick.
+  claim if result is some(ticks) and ticks > 0 { @exact_height(ticks) <= limit * parts_per_unit }
+  claim if result is some(ticks) {
+    max(@exact_height(ticks), @exact_height(ticks + 1)) >= limit * parts_per_unit
+  }
+
   if @start >= limit * steps_per_unit { return 0 }
 
   // A climb only curves upward, so one that starts below the limit crosses it at most once.
-  target = i128(limit * steps_per_unit) * parts_per_step
-  if @height(horizon) is some(height) and height < target { return none }
+  target = i128(limit) * parts_per_unit
+  if @height(horizon) is some(height) and height < target {
+    proof stays_below(self, target, horizon)
+    return none
+  }
 
   var early: Ticks = 0, late = horizon + 1
   while late - early > 1 {
+    invariant early < late <= horizon + 1 and @exact_height(early) <= target
+    invariant late > horizon or @exact_height(late) > target
+
     middle = (early + late) / 2
     if @height(middle) is some(height) and height <= target {
       early = middle
@@ -38,12 +85,49 @@ pub fn Climb.ticks_to_reach(self, limit: Amount, horizon: Ticks) -> Ticks? {
     }
   }
 
+  proof stays_below(self, target, early)
   early
 }
 
 // The exact height after this long, in parts. Returns none if it's far above every Amount.
 fn Climb.height(self, ticks: Ticks) -> i128? {
+  claim if result is some(height) {
+    height == @exact_height(ticks)
+  } else {
+    @exact_height(ticks) > largest * parts_per_unit
+  }
+
   twice_average_rate = i128(@rate) * 2 + i128(@acceleration) * ticks
-  if twice_average_rate > i128(1) << 65 { return none }
+  if twice_average_rate > i128(1) << 65 {
+    proof mul_monotonic(@acceleration, largest, ticks)
+    proof product_grows(1 << 65, 1 << 24, twice_average_rate, ticks)
+    return none
+  }
+
   i128(@start) * parts_per_step + twice_average_rate * ticks
+}
+
+proof fn stays_below(climb: Climb, target: Int, until: Int) {
+  require climb.start * parts_per_step < target, climb.exact_height(until) <= target
+  claim every ticks in 0..until { climb.exact_height(ticks) < target } by {
+    unfold climb.exact_height(ticks)
+    unfold climb.exact_height(until)
+    (early, late) =
+      (2 * climb.rate + climb.acceleration * ticks, 2 * climb.rate + climb.acceleration * until)
+    mul_monotonic(ticks, until, climb.acceleration)
+    if early <= 0 {
+      mul_nonnegative(-early, ticks)
+    } else {
+      scaling_keeps_order(ticks, until, early)
+      mul_monotonic(early, late, until)
+    }
+  }
+}
+
+// A quantity that a climb is above can't reach a limit before the climb does.
+pub proof fn reaches_first(climb: Climb, quantity: Fraction, ticks: Int, limit: Int) {
+  require climb.is_above(quantity, ticks), quantity.steps >= limit * steps_per_unit * quantity.scale
+  claim climb.exact_height(ticks) >= limit * parts_per_unit
+
+  scaling_keeps_order(climb.exact_height(ticks), limit * parts_per_unit, quantity.scale)
 }
