@@ -7,9 +7,14 @@ pub module
 
 must not panic
 
-import ./geometry/climb { Climb }
+part terms
+
+import ./geometry/climb { reaches_first }
+import ./geometry/forecast { Quantity, is_worst, worst_case }
 import ./geometry/grid { Ticks, extent }
+import ./geometry/motion
 import ./geometry/polygon { Polygon, Strides }
+import ./geometry/region { encloses }
 
 // The true value has to stay within this many units of 0, and its rate within this many per second.
 pub const largest = grid.largest
@@ -27,6 +32,10 @@ pub type Magnitude = Int where 0 <= it <= largest
 pub type Corner = grid.Corner
 pub type Coordinate = grid.Coordinate
 pub type CornerLimit = polygon.CornerLimit
+
+// Only claims use these.
+pub type Motion = motion.Motion
+pub type State = region.State
 
 // What the caller promises. Every guarantee depends on it.
 pub data Bounds {
@@ -51,6 +60,15 @@ pub type Limit =
   | value_at_most(Amount)
   | rate_at_least(Amount)
   | rate_at_most(Amount)
+
+fn Limit.as_upper_limit(self) -> (Quantity, Amount) {
+  match self {
+    :value_at_least(value) => (:value, value)
+    :value_at_most(value) => (:negated_value, -value)
+    :rate_at_least(rate) => (:rate, rate)
+    :rate_at_most(rate) => (:negated_rate, -rate)
+  }
+}
 
 // No state that the earlier readings allow could have given this reading, so a bound has been
 // broken, by this reading or before it. `expected` is what the true value could have been.
@@ -84,6 +102,17 @@ pub type Tracker {
 // value beyond `largest`. More corners give tighter answers, and take more time.
 pub fn Tracker.new(bounds: Bounds, first: Reading, max_corners: CornerLimit = 32) -> Tracker
     fails Contradiction {
+  claim fails == first.misses(Interval { low: -largest, high: largest }, bounds)
+  claim if succeeds {
+    result.bounds == bounds and result.max_corners == max_corners and result.time == first.time
+  }
+
+  claim every truth: Motion {
+    if truth.obeys(bounds.max_acceleration) and first.is_honest(truth, bounds) {
+      succeeds and result.follows(truth)
+    }
+  }
+
   unknown = Tracker { bounds, max_corners, time: first.time, polygon: Polygon.everything() }
   Tracker { ..unknown, polygon: unknown.polygon_with(first, 0) }
 }
@@ -91,24 +120,77 @@ pub fn Tracker.new(bounds: Bounds, first: Reading, max_corners: CornerLimit = 32
 // Moves on to a reading's time, and narrows the polygon to the states that could have given it.
 // Several readings may share a time. A reading that's refused changes nothing.
 pub fn Tracker.add(edit self, reading: Reading) fails Contradiction | OutOfOrder {
+  // If the bounds hold, the reading is accepted, and the truth is still inside the polygon.
+  claim every truth: Motion {
+    if (old self).follows(truth)
+        and reading.is_honest(truth, @bounds)
+        and reading.time >= old @time {
+      succeeds and @follows(truth)
+    }
+  }
+
+  // A reading that no possible value could have given is reported, and so is one that's late.
+  claim if (old self).value_at(reading.time) returns expected
+      and reading.misses(expected, @bounds) {
+    fails Contradiction
+  }
+
+  claim (fails OutOfOrder) == (reading.time < old @time)
+  claim if fails { identical(self, old self) }
+
+  // A reading that's accepted is used in full, and the polygon stays small.
+  claim if succeeds { @time == reading.time and @corners().size <= @max_corners }
+  claim if succeeds {
+    reading.value - @bounds.max_error <= @value().low
+      and @value().high <= reading.value + @bounds.max_error
+  }
+
+  claim @bounds == old @bounds and @max_corners == old @max_corners
+
   @polygon = @polygon_with(reading, @ticks_until(reading.time))
   @polygon.simplify(@max_corners)
   @time = reading.time
 }
 
 // What the value can be at the latest reading.
-pub fn Tracker.value(self) -> Interval { @value_after(0) }
+pub fn Tracker.value(self) -> Interval {
+  claim every truth: Motion {
+    if @follows(truth) { result.has_value(truth.at(@time.micros())) }
+  }
+
+  @value_after(0)
+}
 
 // What the rate can be at the latest reading, in units per second.
-pub fn Tracker.rate(self) -> Interval { @rate_after(0) }
+pub fn Tracker.rate(self) -> Interval {
+  claim every truth: Motion {
+    if @follows(truth) { result.has_rate(truth.at(@time.micros())) }
+  }
+
+  @rate_after(0)
+}
 
 // What the value can be at the latest reading's time, or any later one.
 pub fn Tracker.value_at(self, time: Duration) -> Interval fails OutOfOrder {
+  claim fails == (time < @time)
+  claim every truth: Motion {
+    if succeeds and @follows(truth) and truth.covers(time.micros()) {
+      result.has_value(truth.at(time.micros()))
+    }
+  }
+
   @value_after(@ticks_until(time))
 }
 
 // What the rate can be at the latest reading's time, or any later one.
 pub fn Tracker.rate_at(self, time: Duration) -> Interval fails OutOfOrder {
+  claim fails == (time < @time)
+  claim every truth: Motion {
+    if succeeds and @follows(truth) and truth.covers(time.micros()) {
+      result.has_rate(truth.at(time.micros()))
+    }
+  }
+
   @rate_after(@ticks_until(time))
 }
 
@@ -116,20 +198,41 @@ pub fn Tracker.rate_at(self, time: Duration) -> Interval fails OutOfOrder {
 // down to a microsecond. Returns none if the limit can't be reached at any time that a Duration
 // holds.
 pub fn Tracker.earliest(self, limit: Limit) -> Duration? {
-  (climb, amount) = match limit {
-    :value_at_least(value) => (@value_climb(@polygon.highest()), value)
-    :value_at_most(value) => (@value_climb(@polygon.mirrored_lowest()), -value)
-    :rate_at_least(rate) => (@rate_climb(@polygon.highest()), rate)
-    :rate_at_most(rate) => (@rate_climb(@polygon.mirrored_lowest()), -rate)
+  claim if result is some(earliest) { earliest >= @time }
+  claim every truth: Motion {
+    every tick in @time.micros()..=last_tick {
+      if @follows(truth) and truth.covers(tick) and limit.is_reached_in(truth.at(tick)) {
+        result is some(earliest) and earliest.micros() <= tick
+      }
+    }
   }
 
-  ticks = try climb.ticks_to_reach(amount, last_tick - @time.micros())
-  (@time.micros() + ticks) * 1us
+  (quantity, amount) = limit.as_upper_limit()
+  climb = worst_case(@polygon, quantity, @bounds.max_acceleration)
+  ticks = climb.ticks_to_reach(amount, last_tick - @time.micros())
+  prove every truth: Motion {
+    every tick in @time.micros()..=last_tick {
+      if @follows(truth) and truth.covers(tick) and limit.is_reached_in(truth.at(tick)) {
+        ticks is some(soonest) and @time.micros() + soonest <= tick
+      }
+    }
+  } by {
+    is_worst(@polygon, quantity, @bounds.max_acceleration, truth, @time.micros(), tick)
+    reaches_first(climb, quantity.of(truth.at(tick)), tick - @time.micros(), amount)
+  }
+
+  (@time.micros() + try ticks) * 1us
 }
 
 // The polygon at the latest reading, counterclockwise with the value across and the rate up. It has
 // fewer than three corners if it has no area, as when `max_error` is 0.
-pub fn Tracker.corners(self) -> List<Corner> { @polygon.corners() }
+pub fn Tracker.corners(self) -> List<Corner> {
+  claim every truth: Motion {
+    if @follows(truth) { encloses(result, truth.at(@time.micros())) }
+  }
+
+  @polygon.corners()
+}
 
 fn Tracker.ticks_until(self, time: Duration) -> Ticks fails OutOfOrder {
   if time < @time { fail OutOfOrder { time, latest: @time } }
@@ -139,6 +242,13 @@ fn Tracker.ticks_until(self, time: Duration) -> Ticks fails OutOfOrder {
 }
 
 fn Tracker.polygon_with(self, reading: Reading, ticks: Ticks) -> Polygon fails Contradiction {
+  proved require reading.time.micros() == @time.micros() + ticks
+  claim every truth: Motion {
+    if @follows(truth) and reading.is_honest(truth, @bounds) {
+      succeeds and result.holds(truth.at(reading.time.micros()))
+    }
+  }
+
   expected = @value_after(ticks)
   contradiction = Contradiction { reading, expected }
   low = max(i128(reading.value) - @bounds.max_error, expected.low)
@@ -162,23 +272,32 @@ fn strides_for(ticks: Ticks, bounds: Bounds) -> Strides {
 }
 
 fn Tracker.value_after(self, ticks: Ticks) -> Interval {
-  Interval {
-    low: -@value_climb(@polygon.mirrored_lowest()).highest_after(ticks),
-    high: @value_climb(@polygon.highest()).highest_after(ticks),
+  spec tick = @time.micros() + ticks
+  claim every truth: Motion {
+    if @follows(truth) and truth.covers(tick) { result.has_value(truth.at(tick)) }
   }
+
+  Interval { low: -@highest_after(:negated_value, ticks), high: @highest_after(:value, ticks) }
 }
 
 fn Tracker.rate_after(self, ticks: Ticks) -> Interval {
-  Interval {
-    low: -@rate_climb(@polygon.mirrored_lowest()).highest_after(ticks),
-    high: @rate_climb(@polygon.highest()).highest_after(ticks),
+  spec tick = @time.micros() + ticks
+  claim every truth: Motion {
+    if @follows(truth) and truth.covers(tick) { result.has_rate(truth.at(tick)) }
   }
+
+  Interval { low: -@highest_after(:negated_rate, ticks), high: @highest_after(:rate, ticks) }
 }
 
-fn Tracker.value_climb(self, from: Corner) -> Climb {
-  Climb { start: from.value, rate: from.rate, acceleration: @bounds.max_acceleration }
-}
+fn Tracker.highest_after(self, quantity: Quantity, ticks: Ticks) -> Amount {
+  spec tick = @time.micros() + ticks
+  claim every truth: Motion {
+    if @follows(truth) and truth.covers(tick) {
+      quantity.of(truth.at(tick)).steps <= result * steps_per_unit * truth.at(tick).scale
+    }
+  } by {
+    is_worst(@polygon, quantity, @bounds.max_acceleration, truth, @time.micros(), tick)
+  }
 
-fn Tracker.rate_climb(self, from: Corner) -> Climb {
-  Climb { start: from.rate, rate: @bounds.max_acceleration * steps_per_unit, acceleration: 0 }
+  worst_case(@polygon, quantity, @bounds.max_acceleration).highest_after(ticks)
 }

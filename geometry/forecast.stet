@@ -1,0 +1,76 @@
+// Turns a polygon into the worst case for its value or its rate. One corner has both the highest
+// value and the highest rate, so a forecast needs only that one, and never has to stretch the
+// polygon.
+
+import ./climb { Climb, Fraction }
+import ./grid { steps_per_unit }
+import ./motion { Motion, can_become, is_in_range, obeys_over }
+import ./polygon { Acceleration, Polygon }
+import ./region { State }
+
+// A lower limit on something is an upper limit on its negative.
+pub type Quantity = value | negated_value | rate | negated_rate
+
+pub spec fn Quantity.of(self, state: State) -> Fraction {
+  steps = match self {
+    :value => state.value
+    :negated_value => -state.value
+    :rate => state.rate
+    :negated_rate => -state.rate
+  }
+
+  Fraction { steps, scale: state.scale }
+}
+
+pub fn worst_case(shape: Polygon, quantity: Quantity, acceleration: Acceleration) -> Climb {
+  corner = match quantity {
+    :value | :rate => shape.highest()
+    :negated_value | :negated_rate => shape.mirrored_lowest()
+  }
+
+  match quantity {
+    :value | :negated_value => Climb { start: corner.value, rate: corner.rate, acceleration }
+    :rate | :negated_rate => Climb {
+      start: corner.rate,
+      rate: acceleration * steps_per_unit,
+      acceleration: 0,
+    }
+  }
+}
+
+// No motion that starts in the polygon ever gets above the worst case.
+pub proof fn is_worst(
+  shape: Polygon,
+  quantity: Quantity,
+  acceleration: Acceleration,
+  motion: Motion,
+  start: Int,
+  tick: Int,
+) {
+  require shape.follows(motion, start, acceleration), motion.covers(tick), tick >= start
+  claim worst_case(shape, quantity, acceleration)
+    .is_above(quantity.of(motion.at(tick)), tick - start)
+
+  obeys_over(motion, acceleration, start, tick - start)
+  is_worst_over(shape, quantity, acceleration, motion.at(start), motion.at(tick), tick - start)
+}
+
+proof fn is_worst_over(
+  shape: Polygon,
+  quantity: Quantity,
+  acceleration: Acceleration,
+  from: State,
+  to: State,
+  ticks: Int,
+) {
+  require shape.holds(from), can_become(from, to, ticks, acceleration), is_in_range(to), ticks >= 0
+
+  spec worst = worst_case(shape, quantity, acceleration)
+  claim worst.is_above(quantity.of(to), ticks) by { cases quantity }
+
+  unfold can_become(from, to, ticks, acceleration)
+  unfold worst.exact_height(ticks)
+  mul_monotonic(from.rate, shape.highest().rate * from.scale, ticks)
+  mul_monotonic(-from.rate, shape.mirrored_lowest().rate * from.scale, ticks)
+  multiply_both_sides(to.scale, from.scale, worst.exact_height(ticks))
+}

@@ -1,0 +1,47 @@
+// The terms that the package's claims are written in, for a motion as geometry/motion.stet
+// describes it. None of this is compiled.
+
+part of feasible
+
+// Whether a motion obeys the tracker's limit on acceleration, and is inside its polygon.
+pub spec fn Tracker.follows(self, truth: Motion) -> Bool {
+  @polygon.follows(truth, @time.micros(), @bounds.max_acceleration)
+}
+
+// Whether a reading is within the largest error of the true value at its time.
+pub spec fn Reading.is_honest(self, truth: Motion, bounds: Bounds) -> Bool {
+  truth.covers(@time.micros())
+    and is_between(
+      truth.at(@time.micros()).value,
+      truth.at(@time.micros()).scale,
+      @value - bounds.max_error,
+      @value + bounds.max_error,
+    )
+}
+
+// Whether every value in an interval is too far from a reading to have given it.
+pub spec fn Reading.misses(self, values: Interval, bounds: Bounds) -> Bool {
+  @value + bounds.max_error < values.low or @value - bounds.max_error > values.high
+}
+
+pub spec fn Interval.has_value(self, state: State) -> Bool {
+  is_between(state.value, state.scale, @low, @high)
+}
+
+pub spec fn Interval.has_rate(self, state: State) -> Bool {
+  is_between(state.rate, state.scale, @low, @high)
+}
+
+pub spec fn Limit.is_reached_in(self, state: State) -> Bool {
+  match self {
+    :value_at_least(value) => state.value >= value * steps_per_unit * state.scale
+    :value_at_most(value) => state.value <= value * steps_per_unit * state.scale
+    :rate_at_least(rate) => state.rate >= rate * steps_per_unit * state.scale
+    :rate_at_most(rate) => state.rate <= rate * steps_per_unit * state.scale
+  }
+}
+
+// Compares a State's value or rate with two limits that are in whole units.
+spec fn is_between(steps: Int, scale: Int, low: Int, high: Int) -> Bool {
+  low * steps_per_unit * scale <= steps <= high * steps_per_unit * scale
+}
