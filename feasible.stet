@@ -146,6 +146,7 @@ pub fn Tracker.add(edit self, reading: Reading) fails Contradiction | OutOfOrder
   }
 
   claim @bounds == old @bounds and @max_corners == old @max_corners
+  claim terminates
 
   @polygon = @polygon_with(reading, @ticks_until(reading.time))
   @polygon.simplify(@max_corners)
@@ -199,6 +200,7 @@ pub fn Tracker.rate_at(self, time: Duration) -> Interval fails OutOfOrder {
 // holds.
 pub fn Tracker.earliest(self, limit: Limit) -> Duration? {
   claim if result is some(earliest) { earliest >= @time }
+  claim terminates
   claim every truth: Motion {
     every tick in @time.micros()..=last_tick {
       if @follows(truth) and truth.covers(tick) and limit.is_reached_in(truth.at(tick)) {
