@@ -14,7 +14,6 @@ pub fn track(bounds: Bounds, first: Reading, later: [Reading]) -> Tracker {
 
   var tracker = Tracker.new(bounds, first)
   for reading in later {
-    invariant tracker.bounds == bounds
     invariant every truth: Motion {
       if bounds_hold(bounds, truth, first, later) { tracker.follows(truth) }
     }
@@ -39,6 +38,4 @@ pub proof fn may_accelerate(from: State, to: State, push: Int, max_acceleration:
   require to.rate == from.rate + push
   require 2 * (to.value - from.value) * 1_000_000 == from.rate + to.rate
   claim Motion { start: 0, states: [from, to] }.obeys(max_acceleration)
-
-  prove can_become(from, to, 1, max_acceleration)
 }

@@ -37,13 +37,6 @@ pub fn Climb.highest_after(self, ticks: Ticks) -> Amount {
 
   height = @height(ticks) else return largest
   units = -(-height).floor_div(parts_per_unit)
-  prove every quantity: Fraction {
-    if @is_above(quantity, ticks) {
-      quantity.steps <= max(units, -largest) * steps_per_unit * quantity.scale
-    }
-  } by {
-    mul_monotonic(height, max(units, -largest) * parts_per_unit, quantity.scale)
-  }
 
   // The true quantity is never beyond these limits, so stopping at them loses nothing.
   Int(units.clamp(-largest, largest))
@@ -67,16 +60,10 @@ pub fn Climb.ticks_to_reach(self, limit: Amount, horizon: Ticks) -> Ticks? {
 
   // A climb only curves upward, so one that starts below the limit crosses it at most once.
   target = i128(limit) * parts_per_unit
-  if @height(horizon) is some(height) and height < target {
-    proof stays_below(self, target, horizon)
-    return none
-  }
+  if @height(horizon) is some(height) and height < target { return none }
 
   var early: Ticks = 0, late = horizon + 1
   while late - early > 1 {
-    invariant early < late <= horizon + 1 and @exact_height(early) <= target
-    invariant late > horizon or @exact_height(late) > target
-
     middle = (early + late) / 2
     if @height(middle) is some(height) and height <= target {
       early = middle
@@ -97,37 +84,20 @@ fn Climb.height(self, ticks: Ticks) -> i128? {
     @exact_height(ticks) > largest * parts_per_unit
   }
 
+  // Beyond this the product might overflow. It takes seconds to get so fast, so the height is huge.
   twice_average_rate = i128(@rate) * 2 + i128(@acceleration) * ticks
-  if twice_average_rate > i128(1) << 65 {
-    proof mul_monotonic(@acceleration, largest, ticks)
-    proof product_grows(1 << 65, 1 << 24, twice_average_rate, ticks)
-    return none
-  }
+  if twice_average_rate > i128(1) << 65 { return none }
 
   i128(@start) * parts_per_step + twice_average_rate * ticks
 }
 
 proof fn stays_below(climb: Climb, target: Int, until: Int) {
   require climb.start * parts_per_step < target, climb.exact_height(until) <= target
-  claim every ticks in 0..until { climb.exact_height(ticks) < target } by {
-    unfold climb.exact_height(ticks)
-    unfold climb.exact_height(until)
-    (early, late) =
-      (2 * climb.rate + climb.acceleration * ticks, 2 * climb.rate + climb.acceleration * until)
-    mul_monotonic(ticks, until, climb.acceleration)
-    if early <= 0 {
-      mul_nonnegative(-early, ticks)
-    } else {
-      scaling_keeps_order(ticks, until, early)
-      mul_monotonic(early, late, until)
-    }
-  }
+  claim every ticks in 0..until { climb.exact_height(ticks) < target }
 }
 
 // A quantity that a climb is above can't reach a limit before the climb does.
 pub proof fn reaches_first(climb: Climb, quantity: Fraction, ticks: Int, limit: Int) {
   require climb.is_above(quantity, ticks), quantity.steps >= limit * steps_per_unit * quantity.scale
   claim climb.exact_height(ticks) >= limit * parts_per_unit
-
-  scaling_keeps_order(climb.exact_height(ticks), limit * parts_per_unit, quantity.scale)
 }

@@ -66,11 +66,8 @@ proof fn is_worst_over(
   require shape.holds(from), can_become(from, to, ticks, acceleration), is_in_range(to), ticks >= 0
 
   spec worst = worst_case(shape, quantity, acceleration)
-  claim worst.is_above(quantity.of(to), ticks) by { cases quantity }
+  claim worst.is_above(quantity.of(to), ticks)
 
-  unfold can_become(from, to, ticks, acceleration)
-  unfold worst.exact_height(ticks)
   mul_monotonic(from.rate, shape.highest().rate * from.scale, ticks)
   mul_monotonic(-from.rate, shape.mirrored_lowest().rate * from.scale, ticks)
-  multiply_both_sides(to.scale, from.scale, worst.exact_height(ticks))
 }

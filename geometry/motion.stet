@@ -52,9 +52,7 @@ pub proof fn obeys_over(motion: Motion, acceleration: Int, start: Int, ticks: In
   spec (from, to) = (motion.at(start), motion.at(start + ticks))
   claim can_become(from, to, ticks, acceleration) and is_in_range(from) and is_in_range(to)
 
-  if ticks == 0 {
-    unfold can_become(from, to, ticks, acceleration)
-  } else {
+  if ticks > 0 {
     obeys_over(motion, acceleration, start, ticks - 1)
     one_more_tick(from, motion.at(start + ticks - 1), to, ticks - 1, acceleration)
   }
@@ -65,12 +63,4 @@ proof fn one_more_tick(from: State, via: State, to: State, ticks: Int, accelerat
     can_become(via, to, 1, acceleration),
     ticks >= 0
   claim can_become(from, to, ticks + 1, acceleration)
-
-  unfold can_become(from, via, ticks, acceleration)
-  unfold can_become(via, to, 1, acceleration)
-  unfold can_become(from, to, ticks + 1, acceleration)
-  change = acceleration * from.scale
-  multiply_both_sides(via.scale, from.scale, acceleration)
-  mul_monotonic(to.rate - via.rate, change, ticks)
-  mul_monotonic(via.rate - to.rate, change, ticks)
 }

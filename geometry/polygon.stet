@@ -88,7 +88,6 @@ pub fn Polygon.corners(self) -> List<Corner> {
   prove lists_corners(all, self)
   corners.dedup()
   if corners.size > 1 and corners.last() == corners.first() { _ = corners.pop() }
-  prove every corner in all { corners.has(corner) }
   proof corners_enclose(self, corners)
   corners
 }
@@ -156,7 +155,6 @@ pub fn Polygon.stretch(
   longest = ticks.ceil_div(strides)
   var stretched = copy self, left = ticks
   while left > 0 {
-    invariant stretched.is_within(extent, extent) and 0 <= left <= ticks
     invariant every motion: Motion {
       every start: Int {
         if @follows(motion, start, acceleration) and motion.covers(start + ticks) {
@@ -177,12 +175,6 @@ pub fn Polygon.stretch(
       }
     } by {
       obeys_over(motion, acceleration, start + ticks - left, stride)
-      move = Move {
-        from: motion.at(start + ticks - left),
-        to: motion.at(start + ticks - left + stride),
-      }
-
-      prove stretched.holds(move.from) and is_possible(move, stride, acceleration)
     }
 
     stretched = try next
@@ -210,8 +202,6 @@ fn Polygon.stride(self, ticks: Ticks, acceleration: Acceleration) -> Polygon? {
   change = Int(min((i128(acceleration) * ticks + 1) / 2, 2 * extent))
   top_speed = Int(min(i128(2 * extent) * ticks_per_second / ticks + 1, extent))
 
-  prove is_enough(change, top_speed, ticks, acceleration)
-
   averaged = @widen_rates(change, top_speed)
   prove every move: Move {
     if @holds(move.from) and is_possible(move, ticks, acceleration) {
@@ -223,6 +213,8 @@ fn Polygon.stride(self, ticks: Ticks, acceleration: Acceleration) -> Polygon? {
   }
 
   drifted = (try averaged).drift(ticks, proof_only(top_speed)).clip_values(-extent, extent)
+
+  // The polygon now holds each final value, paired with the average rate that led to it.
   prove every move: Move {
     if @holds(move.from) and is_possible(move, ticks, acceleration) {
       drifted is some(shape) and shape.holds(coasting(move, move.to, ticks))
@@ -232,6 +224,8 @@ fn Polygon.stride(self, ticks: Ticks, acceleration: Acceleration) -> Polygon? {
   }
 
   stretched = (try drifted).widen_rates(change, extent)
+
+  // And now with its final rate.
   prove every move: Move {
     if @holds(move.from) and is_possible(move, ticks, acceleration) {
       stretched is some(shape) and shape.holds(move.to)

@@ -68,10 +68,4 @@ internal proof fn has_lower_state(plane: HalfPlane, corner: Corner, state: State
   require plane.value_weight >= 0, plane.rate_weight >= 0, plane.has(corner)
   require state.is_at_most(corner)
   claim plane.has_state(state)
-
-  unfold plane.has(corner)
-  unfold plane.has_state(state)
-  mul_monotonic(state.value, corner.value * state.scale, plane.value_weight)
-  mul_monotonic(state.rate, corner.rate * state.scale, plane.rate_weight)
-  mul_monotonic(plane.weigh(corner.value, corner.rate), plane.limit, state.scale)
 }

@@ -78,10 +78,7 @@ fn Side.include(edit self, corner: Corner) {
     if @is_behind(plane) { plane.has(corner) and (old self).is_behind(plane) }
   }
 
-  if corner.value == @last().value and corner.rate >= @last().rate {
-    proof is_covered_by_corner(corner, @last())
-    return
-  }
+  if corner.value == @last().value and corner.rate >= @last().rate { return }
 
   var kept = @corners.size
   while kept > 0 and not stays_outside(@corners, kept - 1, corner) {
@@ -92,9 +89,7 @@ fn Side.include(edit self, corner: Corner) {
     }
 
     kept -= 1
-    proof if @corners[kept].rate >= corner.rate {
-      is_covered_by_corner(@corners[kept], corner)
-    } else {
+    proof if @corners[kept].rate < corner.rate {
       is_covered_by_chord(@corners[kept - 1], @corners[kept], corner)
     }
   }
@@ -253,19 +248,15 @@ pub fn Side.drift(self, ticks: Ticks, highest_rate: Coordinate) -> Side {
   var drifted = Side.new(drift_corner(@first(), ticks))
   drifted.corners.reserve(@corners.size + 2)
   for at in 1..@corners.size {
-    invariant drifted.last().value == drifted_value(@corners[at - 1], ticks)
     invariant @first().rate <= drifted.first().rate and drifted.last().rate <= @last().rate
     invariant every plane: HalfPlane {
       if drifted.is_behind(plane) { before_drift(plane, ticks).has_all(@corners[..at]) }
     }
 
-    proof drift_keeps_order(@first(), @corners[at], ticks)
-    proof drift_keeps_order(@corners[at - 1], @corners[at], ticks)
     drifted.include(drift_corner(@corners[at], ticks))
   }
 
   fastest = Corner { value: @last().value, rate: max(highest_rate, @last().rate) }
-  proof drift_keeps_order(@last(), fastest, ticks)
   drifted.include(drift_corner(fastest, ticks))
   prove every move: Move {
     if @allows(move.from)
@@ -274,7 +265,6 @@ pub fn Side.drift(self, ticks: Ticks, highest_rate: Coordinate) -> Side {
       drifted.allows(move.to)
     }
   } by {
-    scaling_keeps_order(highest_rate, fastest.rate, move.from.scale)
     drifting_keeps(self, drifted, fastest, ticks, move)
   }
 
@@ -299,7 +289,5 @@ fn drift_corner(corner: Corner, ticks: Ticks) -> Corner {
   }
 
   distance = (i128(corner.rate) * ticks + (ticks_per_second - 1)).floor_div(ticks_per_second)
-  drifted = Corner { ..corner, value: corner.value + Int(distance) }
-  proof rounding_drift_is_outward(corner, drifted, ticks)
-  drifted
+  Corner { ..corner, value: corner.value + Int(distance) }
 }

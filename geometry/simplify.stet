@@ -13,8 +13,6 @@ pub fn Side.simplify(edit self, max_corners: Int) {
   }
 
   while @corners.size > max_corners {
-    invariant @is_within_box_of(old self)
-    invariant @covers(old self)
     decreases @corners.size
 
     self = @without_edge(@cheapest_edge())
@@ -90,8 +88,6 @@ fn apex_offset(incoming: Edge, edge: Edge, outgoing: Edge) -> Edge {
   proof apex_is_beside_edge(incoming, edge, outgoing)
   run = scale(incoming.run, part, whole, :ceiling)
   rise = scale(incoming.rise, part, whole, :floor)
-  proof rounded_quotient_fits(run, part * incoming.run, whole, edge.run)
-  proof rounded_quotient_fits(rise, part * incoming.rise, whole, edge.rise)
   Edge { run: Int(run), rise: Int(rise) }
 }
 
@@ -104,8 +100,6 @@ fn scale(length: Int, part: i128, whole: i128, rounding: Round) -> i128 {
 
   // With a fraction that's under 1, `mul_div` is known to have an answer.
   (times, fraction) = (part / whole, part % whole)
-  prove times * length * whole + fraction * length == part * length
-  proof scaling_keeps_order(times * length, 8 * extent, whole)
   times * length + (i128(length).mul_div(fraction, whole, rounding) else never)
 }
 

@@ -9,33 +9,16 @@ spec fn rescaled(state: State, factor: Int) -> State {
   State { value: state.value * factor, rate: state.rate * factor, scale: state.scale * factor }
 }
 
-proof fn rescaling_keeps_plane(plane: HalfPlane, state: State, factor: Int) {
-  require factor > 0
-  claim plane.has_state(rescaled(state, factor)) == plane.has_state(state)
-
-  unfold plane.has_state(rescaled(state, factor))
-  unfold plane.has_state(state)
-  scaling_keeps_order(plane.weigh(state.value, state.rate), plane.limit * state.scale, factor)
-}
-
 proof fn rescaling_keeps_side(one: Side, state: State, factor: Int) {
   require factor > 0
   claim one.allows(rescaled(state, factor)) == one.allows(state)
-
-  prove every plane: HalfPlane {
-    plane.has_state(rescaled(state, factor)) == plane.has_state(state)
-  } by {
-    rescaling_keeps_plane(plane, state, factor)
-  }
 }
 
 proof fn rescaling_keeps(shape: Polygon, state: State, factor: Int) {
   require factor > 0
   claim shape.holds(rescaled(state, factor)) == shape.holds(state)
 
-  rescaling_keeps_side(shape.ahead, state, factor)
   rescaling_keeps_side(shape.behind, state.mirrored(), factor)
-  prove rescaled(state, factor).mirrored() == rescaled(state.mirrored(), factor)
 }
 
 // A state at one end of a move, but with the move's average rate.
@@ -71,28 +54,11 @@ proof fn splits_in_three(move: Move, ticks: Int, acceleration: Int, change: Int,
   claim Move { from: leaving, to: arriving }.is_drift(ticks)
   claim Move { from: arriving, to }.is_rate_change(change) and is_in_range(to)
 
-  unfold can_become(move.from, move.to, ticks, acceleration)
   scale = move.from.scale
   multiply_both_sides(move.to.scale, scale, ticks)
-  prove is_in_range(from) by { rescaling_keeps_range(move.from, ticks) }
-  prove is_in_range(to) by { rescaling_keeps_range(move.to, ticks) }
   if change != 2 * extent {
     mul_monotonic(acceleration * ticks, 2 * change, scale * ticks)
   }
-
-  if top_speed != extent {
-    mul_monotonic(2 * extent * ticks_per_second, top_speed * ticks, scale)
-  }
-}
-
-proof fn rescaling_keeps_range(state: State, factor: Int) {
-  require factor > 0, is_in_range(state)
-  claim is_in_range(rescaled(state, factor))
-
-  mul_monotonic(state.value, extent * state.scale, factor)
-  mul_monotonic(-state.value, extent * state.scale, factor)
-  mul_monotonic(state.rate, extent * state.scale, factor)
-  mul_monotonic(-state.rate, extent * state.scale, factor)
 }
 
 proof fn allows_all_in_range(widest: Side) {
@@ -103,10 +69,6 @@ proof fn allows_all_in_range(widest: Side) {
     prove every plane: HalfPlane {
       if plane.is_outward() and plane.has(widest.corners[0]) { plane.has_state(state) }
     } by {
-      unfold plane.has(widest.corners[0])
-      unfold plane.has_state(state)
-      mul_monotonic(state.value, extent * state.scale, plane.value_weight)
-      mul_monotonic(-state.rate, extent * state.scale, -plane.rate_weight)
       mul_monotonic(plane.weigh(extent, -extent), plane.limit, state.scale)
     }
   }
@@ -142,15 +104,16 @@ proof fn corners_enclose(shape: Polygon, corners: [Corner]) {
     } by {
       mirroring_keeps_state(plane, state)
       if plane.is_outward() {
+        // This is the way that `ahead` faces, and the next case is `behind`'s.
         prove plane.has_all(shape.ahead.corners)
       } else if mirror_of(plane).is_outward() {
-        prove every corner in shape.behind.corners { mirror_of(plane).has(corner) } by {
-          mirroring_keeps_corner(plane, corner)
-        }
+        prove every corner in shape.behind.corners { mirror_of(plane).has(corner) }
       } else if plane.value_weight > 0 {
         has_lower_state(plane, shape.highest(), state)
       } else {
         mirroring_keeps_corner(plane, shape.mirrored_lowest())
+
+        // The lowest corner does here what the highest does above.
         has_lower_state(mirror_of(plane), shape.mirrored_lowest(), state.mirrored())
       }
     }

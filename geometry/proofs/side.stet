@@ -9,10 +9,6 @@ proof fn turns_add_up(a: Corner, b: Corner, c: Corner, d: Corner) {
 
   (first, second, third) = (b.value - a.value, c.value - b.value, d.value - c.value)
   skipping = first * (d.rate - c.rate) - (b.rate - a.rate) * third
-  unfold bend(a, b, c)
-  unfold bend(b, c, d)
-  unfold bend(a, b, d)
-  unfold bend(a, c, d)
   prove skipping * second == bend(a, b, c) * third + bend(b, c, d) * first
   prove skipping > 0
 }
@@ -29,17 +25,6 @@ proof fn extends_convex(corners: [Corner], next: Corner) {
       turns_add_up(corners[i], corners[last - 1], corners[last], next)
     }
   }
-
-  prove every j in 0..last {
-    every i in 0..j { bend(corners[i], corners[j], next) > 0 }
-  } by {
-    turns_add_up(corners[i], corners[j], corners[last], next)
-  }
-}
-
-proof fn drift_keeps_order(a: Corner, b: Corner, ticks: Int) {
-  require a.value <= b.value, a.rate <= b.rate, ticks >= 0
-  claim a.rate * ticks <= b.rate * ticks and drifted_value(a, ticks) <= drifted_value(b, ticks)
 }
 
 spec fn is_transposed(corners: [Corner], transposed: [Corner]) -> Bool {
@@ -56,11 +41,6 @@ proof fn transposing_keeps_convex(corners: [Corner], transposed: [Corner]) {
   claim is_convex_chain(transposed)
 
   last = corners.size - 1
-  prove every j in 0..=last {
-    every i in 0..j { rises(transposed[i], transposed[j]) }
-  } by {
-    prove rises(corners[last - j], corners[last - i])
-  }
 
   prove every k in 0..=last {
     every j in 0..k {
@@ -71,35 +51,16 @@ proof fn transposing_keeps_convex(corners: [Corner], transposed: [Corner]) {
   }
 }
 
-proof fn is_covered_by_corner(inner: Corner, outer: Corner) {
-  require inner.value <= outer.value, inner.rate >= outer.rate
-  claim every plane: HalfPlane {
-    if plane.is_outward() and plane.has(outer) { plane.has(inner) }
-  } by {
-    unfold plane.has(outer)
-    unfold plane.has(inner)
-    mul_monotonic(inner.value, outer.value, plane.value_weight)
-    mul_monotonic(outer.rate, inner.rate, -plane.rate_weight)
-  }
-}
-
 proof fn is_covered_by_chord(a: Corner, b: Corner, c: Corner) {
   require a.value < b.value <= c.value, bend(a, b, c) <= 0
   claim every plane: HalfPlane {
     if plane.is_outward() and plane.has(a) and plane.has(c) { plane.has(b) }
   } by {
-    unfold plane.has(a)
-    unfold plane.has(b)
-    unfold plane.has(c)
-    unfold bend(a, b, c)
     prove (c.value - a.value) * excess(plane, b)
       == (c.value - b.value) * excess(plane, a)
         + (b.value - a.value) * excess(plane, c)
         - plane.rate_weight * bend(a, b, c)
     mul_nonnegative(c.value - b.value, -excess(plane, a))
-    mul_nonnegative(b.value - a.value, -excess(plane, c))
-    mul_nonnegative(-plane.rate_weight, -bend(a, b, c))
-    scaling_keeps_order(excess(plane, b), 0, c.value - a.value)
   }
 }
 
@@ -119,7 +80,6 @@ pub proof fn limits_hold(side: Side) {
   } by {
     wall = HalfPlane { value_weight: 1, rate_weight: 0, limit: side.last().value }
     prove side.is_behind(wall) and side.is_behind(floor_of(side))
-    prove wall.has_state(state) and floor_of(side).has_state(state)
   }
 }
 
@@ -146,28 +106,13 @@ proof fn is_outside_edge(side: Side, at: Int, corner: Corner) {
   claim any edge: HalfPlane { is_edge_for(side, edge, corner) }
 
   (a, b) = (side.corners[at - 1], side.corners[at])
-  prove every other in side.corners { left_of(a, b).has(other) } by {
-    prove bend(a, b, other) >= 0 by { bend_rotates(a, b, other) }
-    left_of_is_by_bend(a, b, other)
-  }
-
-  left_of_is_by_bend(a, b, corner)
-  prove is_edge_for(side, left_of(a, b), corner)
-}
-
-proof fn bend_rotates(a: Corner, b: Corner, c: Corner) {
-  claim bend(a, b, c) == bend(c, a, b) and bend(a, b, a) == 0 and bend(a, b, b) == 0
+  prove every other in side.corners { left_of(a, b).has(other) }
 }
 
 // All that's to the left of the line from a to b.
 spec fn left_of(a: Corner, b: Corner) -> HalfPlane {
   (run, rise) = (b.value - a.value, b.rate - a.rate)
   HalfPlane { value_weight: rise, rate_weight: -run, limit: rise * a.value - run * a.rate }
-}
-
-proof fn left_of_is_by_bend(a: Corner, b: Corner, c: Corner) {
-  claim excess(left_of(a, b), c) == -bend(a, b, c)
-  claim left_of(a, b).has(c) == (bend(a, b, c) >= 0)
 }
 
 spec fn has_between(plane: HalfPlane, corners: [Corner], low: Int, high: Int) -> Bool {
@@ -198,10 +143,10 @@ proof fn clipping_keeps(side: Side, start: Corner, finish: Corner, clipped: Side
   } by {
     prove every corner in side.corners { plane.has(corner) or plane.has_state(state) } by {
       if corner.value <= start.value { one_end_is_inside(side, plane, state, start, corner) }
+
+      // The same argument serves for the high end.
       if corner.value >= finish.value { one_end_is_inside(side, plane, state, finish, corner) }
     }
-
-    prove side.is_behind(plane) or plane.has_state(state)
   }
 }
 
@@ -224,7 +169,6 @@ proof fn one_end_is_inside(
   prove every edge: HalfPlane {
     if is_edge_for(side, edge, cut) { plane.has(corner) or plane.has_state(state) }
   } by {
-    prove edge.has(corner) and edge.has_state(state)
     one_end_is_inside_past(edge, plane, state, cut, corner)
   }
 }
@@ -240,21 +184,12 @@ proof fn one_end_is_inside_past(
   require plane.is_outward(), plane.has(cut), straddles(state, corner, cut.value)
   claim plane.has(corner) or plane.has_state(state)
 
-  unfold edge.has(corner)
-  unfold edge.has_state(state)
-  unfold plane.has(cut)
-  unfold plane.has(corner)
-  unfold plane.has_state(state)
-
   // The slope of `plane` relative to `edge` decides which end it is.
   tilt = edge.value_weight * plane.rate_weight - plane.value_weight * edge.rate_weight
   (x, v, s) = (state.value, state.rate, state.scale)
   if tilt * (corner.value - cut.value) <= 0 {
     is_inside_by_tilt(edge, plane, corner.value - cut.value, corner.rate - cut.rate)
   } else {
-    prove tilt * (x - cut.value * s) <= 0
-    mul_nonnegative(excess(edge, cut), s)
-    mul_nonnegative(-excess(plane, cut), s)
     is_inside_by_tilt(edge, plane, x - cut.value * s, v - cut.rate * s)
   }
 }
@@ -268,8 +203,6 @@ proof fn is_inside_by_tilt(edge: HalfPlane, plane: HalfPlane, run: Int, rise: In
 
   prove plane.weigh(run, rise) * -edge.rate_weight
     == tilt * run - plane.rate_weight * edge.weigh(run, rise)
-  mul_nonnegative(-plane.rate_weight, -edge.weigh(run, rise))
-  scaling_keeps_order(plane.weigh(run, rise), 0, -edge.rate_weight)
 }
 
 proof fn transposing_keeps(side: Side, transposed: Side, state: State) {
@@ -280,13 +213,7 @@ proof fn transposing_keeps(side: Side, transposed: Side, state: State) {
     if transposed.is_behind(plane) { plane.has_state(state.transposed()) }
   } by {
     back = HalfPlane { ..plane, value_weight: -plane.rate_weight, rate_weight: -plane.value_weight }
-    prove every i, corner in side.corners { back.has(corner) } by {
-      prove plane.has(transposed.corners[side.corners.size - 1 - i])
-      prove plane.has(corner.transposed())
-    }
-
-    prove side.is_behind(back)
-    prove back.has_state(state)
+    prove every i, corner in side.corners { back.has(corner) }
   }
 }
 
@@ -315,18 +242,7 @@ proof fn lowering_keeps(side: Side, lowered: Side, change: Int, move: Move) {
     if lowered.is_behind(plane) { plane.has_state(move.to) }
   } by {
     back = HalfPlane { ..plane, limit: plane.limit + plane.rate_weight * change }
-    prove every i, corner in side.corners { back.has(corner) } by {
-      prove plane.has(lowered.corners[i])
-      unfold plane.has(lowered.corners[i])
-      unfold back.has(corner)
-      multiply_both_sides(lowered.corners[i].rate, corner.rate - change, plane.rate_weight)
-    }
-
-    prove side.is_behind(back)
-    prove back.has_state(move.from)
-    unfold back.has_state(move.from)
-    unfold plane.has_state(move.to)
-    mul_monotonic(move.from.rate - change * move.from.scale, move.to.rate, -plane.rate_weight)
+    prove every i, corner in side.corners { back.has(corner) }
   }
 }
 
@@ -336,22 +252,6 @@ spec fn before_drift(plane: HalfPlane, ticks: Int) -> HalfPlane {
     value_weight: plane.value_weight * ticks_per_second,
     rate_weight: plane.rate_weight * ticks_per_second + plane.value_weight * ticks,
     limit: plane.limit * ticks_per_second,
-  }
-}
-
-proof fn rounding_drift_is_outward(corner: Corner, drifted: Corner, ticks: Int) {
-  require drifted.rate == corner.rate,
-    (drifted.value - corner.value) * ticks_per_second >= corner.rate * ticks
-  claim every plane: HalfPlane {
-    if plane.is_outward() and plane.has(drifted) { before_drift(plane, ticks).has(corner) }
-  } by {
-    unfold plane.has(drifted)
-    unfold before_drift(plane, ticks).has(corner)
-    mul_monotonic(
-      corner.rate * ticks,
-      (drifted.value - corner.value) * ticks_per_second,
-      plane.value_weight,
-    )
   }
 }
 
@@ -373,25 +273,6 @@ proof fn drifting_keeps(side: Side, drifted: Side, fastest: Corner, ticks: Int, 
     if drifted.is_behind(plane) { plane.has_state(move.to) }
   } by {
     back = before_drift(plane, ticks)
-    if back.rate_weight <= 0 {
-      prove side.is_behind(back)
-    } else {
-      has_lower_state(back, fastest, move.from)
-    }
-
-    drifts_into(plane, ticks, move)
+    if back.rate_weight > 0 { has_lower_state(back, fastest, move.from) }
   }
-}
-
-proof fn drifts_into(plane: HalfPlane, ticks: Int, move: Move) {
-  require before_drift(plane, ticks).has_state(move.from), move.is_drift(ticks)
-  claim plane.has_state(move.to)
-
-  unfold before_drift(plane, ticks).has_state(move.from)
-  unfold plane.has_state(move.to)
-  multiply_both_sides(
-    (move.to.value - move.from.value) * ticks_per_second,
-    move.from.rate * ticks,
-    plane.value_weight,
-  )
 }

@@ -28,15 +28,7 @@ proof fn apex_is_beside_edge(incoming: Edge, edge: Edge, outgoing: Edge) {
   claim 0 <= part * incoming.run <= whole * edge.run <= whole * (8 * extent)
   claim 0 <= part * incoming.rise <= whole * edge.rise <= whole * (8 * extent)
 
-  prove whole > 0
-  scaling_keeps_order(edge.run, 8 * extent, whole)
   scaling_keeps_order(edge.rise, 8 * extent, whole)
-}
-
-proof fn rounded_quotient_fits(quotient: Int, dividend: Int, divisor: Int, most: Int) {
-  require divisor > 0, 0 <= dividend <= divisor * most
-  require (quotient - 1) * divisor < dividend < (quotient + 1) * divisor
-  claim 0 <= quotient <= most
 }
 
 // Whether this side allows all that another one does.
@@ -69,22 +61,12 @@ proof fn apex_gains(plane: HalfPlane, offset: Edge, incoming: Edge, edge: Edge, 
   claim gain(plane, outgoing) > 0 or gain(plane, offset) >= gain(plane, edge)
 
   (part, rest, whole) = (edge.cross(outgoing), incoming.cross(edge), incoming.cross(outgoing))
-  prove whole > 0 by { apex_is_beside_edge(incoming, edge, outgoing) }
+  prove whole > 0
   prove gain(plane, offset) * whole >= part * gain(plane, incoming) by {
-    mul_monotonic(part * incoming.run, offset.run * whole, plane.value_weight)
     mul_monotonic(offset.rise * whole, part * incoming.rise, -plane.rate_weight)
   }
 
   prove gain(plane, edge) * whole == part * gain(plane, incoming) + rest * gain(plane, outgoing)
-  scaling_keeps_order(gain(plane, incoming), 0, part)
-  scaling_keeps_order(gain(plane, outgoing), 0, rest)
-  scaling_keeps_order(gain(plane, offset), 0, whole)
-  scaling_keeps_order(gain(plane, offset), gain(plane, edge), whole)
-}
-
-proof fn gain_is_difference(plane: HalfPlane, from: Corner, to: Corner) {
-  claim gain(plane, from.to(to)) == excess(plane, to) - excess(plane, from)
-  claim plane.has(from) == (excess(plane, from) <= 0) and plane.has(to) == (excess(plane, to) <= 0)
 }
 
 proof fn apex_covers_edge(
@@ -116,14 +98,5 @@ proof fn apex_covers_edge(
     }
   } by {
     apex_gains(plane, corners[at].to(apex), incoming, edge, outgoing)
-    gain_is_difference(plane, corners[at], apex)
-    gain_is_difference(plane, corners[at], corners[at + 1])
-    prove plane.has(corners[at]) by {
-      if at > 0 { gain_is_difference(plane, corners[at - 1], corners[at]) }
-    }
-
-    prove plane.has(corners[at + 1]) by {
-      if at + 2 < corners.size { gain_is_difference(plane, corners[at + 1], corners[at + 2]) }
-    }
   }
 }
