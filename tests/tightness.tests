@@ -114,3 +114,15 @@ test "intervals are within 0.2% of the tightest, from 1000 readings a second to 
     each((1ms, 4000, 1), (100ms, 200, 4), (1s, 100, 32), (10s, 100, 64), (100s, 50, 256))
   expect excess(gap, readings, model_steps) < 0.2
 }
+
+// The fastest motion that fits starts at rest at one edge of the error and accelerates to the
+// other, which takes it to 2 * sqrt(acceleration * error). Here the polygon is simplified at every
+// reading.
+test "a long run of identical readings bounds the rate nearly as well as theory allows" {
+  set_time_limit(120s)
+  (gap, readings) = each((10ms, 1000), (500us, 10_000))
+  var tracker = Tracker.new(Bounds { max_error, max_acceleration }, Reading { time: 0s, value: 0 })
+  for count in 1..=readings { tracker.add(Reading { time: count * gap, value: 0 }) }
+  expect 200_000 <= tracker.rate().high <= 200_400
+  expect tracker.rate().low == -tracker.rate().high
+}
