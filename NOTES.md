@@ -12,3 +12,12 @@
 5. A reading that contradicts the polygon is reported, and changes nothing.
 6. The answers are tight enough to use: close to what the readings really allow.
 7. No reading, gap or length of run crashes the tracker or makes it grow without limit.
+
+## Other rules that a user would notice
+- Readings may share a time, and each narrows the polygon further.
+- A reading exactly `max_error` from a possible value is accepted, and touching a limit counts as reaching it.
+- A refused reading's time is set aside too, so a later call may pass an earlier time.
+- Any Int is allowed as a reading. One that puts the value out of range is a contradiction, even as the first.
+- `earliest` is rounded down to a microsecond. It gives the latest reading's time if the limit may be reached already, and looks as far ahead as the longest Duration, about 36,000 years.
+- Corners are rounded outward by millionths, so an interval whose exact end is a whole number may come out one unit wider.
+- `max_corners` is at least 4, and an odd one acts as the even number below it.

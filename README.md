@@ -1,2 +1,68 @@
 # feasible
 Hard limits on a value and its rate, from timed readings whose error is bounded.
+
+A statistical filter says where a value probably is. A safety check needs to know where it can't be. You state the largest sensor error and the fastest change of rate, and pass in readings. The package keeps a convex polygon around every value and rate that fits them, and answers from that.
+
+Add it with `stet add DIR you/feasible`, where DIR is this folder. Then:
+
+```stet
+import you/feasible { Bounds, Contradiction, Reading, Tracker }
+
+fn main() {
+  // In millimeters: readings are good to 5 mm, and the rate changes by at most 2 mm/s each second.
+  bounds = Bounds { max_error: 5, max_acceleration: 2 }
+  var tracker = Tracker.new(bounds, Reading { time: 0s, value: 100 })
+
+  for reading in [Reading { time: 1s, value: 120 }, Reading { time: 2s, value: 900 }] {
+    tracker.add(reading) catch Contradiction(problem) { Log.line("{problem}") }  // 900 is set aside.
+  }
+
+  Console.print("{tracker.rate()} mm/s")      // 9 to 31 mm/s
+  Console.print("{tracker.value_at(3s)} mm")  // 129 to 191 mm
+  if tracker.earliest(:value_at_least(191)) is some(time) {
+    Console.print("not before {time}")        // not before 3s
+  }
+}
+```
+
+demo/main.stet is a longer example, which decides when a cart has to brake.
+
+| Call | What it does |
+|-|-|
+| `Tracker.new(bounds, first)` | Starts from one reading. An optional `max_corners`, 32 by default, limits the polygon's size. |
+| `add(reading)` | Takes a reading, or fails with `Contradiction` or `OutOfOrder` and changes nothing. |
+| `value()`, `rate()` | The intervals at `tracker.time`, which is that of the latest accepted reading. |
+| `value_at(time)`, `rate_at(time)` | The intervals at that time or a later one. An earlier one fails with `OutOfOrder`. |
+| `earliest(limit)` | The first time, from `tracker.time` on, at which a limit could be reached, or none if it can't be. A limit is `:value_at_least(n)`, `:value_at_most(n)`, `:rate_at_least(n)` or `:rate_at_most(n)`. |
+| `corners()` | The polygon, counterclockwise, in millionths of a unit. |
+
+A reading takes about 2 µs, or 10 µs when readings are sparse.
+
+## Stating your bounds
+- **Units.** Values are whole numbers in a unit that you choose, and rates are per second. Answers are rounded outward to whole units, so choose a small one.
+- **Range.** The true value has to stay within 10^12 units of 0 (`largest`), and its rate within 10^12 units per second. An interval that ends there knows nothing more on that side, as with the rate after one reading.
+- **Time** is a Duration since any fixed start, on a clock that doesn't jump. It's taken as exact, so add to `max_error` what the value can move within your timestamps' error.
+- **A contradiction means that a bound was broken,** but not necessarily by that reading. A bad reading that happens to fit is accepted, and good ones may then be refused. If contradictions persist, fix the bounds and start a new tracker.
+
+## What's proved
+"The bounds hold" means that the true motion keeps to `max_acceleration` and the range, and that each reading is within `max_error` of it. The proofs look at the motion once every microsecond, and its values and rates can be any fractions. geometry/motion.stet has the exact conditions.
+
+If the bounds hold:
+- The true value and rate are inside the polygon after any number of readings, through all the rounding and simplifying.
+- They are inside every interval, at the latest reading and at any later time.
+- No limit is reached before the time that `earliest` gives, or at all if it gives none.
+- No reading is called a contradiction.
+
+Whatever the readings are:
+- A reading that's further than `max_error` from the interval that `value_at` gives for its time is reported as a contradiction. A refused reading changes nothing.
+- After `add` accepts a reading, `value()` is within `max_error` of it, and the polygon has at most `max_corners` corners.
+- No call panics or overflows, and `add` and `earliest` always finish. Building a `Bounds`, a limit or a `max_corners` that's outside its type's range does panic, in the caller.
+
+## What's only tested
+- **That the answers are tight.** With 32 corners, intervals average within 0.2% of a plain model's, from 1000 readings a second to one in 100 s. The margin is larger, in proportion, when the readings leave almost no room, as when an object is at its very limit.
+- **That `corners()` lists a convex outline in order.** Each of the polygon's two sides is proved convex, but not the joins between them.
+- **That a reading is refused if it misses the polygon by less than a unit,** and so still fits the rounded interval.
+- **That the conditions in geometry/motion.stet describe real motion.** The tests check the answers against an exactly simulated object.
+
+## Where things are
+feasible.stet is the interface, and terms.stet defines the words in its claims. In geometry/, start with polygon.stet, and then side.stet.
