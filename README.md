@@ -59,7 +59,7 @@ Whatever the readings are:
 - No call panics or overflows, and `add` and `earliest` always finish. Building a `Bounds`, a limit or a `max_corners` that's outside its type's range does panic, in the caller.
 
 ## What's only tested
-- **That the answers are tight.** With 32 corners, intervals average within 0.2% of a plain model's, from 1000 readings a second to one in 100 s. The margin is larger, in proportion, when the readings leave almost no room, as when an object is at its very limit.
+- **That the answers are tight.** With 32 corners, intervals that are many units wide average within 0.2% of a plain model's, from 1000 readings a second to one in 100 s. The margin is larger, in proportion, when the readings leave almost no room, as when an object is at its very limit.
 - **That `corners()` lists a convex outline in order.** Each of the polygon's two sides is proved convex, but not the joins between them.
 - **That a reading is refused if it misses the polygon by less than a unit,** and so still fits the rounded interval.
 - **That the conditions in geometry/motion.stet describe real motion.** The tests check the answers against an exactly simulated object.
