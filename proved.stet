@@ -1,24 +1,42 @@
 // This file is only here for its proofs. The package's users can't import it.
 
-import ./feasible { Bounds, Motion, Reading, State, Tracker }
-import ./geometry/motion { can_become, is_in_range }
+import ./feasible { Bounds, Contradiction, CornerLimit, Motion, OutOfOrder, Reading, Tracker }
 import ./geometry/region { encloses }
+import ./laws/course { Course, is_honest, obeys_the_bounds }
 
-// However many readings come, and in whatever order, the truth is inside the polygon at the end.
-pub fn track(bounds: Bounds, first: Reading, later: [Reading]) -> Tracker {
+// However many readings come, and in whatever order, none is called a contradiction, and the truth
+// is inside the polygon at the end.
+pub fn track(
+  bounds: Bounds,
+  max_corners: CornerLimit,
+  first: Reading,
+  later: [Reading],
+) -> Tracker {
   claim every truth: Motion {
     if bounds_hold(bounds, truth, first, later) {
       succeeds and encloses(result.corners(), truth.at(result.time.micros()))
     }
   }
 
-  var tracker = Tracker.new(bounds, first)
+  claim every course: Course {
+    if is_real_run(bounds, course, first, later) { succeeds and result.follows(course.as_motion()) }
+  }
+
+  prove every course: Course {
+    if is_real_run(bounds, course, first, later) {
+      bounds_hold(bounds, course.as_motion(), first, later)
+    }
+  } by {
+    real_runs_count(bounds, course, first, later)
+  }
+
+  var tracker = Tracker.new(bounds, first, max_corners)
   for reading in later {
     invariant every truth: Motion {
       if bounds_hold(bounds, truth, first, later) { tracker.follows(truth) }
     }
 
-    tracker.add(reading) catch _ { continue }
+    tracker.add(reading) catch OutOfOrder(_) { continue }
   }
 
   tracker
@@ -30,12 +48,20 @@ spec fn bounds_hold(bounds: Bounds, truth: Motion, first: Reading, later: [Readi
     and every reading in later { reading.is_honest(truth, bounds) }
 }
 
-// The claims would be empty if no motion obeyed the bounds. This shows that one may accelerate by
-// any amount up to the limit, afresh in each tick. `push` is in the same fractions as the states.
-pub proof fn may_accelerate(from: State, to: State, push: Int, max_acceleration: Int) {
-  require is_in_range(from), is_in_range(to), to.scale == from.scale
-  require -max_acceleration * from.scale <= push <= max_acceleration * from.scale
-  require to.rate == from.rate + push
-  require 2 * (to.value - from.value) * 1_000_000 == from.rate + to.rate
-  claim Motion { start: 0, states: [from, to] }.obeys(max_acceleration)
+// The same, without any of the package's terms.
+spec fn is_real_run(bounds: Bounds, course: Course, first: Reading, later: [Reading]) -> Bool {
+  course.keeps_to(bounds.max_acceleration)
+    and course.could_give(first, bounds.max_error)
+    and every reading in later { course.could_give(reading, bounds.max_error) }
+}
+
+proof fn real_runs_count(bounds: Bounds, course: Course, first: Reading, later: [Reading]) {
+  require is_real_run(bounds, course, first, later)
+  claim bounds_hold(bounds, course.as_motion(), first, later)
+
+  obeys_the_bounds(course, bounds.max_acceleration)
+  is_honest(course, first, bounds)
+  prove every reading in later { reading.is_honest(course.as_motion(), bounds) } by {
+    is_honest(course, reading, bounds)
+  }
 }
