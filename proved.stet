@@ -2,6 +2,7 @@
 
 import ./feasible { Bounds, Contradiction, CornerLimit, Motion, OutOfOrder, Reading, Tracker }
 import ./geometry/region { encloses }
+import ./laws/answers
 import ./laws/course { Course, is_honest, obeys_the_bounds }
 
 // However many readings come, and in whatever order, none is called a contradiction, and the truth
