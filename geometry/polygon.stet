@@ -8,7 +8,7 @@ part proofs/polygon
 
 import ./grid { Coordinate, Corner, Ticks, extent, largest, ticks_per_second }
 import ./motion { Motion, can_become, is_in_range, obeys_over }
-import ./region { HalfPlane, Move, State, encloses, has_lower_state }
+import ./region { HalfPlane, Move, State, between, encloses, has_lower_state }
 import ./side { Side }
 
 // In units per second, per second. That's also steps of the rate per tick.
@@ -21,6 +21,13 @@ pub type CornerLimit = Int where it >= 4
 
 // `ahead` limits how high the value can be for each rate. `behind` limits how low, and is mirrored.
 pub type Polygon { ahead: Side, behind: Side }
+  claim meets(@ahead, @behind) and meets(@behind, @ahead)
+
+// Whether a side's ends stop at the lowest value and the highest rate, which the other side sets.
+// Then the two can't cross, and the polygon is never empty.
+spec fn meets(one: Side, other: Side) -> Bool {
+  one.first().value >= -other.last().value and one.last().rate <= -other.first().rate
+}
 
 pub spec fn Polygon.holds(self, state: State) -> Bool {
   @ahead.allows(state) and @behind.allows(state.mirrored())
@@ -74,6 +81,18 @@ pub fn Polygon.mirrored_lowest(self) -> Corner {
 // This counts a corner twice if it's both the end of a side and the lowest or highest.
 pub spec fn Polygon.corner_count(self) -> Int { @ahead.corners.size + @behind.corners.size + 2 }
 
+// Whether these corners include the lowest and the highest, and the rest are between those two.
+pub spec fn Polygon.is_spanned_by(self, corners: [Corner]) -> Bool {
+  corners.has(@mirrored_lowest().mirrored())
+    and corners.has(@highest())
+    and every corner in corners { @has_in_box(corner) }
+}
+
+spec fn Polygon.has_in_box(self, corner: Corner) -> Bool {
+  -@behind.last().value <= corner.value <= @ahead.last().value
+    and @ahead.first().rate <= corner.rate <= -@behind.first().rate
+}
+
 // The corners, counterclockwise from the lowest. There are fewer than three if it has no area.
 pub fn Polygon.corners(self) -> List<Corner> {
   claim every state: State {
@@ -81,12 +100,18 @@ pub fn Polygon.corners(self) -> List<Corner> {
   }
 
   claim result.size <= @corner_count()
+  claim @is_spanned_by(result)
 
   behind = @behind.corners.map(corner => corner.mirrored())
+  prove every corner in @ahead.corners { @has_in_box(corner) }
+  prove every corner in behind { @has_in_box(corner) }
   var corners = [@mirrored_lowest().mirrored()] + @ahead.corners + [@highest()] + behind
   spec all = corners
   prove lists_corners(all, self)
+  prove every corner in all { @has_in_box(corner) }
   corners.dedup()
+  prove every corner in corners { all.has(corner) }
+  prove every corner in corners { @has_in_box(corner) }
   if corners.size > 1 and corners.last() == corners.first() { _ = corners.pop() }
   proof corners_enclose(self, corners)
   corners
@@ -110,7 +135,14 @@ pub fn Polygon.clip_values(self, low: Coordinate, high: Coordinate) -> Polygon? 
     }
   }
 
-  Polygon { ahead: try @ahead.clip_values(low, high), behind: try @behind.clip_values(-high, -low) }
+  ahead = try @ahead.clip_values(low, high)
+  behind = try @behind.clip_values(-high, -low)
+  proof {
+    meets_at_value(@ahead, @behind, ahead, behind, low, high)
+    meets_at_value(@behind, @ahead, behind, ahead, -high, -low)
+  }
+
+  Polygon { ahead, behind }
 }
 
 // Grows the polygon until it has at most this many corners. Its extremes stay put.
@@ -253,10 +285,17 @@ fn Polygon.widen_rates(self, change: Int, top_speed: Int) -> Polygon? {
     if move.is_rate_change(change) { move.mirrored().is_rate_change(change) }
   }
 
-  Polygon {
-    ahead: try @ahead.lower_rates(change).clip_rates(-top_speed, top_speed),
-    behind: try @behind.lower_rates(change).clip_rates(-top_speed, top_speed),
+  wide_ahead = @ahead.lower_rates(change)
+  wide_behind = @behind.lower_rates(change)
+  spec (one, other) = (wide_ahead, wide_behind)
+  ahead = try wide_ahead.clip_rates(-top_speed, top_speed)
+  behind = try wide_behind.clip_rates(-top_speed, top_speed)
+  proof {
+    meets_at_rate(one, other, ahead, behind, top_speed)
+    meets_at_rate(other, one, behind, ahead, top_speed)
   }
+
+  Polygon { ahead, behind }
 }
 
 fn Polygon.drift(self, ticks: Ticks, top_speed: ProofOnly<Int>) -> Polygon {

@@ -15,6 +15,17 @@ pub spec fn State.is_at_most(self, corner: Corner) -> Bool {
 
 internal spec fn State.transposed(self) -> State { State { ..self, value: -@rate, rate: -@value } }
 
+// The state that's part / whole of the way from one corner to another.
+internal spec fn between(from: Corner, to: Corner, part: Int, whole: Int) -> State {
+  require whole > 0
+
+  State {
+    value: from.value * whole + (to.value - from.value) * part,
+    rate: from.rate * whole + (to.rate - from.rate) * part,
+    scale: whole,
+  }
+}
+
 pub spec data Move { from: State, to: State }
 
 internal spec fn Move.mirrored(self) -> Move { Move { from: @from.mirrored(), to: @to.mirrored() } }

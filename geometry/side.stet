@@ -12,7 +12,7 @@
 part simplify, proofs/side, proofs/simplify
 
 import ./grid { Coordinate, Corner, Edge, Ticks, bend, extent, ticks_per_second, turns_left }
-import ./region { HalfPlane, Move, State, has_lower_state }
+import ./region { HalfPlane, Move, State, between, has_lower_state }
 
 pub type Side { pub readonly corners: List<Corner> } where corners.size > 0
   claim is_convex_chain(@corners)
@@ -71,7 +71,7 @@ pub fn Side.last(self) -> Corner { @corners[@corners.size - 1] }
 // Every new side is built this way, so rounding can't leave a dent in one.
 fn Side.include(edit self, corner: Corner) {
   require corner.value >= @last().value
-  claim @first() == corner or @first() == (old self).first()
+  claim @first() == if corner.rate <= (old self).first().rate { corner } else { (old self).first() }
   claim @last() == corner or (@last() == (old self).last() and @last().value == corner.value)
   claim @corners.size <= old @corners.size + 1
   claim every plane: HalfPlane {
@@ -109,7 +109,12 @@ fn stays_outside(corners: [Corner], at: Size, next: Corner) -> Bool {
 // Cuts the side down to the states whose value is in a range. Returns none if it allows none.
 pub fn Side.clip_values(self, low: Coordinate, high: Coordinate) -> Side? {
   require low <= high
-  claim if result is some(clipped) { clipped.is_within(low, high, @first().rate, @last().rate) }
+  claim (result is none) == (low > @last().value)
+  claim if result is some(clipped) {
+    clipped.is_within(max(low, min(high, @first().value)), high, @first().rate, @last().rate)
+      and clipped.last().value == min(high, @last().value)
+  }
+
   claim every state: State {
     if @allows(state) and low * state.scale <= state.value <= high * state.scale {
       result is some(clipped) and clipped.allows(state)
@@ -133,6 +138,7 @@ pub fn Side.clip_values(self, low: Coordinate, high: Coordinate) -> Side? {
   clipped.corners.reserve(@corners.size + 2)
   for at, corner in @corners {
     invariant clipped.is_within(low, end, @first().rate, @last().rate)
+    invariant if at > 0 and @first().value < end { clipped.first().value >= @first().value }
     invariant clipped.last().value == low
       or (at > 0 and clipped.last().value <= @corners[at - 1].value)
     invariant every plane: HalfPlane {
@@ -159,8 +165,13 @@ pub fn Side.clip_values(self, low: Coordinate, high: Coordinate) -> Side? {
 // Cuts the side down to the states whose rate is in a range. Returns none if it allows none.
 pub fn Side.clip_rates(take self, low: Coordinate, high: Coordinate) -> Side? {
   require low <= high
+
+  spec first = (old self).first()
+  spec last = (old self).last()
+  claim (result is none) == (high < first.rate)
   claim if result is some(clipped) {
-    clipped.is_within((old self).first().value, (old self).last().value, low, high)
+    clipped.is_within(first.value, last.value, low, min(high, max(low, last.rate)))
+      and clipped.first().rate == max(low, first.rate)
   }
 
   claim every state: State {
@@ -177,6 +188,7 @@ pub fn Side.clip_rates(take self, low: Coordinate, high: Coordinate) -> Side? {
 fn Side.corner_at(self, value: Coordinate) -> Corner {
   require value <= @last().value
   claim result.value == value and @first().rate <= result.rate <= @last().rate
+  claim if value <= @first().value { result.rate == @first().rate }
   claim any edge: HalfPlane { is_edge_for(self, edge, result) }
 
   var at: Size = 0
@@ -217,6 +229,8 @@ fn Side.transposed(self) -> Side {
 pub fn Side.lower_rates(self, change: Int) -> Side {
   require 0 <= change <= 2 * extent, @first().rate >= -extent
   claim result.first().value == @first().value and result.last().value == @last().value
+  claim result.first().rate == @first().rate - change
+    and result.last().rate == @last().rate - change
   claim every move: Move {
     if @allows(move.from) and move.is_rate_change(change) { result.allows(move.to) }
   }
@@ -235,8 +249,11 @@ pub fn Side.drift(self, ticks: Ticks, highest_rate: Coordinate) -> Side {
   proved require -extent <= @first().value and @last().value <= extent
   proved require is_short_drift(@first().rate, ticks)
     and is_short_drift(max(highest_rate, @last().rate), ticks)
-  claim @first().rate <= result.first().rate
-    and result.last().rate <= max(highest_rate, @last().rate)
+  claim result.first().rate == @first().rate
+    and result.first().value == drifted_value(@first(), ticks)
+  claim result.last().rate <= max(highest_rate, @last().rate)
+  claim result.last().value
+    == drifted_value(Corner { value: @last().value, rate: max(highest_rate, @last().rate) }, ticks)
   claim every move: Move {
     if @allows(move.from)
         and move.from.rate <= highest_rate * move.from.scale
@@ -248,7 +265,8 @@ pub fn Side.drift(self, ticks: Ticks, highest_rate: Coordinate) -> Side {
   var drifted = Side.new(drift_corner(@first(), ticks))
   drifted.corners.reserve(@corners.size + 2)
   for at in 1..@corners.size {
-    invariant @first().rate <= drifted.first().rate and drifted.last().rate <= @last().rate
+    invariant drifted.first() == drift_corner(@first(), ticks)
+      and drifted.last().rate <= @last().rate
     invariant every plane: HalfPlane {
       if drifted.is_behind(plane) { before_drift(plane, ticks).has_all(@corners[..at]) }
     }
@@ -276,7 +294,7 @@ pub spec fn is_short_drift(rate: Int, ticks: Int) -> Bool {
   -3 * extent * ticks_per_second <= rate * ticks <= 3 * extent * ticks_per_second
 }
 
-spec fn drifted_value(corner: Corner, ticks: Int) -> Int {
+pub spec fn drifted_value(corner: Corner, ticks: Int) -> Int {
   corner.value + (corner.rate * ticks).ceil_div(ticks_per_second)
 }
 

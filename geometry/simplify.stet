@@ -8,6 +8,7 @@ pub fn Side.simplify(edit self, max_corners: Int) {
   require max_corners >= 1
   claim @corners.size <= max_corners
   claim @is_within_box_of(old self)
+  claim @first().rate == (old self).first().rate and @last().value == (old self).last().value
   claim every state: State {
     if (old self).allows(state) { @allows(state) }
   }
@@ -15,7 +16,9 @@ pub fn Side.simplify(edit self, max_corners: Int) {
   while @corners.size > max_corners {
     decreases @corners.size
 
-    self = @without_edge(@cheapest_edge())
+    simpler = @without_edge(@cheapest_edge())
+    proof covering_keeps_limits(simpler, self)
+    self = simpler
   }
 }
 

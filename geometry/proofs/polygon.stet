@@ -119,3 +119,86 @@ proof fn corners_enclose(shape: Polygon, corners: [Corner]) {
     }
   }
 }
+
+// The state that's part / whole of the way from the lowest corner to the highest.
+spec fn on_diagonal(one: Side, other: Side, part: Int, whole: Int) -> State {
+  require whole > 0
+
+  lowest = Corner { value: -other.last().value, rate: one.first().rate }
+  highest = Corner { value: one.last().value, rate: -other.first().rate }
+  between(lowest, highest, part, whole)
+}
+
+proof fn holds_diagonal(one: Side, other: Side, part: Int, whole: Int) {
+  require meets(one, other), meets(other, one), 0 <= part <= whole, whole > 0
+
+  spec state = on_diagonal(one, other, part, whole)
+  claim one.allows(state) and other.allows(state.mirrored())
+
+  lowest = Corner { value: -other.last().value, rate: one.first().rate }
+  highest = Corner { value: one.last().value, rate: -other.first().rate }
+  side.allows_chord(one, lowest, highest, part, whole)
+  side.allows_chord(other, highest.mirrored(), lowest.mirrored(), whole - part, whole)
+  prove state.mirrored() == between(highest.mirrored(), lowest.mirrored(), whole - part, whole)
+}
+
+spec fn keeps_values(whole: Side, clipped: Side, low: Int, high: Int) -> Bool {
+  every state: State {
+    if whole.allows(state) and low * state.scale <= state.value <= high * state.scale {
+      clipped.allows(state)
+    }
+  }
+}
+
+// The diagonal has a state at the highest value that's left, and both clipped sides allow it.
+proof fn meets_at_value(
+  one: Side,
+  other: Side,
+  clipped: Side,
+  other_clipped: Side,
+  low: Int,
+  high: Int,
+) {
+  require meets(one, other), meets(other, one)
+  require keeps_values(one, clipped, low, high), keeps_values(other, other_clipped, -high, -low)
+  require max(low, -other.last().value) <= clipped.last().value <= min(high, one.last().value)
+  claim clipped.last().rate <= -other_clipped.first().rate
+
+  part = clipped.last().value + other.last().value
+  whole = max(one.last().value + other.last().value, 1)
+  state = on_diagonal(one, other, part, whole)
+  holds_diagonal(one, other, part, whole)
+  prove state.value == clipped.last().value * whole
+  mul_monotonic(low, clipped.last().value, whole)
+  mul_monotonic(clipped.last().value, high, whole)
+  prove clipped.allows(state) and other_clipped.allows(state.mirrored())
+  side.ends_hold(clipped, state)
+  side.limits_hold(other_clipped)
+}
+
+spec fn keeps_rates(whole: Side, clipped: Side, top_speed: Int) -> Bool {
+  every state: State {
+    if whole.allows(state) and is_slower_than(state, top_speed) { clipped.allows(state) }
+  }
+}
+
+// And likewise at the lowest rate that's left.
+proof fn meets_at_rate(one: Side, other: Side, clipped: Side, other_clipped: Side, top_speed: Int) {
+  require meets(one, other), meets(other, one)
+  require keeps_rates(one, clipped, top_speed), keeps_rates(other, other_clipped, top_speed)
+  require max(-top_speed, one.first().rate)
+    <= clipped.first().rate
+    <= min(top_speed, -other.first().rate)
+  claim clipped.first().value >= -other_clipped.last().value
+
+  part = clipped.first().rate - one.first().rate
+  whole = max(-other.first().rate - one.first().rate, 1)
+  state = on_diagonal(one, other, part, whole)
+  holds_diagonal(one, other, part, whole)
+  prove state.rate == clipped.first().rate * whole
+  mul_monotonic(-top_speed, clipped.first().rate, whole)
+  mul_monotonic(clipped.first().rate, top_speed, whole)
+  prove clipped.allows(state) and other_clipped.allows(state.mirrored())
+  side.ends_hold(clipped, state)
+  side.limits_hold(other_clipped)
+}

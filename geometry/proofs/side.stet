@@ -78,9 +78,75 @@ pub proof fn limits_hold(side: Side) {
         and state.rate >= side.first().rate * state.scale
     }
   } by {
-    wall = HalfPlane { value_weight: 1, rate_weight: 0, limit: side.last().value }
-    prove side.is_behind(wall) and side.is_behind(floor_of(side))
+    prove side.is_behind(wall_of(side)) and side.is_behind(floor_of(side))
   }
+}
+
+// A state with the side's highest value is on or above its last corner, and one with its lowest
+// rate is on or left of its first.
+pub proof fn ends_hold(side: Side, state: State) {
+  require side.allows(state)
+  claim if state.value == side.last().value * state.scale {
+    state.rate >= side.last().rate * state.scale
+  }
+
+  claim if state.rate == side.first().rate * state.scale {
+    state.value <= side.first().value * state.scale
+  }
+
+  limits_hold(side)
+  if side.corners.size > 1 {
+    edge_holds(side, 1, state)
+    edge_holds(side, side.corners.size - 1, state)
+  }
+}
+
+proof fn edge_holds(side: Side, at: Int, state: State) {
+  require 0 < at < side.corners.size, side.allows(state)
+
+  spec (a, b) = (side.corners[at - 1], side.corners[at])
+  claim if state.value == b.value * state.scale { state.rate >= b.rate * state.scale }
+  claim if state.rate == a.rate * state.scale { state.value <= a.value * state.scale }
+
+  prove every other in side.corners { left_of(a, b).has(other) }
+  prove rises(a, b) and side.is_behind(left_of(a, b))
+  prove left_of(a, b).has_state(state)
+}
+
+// A side allows the straight line between two points that are inward of its ends.
+pub proof fn allows_chord(side: Side, from: Corner, to: Corner, part: Int, whole: Int) {
+  require from.value <= side.first().value, from.rate >= side.first().rate
+  require to.value <= side.last().value, to.rate >= side.last().rate
+  require 0 <= part <= whole, whole > 0
+  claim side.allows(between(from, to, part, whole))
+
+  prove every plane: HalfPlane {
+    if side.is_behind(plane) { plane.has_state(between(from, to, part, whole)) }
+  } by {
+    has_inward(plane, side.first(), from)
+    has_inward(plane, side.last(), to)
+    has_chord(plane, from, to, part, whole)
+  }
+}
+
+proof fn has_inward(plane: HalfPlane, corner: Corner, inward: Corner) {
+  require plane.is_outward(),
+    plane.has(corner),
+    inward.value <= corner.value,
+    inward.rate >= corner.rate
+  claim plane.has(inward)
+}
+
+proof fn has_chord(plane: HalfPlane, from: Corner, to: Corner, part: Int, whole: Int) {
+  require plane.has(from), plane.has(to), 0 <= part <= whole, whole > 0
+  claim plane.has_state(between(from, to, part, whole))
+
+  mul_nonnegative(whole - part, -excess(plane, from))
+  mul_nonnegative(part, -excess(plane, to))
+}
+
+spec fn wall_of(side: Side) -> HalfPlane {
+  HalfPlane { value_weight: 1, rate_weight: 0, limit: side.last().value }
 }
 
 spec fn floor_of(side: Side) -> HalfPlane {

@@ -100,3 +100,11 @@ proof fn apex_covers_edge(
     apex_gains(plane, corners[at].to(apex), incoming, edge, outgoing)
   }
 }
+
+proof fn covering_keeps_limits(side: Side, other: Side) {
+  require side.covers(other)
+  claim side.first().rate <= other.first().rate and side.last().value >= other.last().value
+
+  prove side.is_behind(wall_of(side)) and side.is_behind(floor_of(side))
+  prove wall_of(side).has(other.last()) and floor_of(side).has(other.first())
+}
