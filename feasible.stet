@@ -9,10 +9,10 @@ must not panic
 
 part terms
 
-import ./geometry/climb { reaches_first }
-import ./geometry/forecast { Quantity, is_worst, worst_case }
+import ./geometry/climb { Fraction, reaches_first }
+import ./geometry/forecast { Quantity, is_worst, is_worst_corner, worst_case }
 import ./geometry/grid { Ticks, extent }
-import ./geometry/motion
+import ./geometry/motion { flat_out }
 import ./geometry/polygon { Polygon, Strides }
 import ./geometry/region { encloses }
 
@@ -159,6 +159,8 @@ pub fn Tracker.value(self) -> Interval {
     if @follows(truth) { result.has_value(truth.at(@time.micros())) }
   }
 
+  claim result.spans_values(@drives(@corners(), @time))
+
   @value_after(0)
 }
 
@@ -167,6 +169,8 @@ pub fn Tracker.rate(self) -> Interval {
   claim every truth: Motion {
     if @follows(truth) { result.has_rate(truth.at(@time.micros())) }
   }
+
+  claim result.spans_rates(@drives(@corners(), @time))
 
   @rate_after(0)
 }
@@ -180,6 +184,8 @@ pub fn Tracker.value_at(self, time: Duration) -> Interval fails OutOfOrder {
     }
   }
 
+  claim if succeeds { result.spans_values(@drives(@corners(), time)) }
+
   @value_after(@ticks_until(time))
 }
 
@@ -191,6 +197,8 @@ pub fn Tracker.rate_at(self, time: Duration) -> Interval fails OutOfOrder {
       result.has_rate(truth.at(time.micros()))
     }
   }
+
+  claim if succeeds { result.spans_rates(@drives(@corners(), time)) }
 
   @rate_after(@ticks_until(time))
 }
@@ -299,6 +307,10 @@ fn Tracker.highest_after(self, quantity: Quantity, ticks: Ticks) -> Amount {
     }
   } by {
     is_worst(@polygon, quantity, @bounds.max_acceleration, truth, @time.micros(), tick)
+  }
+
+  claim is_rounded_top(result, quantity, flat_out(@corners(), @bounds.max_acceleration, ticks)) by {
+    is_worst_corner(@polygon, @corners(), quantity, @bounds.max_acceleration, ticks)
   }
 
   worst_case(@polygon, quantity, @bounds.max_acceleration).highest_after(ticks)

@@ -32,6 +32,30 @@ pub spec fn Interval.has_rate(self, state: State) -> Bool {
   is_between(state.rate, state.scale, @low, @high)
 }
 
+// Where some corners get to by a time, if they leave the latest reading flat out, either way.
+pub spec fn Tracker.drives(self, corners: [Corner], time: Duration) -> [State] {
+  flat_out(corners, @bounds.max_acceleration, time.micros() - @time.micros())
+}
+
+// Whether the ends are exactly the states' lowest and highest values, rounded outward.
+pub spec fn Interval.spans_values(self, states: [State]) -> Bool {
+  is_rounded_top(@high, :value, states) and is_rounded_top(-@low, :negated_value, states)
+}
+
+pub spec fn Interval.spans_rates(self, states: [State]) -> Bool {
+  is_rounded_top(@high, :rate, states) and is_rounded_top(-@low, :negated_rate, states)
+}
+
+spec fn is_rounded_top(end: Int, quantity: Quantity, states: [State]) -> Bool {
+  (every state in states { rounded_up(quantity.of(state)) <= end })
+    and any state in states { rounded_up(quantity.of(state)) == end }
+}
+
+// The next whole unit, or the end of the range.
+spec fn rounded_up(amount: Fraction) -> Int {
+  max(-largest, min(amount.steps.ceil_div(steps_per_unit * amount.scale), largest))
+}
+
 pub spec fn Limit.is_reached_in(self, state: State) -> Bool {
   match self {
     :value_at_least(value) => state.value >= value * steps_per_unit * state.scale

@@ -32,8 +32,7 @@ pub fn Climb.highest_after(self, ticks: Ticks) -> Amount {
     if @is_above(quantity, ticks) { quantity.steps <= result * steps_per_unit * quantity.scale }
   }
 
-  // It's less than a unit too high.
-  claim result == -largest or (result - 1) * parts_per_unit < @exact_height(ticks)
+  claim result == max(-largest, min(@exact_height(ticks).ceil_div(parts_per_unit), largest))
 
   height = @height(ticks) else return largest
   units = -(-height).floor_div(parts_per_unit)

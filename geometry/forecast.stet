@@ -2,9 +2,9 @@
 // value and the highest rate, so a forecast needs only that one, and never has to stretch the
 // polygon.
 
-import ./climb { Climb, Fraction }
-import ./grid { steps_per_unit }
-import ./motion { Motion, can_become, is_in_range, obeys_over }
+import ./climb { Climb, Fraction, parts_per_step }
+import ./grid { Corner, steps_per_unit }
+import ./motion { Motion, can_become, driven, flat_out, is_in_range, obeys_over }
 import ./polygon { Acceleration, Polygon }
 import ./region { State }
 
@@ -70,4 +70,43 @@ proof fn is_worst_over(
 
   mul_monotonic(from.rate, shape.highest().rate * from.scale, ticks)
   mul_monotonic(-from.rate, shape.mirrored_lowest().rate * from.scale, ticks)
+}
+
+// The worst case is no worse than it has to be: it's exactly what the worst of the corners does.
+pub proof fn is_worst_corner(
+  shape: Polygon,
+  corners: [Corner],
+  quantity: Quantity,
+  acceleration: Acceleration,
+  ticks: Int,
+) {
+  require shape.is_spanned_by(corners), ticks >= 0
+
+  spec height = worst_case(shape, quantity, acceleration).exact_height(ticks)
+  spec states = flat_out(corners, acceleration, ticks)
+  claim every state in states {
+    state.scale == parts_per_step and quantity.of(state).steps <= height
+  }
+
+  claim any state in states { quantity.of(state).steps == height }
+
+  (lowest, highest) = (shape.mirrored_lowest().mirrored(), shape.highest())
+  (bottom, top) = (driven(lowest, -acceleration, ticks), driven(highest, acceleration, ticks))
+  prove height == quantity.of(if quantity is :value | :rate { top } else { bottom }).steps
+  prove states.has(bottom) and states.has(top)
+  prove every corner in corners {
+    is_between(driven(corner, acceleration, ticks), bottom, top)
+      and is_between(driven(corner, -acceleration, ticks), bottom, top)
+  } by {
+    mul_monotonic(lowest.rate, corner.rate, ticks)
+    mul_monotonic(corner.rate, highest.rate, ticks)
+  }
+
+  prove every state in states { is_between(state, bottom, top) }
+}
+
+spec fn is_between(state: State, bottom: State, top: State) -> Bool {
+  state.scale == parts_per_step
+    and bottom.value <= state.value <= top.value
+    and bottom.rate <= state.rate <= top.rate
 }

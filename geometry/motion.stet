@@ -1,7 +1,7 @@
 // What it means for the stated bounds to hold. Every guarantee is about the motions described here,
 // so this is the file to check against the real world. None of it is compiled.
 
-import ./grid { extent, ticks_per_second }
+import ./grid { Corner, extent, ticks_per_second }
 import ./region { State }
 
 // The true state at each tick, from `start` on.
@@ -43,6 +43,23 @@ pub spec fn can_become(from: State, to: State, ticks: Int, acceleration: Int) ->
 }
 
 pub spec fn is_near(a: Int, b: Int, margin: Int) -> Bool { -margin <= a - b <= margin }
+
+// Where a corner gets to in this long, at a steady acceleration.
+pub spec fn driven(corner: Corner, acceleration: Int, ticks: Int) -> State {
+  scale = 2 * ticks_per_second
+  State {
+    value: corner.value * scale + 2 * corner.rate * ticks + acceleration * ticks * ticks,
+    rate: (corner.rate + acceleration * ticks) * scale,
+    scale,
+  }
+}
+
+// Where all of the corners get to by accelerating flat out, one way or the other. Nothing in their
+// polygon can get to a higher or a lower value or rate.
+pub spec fn flat_out(corners: [Corner], acceleration: Int, ticks: Int) -> [State] {
+  corners.map(corner => driven(corner, acceleration, ticks))
+    + corners.map(corner => driven(corner, -acceleration, ticks))
+}
 
 // What holds from each tick to the next also holds between any two.
 pub proof fn obeys_over(motion: Motion, acceleration: Int, start: Int, ticks: Int) {

@@ -23,6 +23,22 @@ spec fn is_inside(amount: Int, scale: Int, interval: Interval) -> Bool {
   interval.low * scale <= amount <= interval.high * scale
 }
 
+// The intervals are the polygon's own ends, rounded outward by less than a unit.
+pub proof fn intervals_are_the_ends(tracker: Tracker) {
+  spec (corners, value, rate) = (tracker.corners(), tracker.value(), tracker.rate())
+  claim every corner in corners {
+    is_inside(corner.value, 1_000_000, value) and is_inside(corner.rate, 1_000_000, rate)
+  }
+
+  claim any corner in corners {
+    corner.value < (value.low + 1) * 1_000_000 and corner.rate < (rate.low + 1) * 1_000_000
+  }
+
+  claim any corner in corners {
+    corner.value > (value.high - 1) * 1_000_000 and corner.rate > (rate.high - 1) * 1_000_000
+  }
+}
+
 // Touching a limit counts as reaching it, and any time that a Duration holds is covered.
 pub proof fn limits_hold(tracker: Tracker, course: Course, time: Duration, amount: Amount) {
   require tracker.follows(course.as_motion()), course.lasts_through(time), time >= tracker.time

@@ -87,6 +87,36 @@ fn check_forecasts(tracker: Tracker, truth: Truth) {
   expect truth.limits().all(limit => tracker.earliest(limit) is some(earliest) and earliest <= time)
 }
 
+// Where the polygon's corners get to by accelerating flat out, one way or the other.
+fn driven_corners(tracker: Tracker, micros: Int) -> List<Truth> {
+  (start, hardest) = (tracker.time.micros(), tracker.bounds.max_acceleration)
+  tracker.corners().flat_map(corner => {
+    truth = Truth {
+      micros: start,
+      value: i128(corner.value) * (parts / million),
+      rate: corner.rate,
+    }
+
+    [truth.after(micros - start, -hardest), truth.after(micros - start, hardest)]
+  })
+}
+
+fn span(amounts: [i128], scale: Int) -> Interval {
+  (low, high) =
+    (amounts.min() else panic("there's a corner"), amounts.max() else panic("there's a corner"))
+  Interval {
+    low: Int(low.floor_div(scale).clamp(-largest, largest)),
+    high: Int((-(-high).floor_div(scale)).clamp(-largest, largest)),
+  }
+}
+
+// The answers are the corners' own, and no wider.
+fn check_against_corners(tracker: Tracker, micros: Int) {
+  states = driven_corners(tracker, micros)
+  expect tracker.value_at(micros * 1us) == span(states.map(state => state.value), parts)
+  expect tracker.rate_at(micros * 1us) == span(states.map(state => state.rate), million)
+}
+
 // Returns how many readings it took before the object left the range.
 fn follow(seed: Int, readings: Int) -> Int {
   var rng = random.new(seed)
@@ -111,6 +141,8 @@ fn follow(seed: Int, readings: Int) -> Int {
       if not halfway.is_in_range() or not truth.is_in_range() { return count }
       check_forecasts(tracker, truth)
     }
+
+    check_against_corners(tracker, truth.micros)
 
     before = copy tracker
     wild = tracker.value_at(truth.micros * 1us).high + bounds.max_error + 1
