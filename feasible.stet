@@ -7,9 +7,9 @@ pub module
 
 must not panic
 
-part terms
+part terms, lemmas
 
-import ./geometry/climb { Fraction, reaches_first }
+import ./geometry/climb { Fraction, parts_per_step, reaches_first }
 import ./geometry/forecast { Quantity, is_worst, is_worst_corner, worst_case }
 import ./geometry/grid { Ticks, extent }
 import ./geometry/motion { flat_out }
@@ -159,7 +159,7 @@ pub fn Tracker.value(self) -> Interval {
     if @follows(truth) { result.has_value(truth.at(@time.micros())) }
   }
 
-  claim result.spans_values(@drives(@corners(), @time))
+  claim result.spans_values(@drives(@corners(), @time.micros()))
 
   @value_after(0)
 }
@@ -170,7 +170,7 @@ pub fn Tracker.rate(self) -> Interval {
     if @follows(truth) { result.has_rate(truth.at(@time.micros())) }
   }
 
-  claim result.spans_rates(@drives(@corners(), @time))
+  claim result.spans_rates(@drives(@corners(), @time.micros()))
 
   @rate_after(0)
 }
@@ -184,7 +184,7 @@ pub fn Tracker.value_at(self, time: Duration) -> Interval fails OutOfOrder {
     }
   }
 
-  claim if succeeds { result.spans_values(@drives(@corners(), time)) }
+  claim if succeeds { result.spans_values(@drives(@corners(), time.micros())) }
 
   @value_after(@ticks_until(time))
 }
@@ -198,7 +198,7 @@ pub fn Tracker.rate_at(self, time: Duration) -> Interval fails OutOfOrder {
     }
   }
 
-  claim if succeeds { result.spans_rates(@drives(@corners(), time)) }
+  claim if succeeds { result.spans_rates(@drives(@corners(), time.micros())) }
 
   @rate_after(@ticks_until(time))
 }
@@ -217,6 +217,20 @@ pub fn Tracker.earliest(self, limit: Limit) -> Duration? {
     }
   }
 
+  // It's when the first of the corners could get there, rounded down by less than a microsecond.
+  spec corners = @corners()
+  claim every tick in @time.micros()..=last_tick {
+    if limit.is_reached_by(@drives(corners, tick)) {
+      result is some(earliest) and earliest.micros() <= tick
+    }
+  }
+
+  claim if result is some(earliest) {
+    (limit.is_reached_by(@drives(corners, earliest.micros()))
+        or limit.is_reached_by(@drives(corners, earliest.micros() + 1)))
+      and (earliest == @time or not limit.is_passed_by(@drives(corners, earliest.micros())))
+  }
+
   (quantity, amount) = limit.as_upper_limit()
   climb = worst_case(@polygon, quantity, @bounds.max_acceleration)
   ticks = climb.ticks_to_reach(amount, last_tick - @time.micros())
@@ -229,6 +243,19 @@ pub fn Tracker.earliest(self, limit: Limit) -> Duration? {
   } by {
     is_worst(@polygon, quantity, @bounds.max_acceleration, truth, @time.micros(), tick)
     reaches_first(climb, quantity.of(truth.at(tick)), tick - @time.micros(), amount)
+  }
+
+  prove every tick in @time.micros()..=last_tick {
+    if limit.is_reached_by(@drives(corners, tick)) {
+      ticks is some(soonest) and @time.micros() + soonest <= tick
+    }
+  } by {
+    climbs_with_corners(self, corners, limit, tick)
+  }
+
+  proof if ticks is some(soonest) {
+    climbs_with_corners(self, corners, limit, @time.micros() + soonest)
+    climbs_with_corners(self, corners, limit, @time.micros() + soonest + 1)
   }
 
   (@time.micros() + try ticks) * 1us

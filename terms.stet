@@ -32,9 +32,9 @@ pub spec fn Interval.has_rate(self, state: State) -> Bool {
   is_between(state.rate, state.scale, @low, @high)
 }
 
-// Where some corners get to by a time, if they leave the latest reading flat out, either way.
-pub spec fn Tracker.drives(self, corners: [Corner], time: Duration) -> [State] {
-  flat_out(corners, @bounds.max_acceleration, time.micros() - @time.micros())
+// Where some corners get to by a tick, if they leave the latest reading flat out, either way.
+pub spec fn Tracker.drives(self, corners: [Corner], tick: Int) -> [State] {
+  flat_out(corners, @bounds.max_acceleration, tick - @time.micros())
 }
 
 // Whether the ends are exactly the states' lowest and highest values, rounded outward.
@@ -63,6 +63,23 @@ pub spec fn Limit.is_reached_in(self, state: State) -> Bool {
     :rate_at_least(rate) => state.rate >= rate * steps_per_unit * state.scale
     :rate_at_most(rate) => state.rate <= rate * steps_per_unit * state.scale
   }
+}
+
+pub spec fn Limit.is_passed_in(self, state: State) -> Bool {
+  match self {
+    :value_at_least(value) => state.value > value * steps_per_unit * state.scale
+    :value_at_most(value) => state.value < value * steps_per_unit * state.scale
+    :rate_at_least(rate) => state.rate > rate * steps_per_unit * state.scale
+    :rate_at_most(rate) => state.rate < rate * steps_per_unit * state.scale
+  }
+}
+
+pub spec fn Limit.is_reached_by(self, states: [State]) -> Bool {
+  any state in states { @is_reached_in(state) }
+}
+
+pub spec fn Limit.is_passed_by(self, states: [State]) -> Bool {
+  any state in states { @is_passed_in(state) }
 }
 
 // Compares a State's value or rate with two limits that are in whole units.
