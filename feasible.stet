@@ -135,6 +135,19 @@ pub fn Tracker.add(edit self, reading: Reading) fails Contradiction | OutOfOrder
     fails Contradiction
   }
 
+  // That's so however little the polygon's corners miss it by.
+  claim if reading.time >= old @time
+      and reading.is_beyond(
+        (old self).drives((old self).corners(), reading.time.micros()),
+        @bounds,
+      ) {
+    fails Contradiction
+  }
+
+  claim if fails Contradiction(problem) {
+    problem.reading == reading and problem.expected == (old self).value_at(reading.time)
+  }
+
   claim (fails OutOfOrder) == (reading.time < old @time)
   claim if fails { identical(self, old self) }
 
@@ -286,11 +299,19 @@ fn Tracker.polygon_with(self, reading: Reading, ticks: Ticks) -> Polygon fails C
     }
   }
 
+  claim if reading.is_beyond(@drives(@corners(), reading.time.micros()), @bounds) { fails }
+
   expected = @value_after(ticks)
   contradiction = Contradiction { reading, expected }
   low = max(i128(reading.value) - @bounds.max_error, expected.low)
   high = min(i128(reading.value) + @bounds.max_error, expected.high)
   if low > high { fail contradiction }
+
+  // `expected` is rounded outward, and so is the stretched polygon, so either may let in a reading
+  // that's just out of reach.
+  if @falls_short(:value, Int(low), ticks) or @falls_short(:negated_value, Int(-high), ticks) {
+    fail contradiction
+  }
 
   strides = strides_for(ticks, @bounds)
   stretched = @polygon.stretch(ticks, @bounds.max_acceleration, strides) else fail contradiction
@@ -324,6 +345,25 @@ fn Tracker.rate_after(self, ticks: Ticks) -> Interval {
   }
 
   Interval { low: -@highest_after(:negated_rate, ticks), high: @highest_after(:rate, ticks) }
+}
+
+fn Tracker.falls_short(self, quantity: Quantity, amount: Amount, ticks: Ticks) -> Bool {
+  spec tick = @time.micros() + ticks
+  claim every truth: Motion {
+    if result and @follows(truth) and truth.covers(tick) {
+      quantity.of(truth.at(tick)).steps < amount * steps_per_unit * truth.at(tick).scale
+    }
+  } by {
+    is_worst(@polygon, quantity, @bounds.max_acceleration, truth, @time.micros(), tick)
+  }
+
+  claim result == every state in @drives(@corners(), tick) {
+    quantity.of(state).steps < amount * steps_per_unit * state.scale
+  } by {
+    is_worst_corner(@polygon, @corners(), quantity, @bounds.max_acceleration, ticks)
+  }
+
+  worst_case(@polygon, quantity, @bounds.max_acceleration).is_below(amount, ticks)
 }
 
 fn Tracker.highest_after(self, quantity: Quantity, ticks: Ticks) -> Amount {

@@ -54,6 +54,15 @@ test "a reading that fits the rounded interval, but not the polygon, is a contra
   expect tracker.add(Reading { time: 4s, value: each(13, 14) }) fails Contradiction { .. }
 }
 
+test "a reading that no corner can quite get to is a contradiction" {
+  // The rate is within 0.5 of 0, so in t seconds the value can move by (t + t²) / 2. Here that's
+  // 5_000_049_997.9, and the strides round it up by more than the missing tenth.
+  var tracker = tracker_of(0, 1, [(-1s, 0), (0s, 0)])
+  (time, sign) = (100_000s - 21us, each(-1, 1))
+  expect tracker.add(Reading { time, value: sign * 5_000_049_998 }) fails Contradiction { .. }
+  tracker.add(Reading { time, value: sign * 5_000_049_997 })
+}
+
 test "a time before the latest reading is refused" {
   var tracker = tracker_of(5, 2, [(0s, 100), (1s, 120)])
   before = copy tracker

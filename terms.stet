@@ -24,6 +24,16 @@ pub spec fn Reading.misses(self, values: Interval, bounds: Bounds) -> Bool {
   @value + bounds.max_error < values.low or @value - bounds.max_error > values.high
 }
 
+// Whether the states' values are all too low to have given a reading, or all too high.
+pub spec fn Reading.is_beyond(self, states: [State], bounds: Bounds) -> Bool {
+  (every state in states {
+    state.value < (@value - bounds.max_error) * steps_per_unit * state.scale
+  })
+    or every state in states {
+      state.value > (@value + bounds.max_error) * steps_per_unit * state.scale
+    }
+}
+
 pub spec fn Interval.has_value(self, state: State) -> Bool {
   is_between(state.value, state.scale, @low, @high)
 }

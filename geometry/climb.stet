@@ -41,6 +41,13 @@ pub fn Climb.highest_after(self, ticks: Ticks) -> Amount {
   Int(units.clamp(-largest, largest))
 }
 
+// Whether the climb is below a limit after this long, by however little.
+pub fn Climb.is_below(self, limit: Amount, ticks: Ticks) -> Bool {
+  claim result == (@exact_height(ticks) < limit * parts_per_unit)
+
+  @height(ticks) is some(height) and height < i128(limit) * parts_per_unit
+}
+
 // How long the quantity needs to reach a limit, rounded down. Returns none if it can't get there
 // within the horizon.
 pub fn Climb.ticks_to_reach(self, limit: Amount, horizon: Ticks) -> Ticks? {
@@ -58,9 +65,9 @@ pub fn Climb.ticks_to_reach(self, limit: Amount, horizon: Ticks) -> Ticks? {
   if @start >= limit * steps_per_unit { return 0 }
 
   // A climb only curves upward, so one that starts below the limit crosses it at most once.
-  target = i128(limit) * parts_per_unit
-  if @height(horizon) is some(height) and height < target { return none }
+  if @is_below(limit, horizon) { return none }
 
+  target = i128(limit) * parts_per_unit
   var early: Ticks = 0, late = horizon + 1
   while late - early > 1 {
     middle = (early + late) / 2

@@ -117,6 +117,15 @@ fn check_against_corners(tracker: Tracker, micros: Int) {
   expect tracker.rate_at(micros * 1us) == span(states.map(state => state.rate), million)
 }
 
+// The nearest readings on each side that no corner could give, if those are in range.
+fn nearest_misses(tracker: Tracker, micros: Int) -> List<Int> {
+  values = driven_corners(tracker, micros).map(state => state.value)
+  (outer, error) = (span(values, parts), tracker.bounds.max_error)
+  below = if values.has(i128(outer.low) * parts) { outer.low - 1 } else { outer.low }
+  above = if values.has(i128(outer.high) * parts) { outer.high + 1 } else { outer.high }
+  if -largest < outer.low and outer.high < largest { [below - error, above + error] } else { [] }
+}
+
 // Returns how many readings it took before the object left the range.
 fn follow(seed: Int, readings: Int) -> Int {
   var rng = random.new(seed)
@@ -145,9 +154,12 @@ fn follow(seed: Int, readings: Int) -> Int {
     check_against_corners(tracker, truth.micros)
 
     before = copy tracker
-    wild = tracker.value_at(truth.micros * 1us).high + bounds.max_error + 1
-    expect tracker.add(Reading { time: truth.micros * 1us, value: wild }) fails Contradiction { .. }
-    expect tracker == before
+    time = truth.micros * 1us
+    wild = tracker.value_at(time).high + bounds.max_error + 1
+    for value in [wild] + nearest_misses(tracker, truth.micros) {
+      expect tracker.add(Reading { time, value }) fails Contradiction { .. }
+      expect tracker == before
+    }
 
     tracker.add(truth.reading(bounds.max_error, edit rng))
     check_forecasts(tracker, truth)
