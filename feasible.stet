@@ -97,6 +97,8 @@ pub type Tracker {
   polygon: Polygon,
 }
   claim @polygon.is_within(extent, extent)
+  // It never grows without limit, whichever method changes it.
+  claim @polygon.corner_count() <= @max_corners
 
 // Starts from one reading, which says nothing about the rate. It only fails if the reading puts the
 // value beyond `largest`. More corners give tighter answers, and take more time.
@@ -112,6 +114,13 @@ pub fn Tracker.new(bounds: Bounds, first: Reading, max_corners: CornerLimit = 32
       succeeds and result.follows(truth)
     }
   }
+
+  claim if succeeds {
+    result.value().low == max(first.value - bounds.max_error, -largest)
+      and result.value().high == min(first.value + bounds.max_error, largest)
+  }
+
+  claim terminates
 
   unknown = Tracker { bounds, max_corners, time: first.time, polygon: Polygon.everything() }
   Tracker { ..unknown, polygon: unknown.polygon_with(first, 0) }
@@ -156,6 +165,13 @@ pub fn Tracker.add(edit self, reading: Reading) fails Contradiction | OutOfOrder
   claim if succeeds {
     reading.value - @bounds.max_error <= @value().low
       and @value().high <= reading.value + @bounds.max_error
+  }
+
+  // Nothing is simplified away while there's room for it.
+  claim if succeeds
+      and (old self).polygon_with(reading, (old self).ticks_until(reading.time)) returns exact
+      and exact.fits_in(@max_corners) {
+    identical(@polygon, exact)
   }
 
   claim @bounds == old @bounds and @max_corners == old @max_corners
@@ -280,6 +296,8 @@ pub fn Tracker.corners(self) -> List<Corner> {
   claim every truth: Motion {
     if @follows(truth) { encloses(result, truth.at(@time.micros())) }
   }
+
+  claim 1 <= result.size <= @max_corners
 
   @polygon.corners()
 }

@@ -81,6 +81,11 @@ pub fn Polygon.mirrored_lowest(self) -> Corner {
 // This counts a corner twice if it's both the end of a side and the lowest or highest.
 pub spec fn Polygon.corner_count(self) -> Int { @ahead.corners.size + @behind.corners.size + 2 }
 
+// Whether each side has no more than its half of a limit on the corners.
+pub spec fn Polygon.fits_in(self, max_corners: Int) -> Bool {
+  2 * max(@ahead.corners.size, @behind.corners.size) + 2 <= max_corners
+}
+
 // Whether these corners include the lowest and the highest, and the rest are between those two.
 pub spec fn Polygon.is_spanned_by(self, corners: [Corner]) -> Bool {
   corners.has(@mirrored_lowest().mirrored())
@@ -149,6 +154,7 @@ pub fn Polygon.clip_values(self, low: Coordinate, high: Coordinate) -> Polygon? 
 pub fn Polygon.simplify(edit self, max_corners: CornerLimit) {
   claim if (old self).is_within(extent, extent) { @is_within(extent, extent) }
   claim @corner_count() <= max_corners
+  claim if (old self).fits_in(max_corners) { identical(self, old self) }
   claim @values_are_within(-(old self).mirrored_lowest().value, (old self).highest().value)
   claim every state: State {
     if (old self).holds(state) { @holds(state) }

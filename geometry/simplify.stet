@@ -7,6 +7,7 @@ part of side
 pub fn Side.simplify(edit self, max_corners: Int) {
   require max_corners >= 1
   claim @corners.size <= max_corners
+  claim if (old self).corners.size <= max_corners { identical(self, old self) }
   claim @is_within_box_of(old self)
   claim @first().rate == (old self).first().rate and @last().value == (old self).last().value
   claim every state: State {
