@@ -101,7 +101,7 @@ pub type Tracker {
   claim @polygon.corner_count() <= @max_corners
 
 // Starts from one reading, which says nothing about the rate. It only fails if the reading puts the
-// value beyond `largest`. More corners give tighter answers, and take more time.
+// value beyond `largest`. More corners give tighter answers on average, and take more time.
 pub fn Tracker.new(bounds: Bounds, first: Reading, max_corners: CornerLimit = 32) -> Tracker
     fails Contradiction {
   claim fails == first.misses(Interval { low: -largest, high: largest }, bounds)

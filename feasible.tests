@@ -99,7 +99,7 @@ test "refusals explain themselves" {
 }
 
 test "the polygon never has more corners than it's allowed" {
-  max_corners = each(4, 5, 6, 32)
+  max_corners = each(4, 5, 6, 32, 33, 64, 200)
   bounds = Bounds { max_error: 1000, max_acceleration: 10 }
   var tracker = Tracker.new(bounds, Reading { time: 0s, value: 0 }, max_corners), most = 0
   for count in 1..500 {

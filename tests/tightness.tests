@@ -2,7 +2,7 @@
 // never simplifies, and it tries actual motions. The exact answer lies between the two, so if
 // they're close, the tracker is tight.
 
-import feasible { Bounds, Interval, Reading, Tracker }
+import feasible { Bounds, CornerLimit, Interval, Reading, Tracker, largest }
 import random
 
 // A value and a rate.
@@ -64,15 +64,21 @@ fn widths(interval: Interval, amounts: [F64]) -> (F64, F64) {
   (F64(interval.high - interval.low), high - low)
 }
 
-const max_error = 100_000
-const max_acceleration = 100_000
+const even = Bounds { max_error: 100_000, max_acceleration: 100_000 }
 
 // How many percent wider than the model's the tracker's intervals are over a run, taking whichever
 // is worse of the value's and the rate's.
-fn excess(gap: Duration, readings: Int, model_steps: Int) -> F64 {
-  (error, hardest, seconds) = (F64(max_error), F64(max_acceleration), gap.float_seconds())
+fn excess(
+  gap: Duration,
+  readings: Int,
+  model_steps: Int,
+  bounds: Bounds = even,
+  max_corners: CornerLimit = 32,
+) -> F64 {
+  (error, hardest) = (F64(bounds.max_error), F64(bounds.max_acceleration))
+  seconds = gap.float_seconds()
   var rng = random.new(7), value = 0.0, rate = 0.0, push = 0.0
-  var tracker = Tracker.new(Bounds { max_error, max_acceleration }, Reading { time: 0s, value: 0 })
+  var tracker = Tracker.new(bounds, Reading { time: 0s, value: 0 }, max_corners)
   var shape: List<Point> = [(-error, -1e9), (error, -1e9), (error, 1e9), (-error, 1e9)]
   var values = List<(F64, F64)>(), rates = List<(F64, F64)>()
   for count in 1..=readings {
@@ -115,14 +121,55 @@ test "intervals are within 0.2% of the tightest, from 1000 readings a second to 
   expect excess(gap, readings, model_steps) < 0.2
 }
 
+test "that also holds for other bounds, from a steady rate to a violent one" {
+  set_time_limit(120s)
+  (max_error, max_acceleration, gap, readings, model_steps) = each(
+    (100_000, 0, 1s, 100, 1),
+    (100_000_000, 1, 1000s, 200, 4),
+    (1_000_000, 100, 100s, 100, 32),
+    (1000, 100_000, 1s, 100, 64),
+    (2, 100_000, 1s, 100, 64),
+    (1000, 10_000_000, 1ms, 200, 4),
+    (10_000, 1_000_000_000, 100ms, 50, 256),
+    (100_000_000, largest, 100us, 1000, 2),
+  )
+
+  expect excess(gap, readings, model_steps, Bounds { max_error, max_acceleration }) < 0.2
+}
+
+test "fewer corners cost this many percent, and more save some" {
+  set_time_limit(120s)
+  (max_corners, most) = each((4, 2500.0), (6, 30.0), (8, 4.0), (16, 0.15), (32, 0.015), (64, 0.008))
+  expect excess(10ms, 1000, 2, even, max_corners) < most
+}
+
 // The fastest motion that fits starts at rest at one edge of the error and accelerates to the
 // other, which takes it to 2 * sqrt(acceleration * error). Here the polygon is simplified at every
 // reading.
 test "a long run of identical readings bounds the rate nearly as well as theory allows" {
   set_time_limit(120s)
   (gap, readings) = each((10ms, 1000), (500us, 10_000))
-  var tracker = Tracker.new(Bounds { max_error, max_acceleration }, Reading { time: 0s, value: 0 })
+  var tracker = Tracker.new(even, Reading { time: 0s, value: 0 })
   for count in 1..=readings { tracker.add(Reading { time: count * gap, value: 0 }) }
   expect 200_000 <= tracker.rate().high <= 200_400
   expect tracker.rate().low == -tracker.rate().high
+}
+
+// How far the polygon's highest rate is above that theory, in millionths, on average once it has
+// settled. At any one reading a smaller polygon may happen to be closer.
+fn distance_from_theory(max_corners: CornerLimit) -> Int {
+  var tracker = Tracker.new(even, Reading { time: 0s, value: 0 }, max_corners), total = 0
+  for count in 1..=3000 {
+    tracker.add(Reading { time: count * 2ms, value: 0 })
+    highest = tracker.corners().map(corner => corner.rate).max() else panic("there's a corner")
+    if count > 2000 { total += highest - 200_000 * 1_000_000 }
+  }
+
+  total / 1000
+}
+
+test "each doubling of the corners at least halves the average distance from theory" {
+  set_time_limit(120s)
+  distances = [4, 8, 16, 32, 64, 128, 256].map(limit => distance_from_theory(limit))
+  expect every i in 1..distances.size { 0 <= 2 * distances[i] <= distances[i - 1] }
 }
