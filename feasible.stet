@@ -14,7 +14,7 @@ import ./geometry/forecast { Quantity, is_worst, is_worst_corner, worst_case }
 import ./geometry/grid { Ticks, extent }
 import ./geometry/motion { flat_out }
 import ./geometry/polygon { Polygon, Strides }
-import ./geometry/region { encloses }
+import ./geometry/region { encloses, is_convex_outline }
 
 // The true value has to stay within this many units of 0, and its rate within this many per second.
 pub const largest = grid.largest
@@ -297,7 +297,7 @@ pub fn Tracker.corners(self) -> List<Corner> {
     if @follows(truth) { encloses(result, truth.at(@time.micros())) }
   }
 
-  claim 1 <= result.size <= @max_corners
+  claim is_convex_outline(result) and result.size <= @max_corners
 
   @polygon.corners()
 }

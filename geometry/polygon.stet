@@ -6,9 +6,11 @@
 
 part proofs/polygon
 
-import ./grid { Coordinate, Corner, Ticks, extent, largest, ticks_per_second }
+import ./grid { Coordinate, Corner, Ticks, bend, extent, largest, ticks_per_second }
 import ./motion { Motion, can_become, is_in_range, obeys_over }
-import ./region { HalfPlane, Move, State, between, encloses, has_lower_state }
+import ./region {
+  HalfPlane, Move, State, between, encloses, has_lower_state, is_convex_outline, is_edge_of,
+}
 import ./side { Side }
 
 // In units per second, per second. That's also steps of the rate per tick.
@@ -106,6 +108,7 @@ pub fn Polygon.corners(self) -> List<Corner> {
 
   claim result.size <= @corner_count()
   claim @is_spanned_by(result)
+  claim is_convex_outline(result)
 
   behind = @behind.corners.map(corner => corner.mirrored())
   prove every corner in @ahead.corners { @has_in_box(corner) }
@@ -117,7 +120,17 @@ pub fn Polygon.corners(self) -> List<Corner> {
   corners.dedup()
   prove every corner in corners { all.has(corner) }
   prove every corner in corners { @has_in_box(corner) }
-  if corners.size > 1 and corners.last() == corners.first() { _ = corners.pop() }
+  proof {
+    sides_join(self, all)
+    dedup_keeps_outline(all)
+  }
+
+  spec distinct = corners
+  if corners.size > 1 and corners.last() == corners.first() {
+    _ = corners.pop()
+    proof closing_keeps_outline(distinct)
+  }
+
   proof corners_enclose(self, corners)
   corners
 }

@@ -1,6 +1,6 @@
 // The words in which the claims say that a state is inside a shape. None of this is compiled.
 
-import ./grid { Corner, ticks_per_second }
+import ./grid { Corner, bend, ticks_per_second }
 
 // An exact value and rate, which can lie between the grid's points: each is a number of steps,
 // multiplied by `scale`.
@@ -73,6 +73,17 @@ pub spec fn encloses(corners: [Corner], state: State) -> Bool {
   every plane: HalfPlane {
     if plane.has_all(corners) { plane.has_state(state) }
   }
+}
+
+// Whether every corner is on or to the left of each edge, including the one back to the start.
+pub spec fn is_convex_outline(corners: [Corner]) -> Bool {
+  corners.size > 0
+    and is_edge_of(corners, corners[corners.size - 1], corners[0])
+    and every i in 1..corners.size { is_edge_of(corners, corners[i - 1], corners[i]) }
+}
+
+internal spec fn is_edge_of(corners: [Corner], from: Corner, to: Corner) -> Bool {
+  every corner in corners { bend(from, to, corner) >= 0 }
 }
 
 internal proof fn has_lower_state(plane: HalfPlane, corner: Corner, state: State) {

@@ -202,3 +202,126 @@ proof fn meets_at_rate(one: Side, other: Side, clipped: Side, other_clipped: Sid
   side.ends_hold(clipped, state)
   side.limits_hold(other_clipped)
 }
+
+spec fn exactly(corner: Corner) -> State {
+  State { value: corner.value, rate: corner.rate, scale: 1 }
+}
+
+// The diagonal runs between the two sides, so each allows the other's corners.
+proof fn allows_across(one: Side, other: Side, at: Int) {
+  require meets(one, other), meets(other, one), 0 <= at < one.corners.size
+  claim other.allows(exactly(one.corners[at].mirrored()))
+
+  corner = one.corners[at]
+  part = corner.value + other.last().value
+  whole = max(one.last().value + other.last().value, 1)
+  state = on_diagonal(one, other, part, whole)
+  holds_diagonal(one, other, part, whole)
+  prove state.value == corner.value * whole
+  side.corner_holds(one, at, state)
+  side.allows_above(other, state.mirrored(), corner.mirrored())
+}
+
+spec fn outline(shape: Polygon) -> [Corner] {
+  [shape.mirrored_lowest().mirrored()]
+    + shape.ahead.corners
+    + [shape.highest()]
+    + shape.behind.corners.map(corner => corner.mirrored())
+}
+
+proof fn holds_its_corners(shape: Polygon) {
+  claim every corner in outline(shape) {
+    shape.ahead.allows(exactly(corner)) and shape.behind.allows(exactly(corner.mirrored()))
+  }
+
+  (ahead, behind) = (shape.ahead, shape.behind)
+  holds_diagonal(ahead, behind, 0, 1)
+  holds_diagonal(ahead, behind, 1, 1)
+  prove on_diagonal(ahead, behind, 0, 1) == exactly(shape.mirrored_lowest().mirrored())
+  prove on_diagonal(ahead, behind, 1, 1) == exactly(shape.highest())
+  prove every at, corner in ahead.corners {
+    ahead.allows(exactly(corner)) and behind.allows(exactly(corner.mirrored()))
+  } by {
+    side.allows_corner(ahead, corner)
+    allows_across(ahead, behind, at)
+  }
+
+  prove every at, corner in behind.corners {
+    behind.allows(exactly(corner)) and ahead.allows(exactly(corner.mirrored()))
+  } by {
+    side.allows_corner(behind, corner)
+    allows_across(behind, ahead, at)
+  }
+}
+
+proof fn mirroring_keeps_bend(a: Corner, b: Corner, c: Corner) {
+  claim bend(a.mirrored(), b.mirrored(), c) == bend(a, b, c.mirrored())
+}
+
+// The four edges that join the sides to the lowest and highest corners are level or upright.
+proof fn is_inside_joins(shape: Polygon, corner: Corner) {
+  require shape.has_in_box(corner)
+
+  spec (lowest, highest) = (shape.mirrored_lowest().mirrored(), shape.highest())
+  claim bend(lowest, shape.ahead.first(), corner) >= 0
+    and bend(shape.ahead.last(), highest, corner) >= 0
+  claim bend(highest, shape.behind.first().mirrored(), corner) >= 0
+    and bend(shape.behind.last().mirrored(), lowest, corner) >= 0
+}
+
+proof fn is_inside_outline(shape: Polygon, corner: Corner) {
+  require shape.has_in_box(corner),
+    shape.ahead.allows(exactly(corner)),
+    shape.behind.allows(exactly(corner.mirrored()))
+
+  spec all = outline(shape)
+  claim bend(all[all.size - 1], all[0], corner) >= 0
+  claim every i in 1..all.size { bend(all[i - 1], all[i], corner) >= 0 }
+
+  is_inside_joins(shape, corner)
+  side.is_left_of_edges(shape.ahead, corner)
+  side.is_left_of_edges(shape.behind, corner.mirrored())
+  behind = shape.behind.corners
+  prove every i in 1..behind.size {
+    bend(behind[i - 1].mirrored(), behind[i].mirrored(), corner) >= 0
+  } by {
+    mirroring_keeps_bend(behind[i - 1], behind[i], corner)
+  }
+}
+
+proof fn sides_join(shape: Polygon, all: [Corner]) {
+  require all == outline(shape), every corner in all { shape.has_in_box(corner) }
+  claim is_convex_outline(all)
+
+  holds_its_corners(shape)
+  prove every corner in all {
+    bend(all[all.size - 1], all[0], corner) >= 0
+      and every i in 1..all.size { bend(all[i - 1], all[i], corner) >= 0 }
+  } by {
+    is_inside_outline(shape, corner)
+  }
+}
+
+proof fn dedup_keeps_outline(corners: [Corner]) {
+  require is_convex_outline(corners)
+  claim is_convex_outline(corners.deduped())
+
+  dedup_keeps_edges(corners, corners)
+  prove every corner in corners.deduped() { corners.has(corner) }
+}
+
+proof fn dedup_keeps_edges(all: [Corner], path: [Corner]) {
+  require every i in 1..path.size { is_edge_of(all, path[i - 1], path[i]) }
+  decreases path.size
+
+  spec kept = path.deduped()
+  claim every i in 1..kept.size { is_edge_of(all, kept[i - 1], kept[i]) }
+  claim kept.first() == path.first()
+
+  if path.size > 0 { dedup_keeps_edges(all, path[..path.size - 1]) }
+}
+
+proof fn closing_keeps_outline(corners: [Corner]) {
+  require is_convex_outline(corners), corners.size > 1, corners[0] == corners[corners.size - 1]
+  claim is_convex_outline(corners[..corners.size - 1])
+}

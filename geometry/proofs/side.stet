@@ -342,3 +342,66 @@ proof fn drifting_keeps(side: Side, drifted: Side, fastest: Corner, ticks: Int, 
     if back.rate_weight > 0 { has_lower_state(back, fastest, move.from) }
   }
 }
+
+// A state that a side allows is on or to the left of each of its edges.
+pub proof fn is_left_of_edges(side: Side, point: Corner) {
+  require side.allows(State { value: point.value, rate: point.rate, scale: 1 })
+  claim every i in 1..side.corners.size {
+    bend(side.corners[i - 1], side.corners[i], point) >= 0
+  } by {
+    is_left_of_edge(side, i, point)
+  }
+}
+
+proof fn is_left_of_edge(side: Side, at: Int, point: Corner) {
+  require 0 < at < side.corners.size,
+    side.allows(State { value: point.value, rate: point.rate, scale: 1 })
+
+  spec (a, b) = (side.corners[at - 1], side.corners[at])
+  claim bend(a, b, point) >= 0
+
+  prove every other in side.corners { left_of(a, b).has(other) }
+  prove rises(a, b) and side.is_behind(left_of(a, b))
+  prove left_of(a, b).has_state(State { value: point.value, rate: point.rate, scale: 1 })
+}
+
+pub proof fn allows_corner(side: Side, corner: Corner) {
+  require side.corners.has(corner)
+  claim side.allows(State { value: corner.value, rate: corner.rate, scale: 1 })
+}
+
+// A side allows all that's straight above what it allows.
+pub proof fn allows_above(side: Side, state: State, point: Corner) {
+  require side.allows(state),
+    point.value * state.scale == state.value,
+    point.rate * state.scale >= state.rate
+  claim side.allows(State { value: point.value, rate: point.rate, scale: 1 })
+
+  prove every plane: HalfPlane {
+    if side.is_behind(plane) {
+      plane.has_state(State { value: point.value, rate: point.rate, scale: 1 })
+    }
+  } by {
+    has_above(plane, state, point)
+  }
+}
+
+proof fn has_above(plane: HalfPlane, state: State, point: Corner) {
+  require plane.is_outward(), plane.has_state(state)
+  require point.value * state.scale == state.value, point.rate * state.scale >= state.rate
+  claim plane.has_state(State { value: point.value, rate: point.rate, scale: 1 })
+
+  mul_monotonic(state.rate, point.rate * state.scale, -plane.rate_weight)
+  prove plane.weigh(point.value, point.rate) * state.scale <= plane.limit * state.scale
+}
+
+// A state that a side allows is never straight below one of its corners.
+pub proof fn corner_holds(side: Side, at: Int, state: State) {
+  require 0 <= at < side.corners.size,
+    side.allows(state),
+    state.value == side.corners[at].value * state.scale
+  claim state.rate >= side.corners[at].rate * state.scale
+
+  limits_hold(side)
+  if at > 0 { edge_holds(side, at, state) }
+}
