@@ -298,6 +298,7 @@ pub fn Tracker.corners(self) -> List<Corner> {
   }
 
   claim is_convex_outline(result) and result.size <= @max_corners
+  claim terminates
 
   @polygon.corners()
 }

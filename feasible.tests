@@ -111,6 +111,14 @@ test "the polygon never has more corners than it's allowed" {
   expect max_corners - 3 <= most <= max_corners
 }
 
+test "the default and the ranges are those that the README gives" {
+  expect tracker_of(5, 2, [(0s, 100)]).max_corners == 32
+  expect largest == 10.pow(12) and steps_per_unit == 10.pow(6)
+  expect [-1, 0, largest, largest + 1].map(n => Magnitude.of(n) is not none)
+    == [false, true, true, false]
+  expect [3, 4, Int.max_value()].map(n => CornerLimit.of(n) is not none) == [false, true, true]
+}
+
 test "the earliest moment for each kind of limit" {
   // The value is 115 to 125, and the rate 9 to 31.
   tracker = tracker_of(5, 2, [(0s, 100), (1s, 120)])

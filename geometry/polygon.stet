@@ -109,6 +109,7 @@ pub fn Polygon.corners(self) -> List<Corner> {
   claim result.size <= @corner_count()
   claim @is_spanned_by(result)
   claim is_convex_outline(result)
+  claim every i in 1..result.size { result[i] != result[i - 1] }
 
   behind = @behind.corners.map(corner => corner.mirrored())
   prove every corner in @ahead.corners { @has_in_box(corner) }

@@ -58,12 +58,14 @@ fn is_inside(truth: Truth, corners: [Corner]) -> Bool {
   }
 }
 
+// Whether the corners go once around a convex outline.
 fn is_convex(corners: [Corner]) -> Bool {
-  every i, corner in corners {
-    corners.all(
-      other => side_of(corner, corners[(i + 1) % corners.size], other.value, other.rate, 1) >= 0
-    )
-  }
+  corners.all(corner => corners.count(other => other == corner) == 1)
+    and every i, corner in corners {
+      corners.all(
+        other => side_of(corner, corners[(i + 1) % corners.size], other.value, other.rate, 1) >= 0
+      )
+    }
 }
 
 fn is_within(amount: i128, scale: Int, interval: Interval) -> Bool {
