@@ -14,8 +14,4 @@ proof fn climbs_with_corners(tracker: Tracker, corners: [Corner], limit: Limit, 
   claim limit.is_passed_by(states) == (height > target)
 
   is_worst_corner(tracker.polygon, corners, quantity, acceleration, ticks)
-  prove every state in states {
-    limit.is_reached_in(state) == (quantity.of(state).steps >= target)
-      and limit.is_passed_in(state) == (quantity.of(state).steps > target)
-  }
 }

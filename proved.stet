@@ -62,6 +62,8 @@ proof fn real_runs_count(bounds: Bounds, course: Course, first: Reading, later: 
 
   obeys_the_bounds(course, bounds.max_acceleration)
   is_honest(course, first, bounds)
+
+  // The later readings are honest for the same reason as the first.
   prove every reading in later { reading.is_honest(course.as_motion(), bounds) } by {
     is_honest(course, reading, bounds)
   }

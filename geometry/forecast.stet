@@ -93,7 +93,6 @@ pub proof fn is_worst_corner(
   (lowest, highest) = (shape.mirrored_lowest().mirrored(), shape.highest())
   (bottom, top) = (driven(lowest, -acceleration, ticks), driven(highest, acceleration, ticks))
   prove height == quantity.of(if quantity is :value | :rate { top } else { bottom }).steps
-  prove states.has(bottom) and states.has(top)
   prove every corner in corners {
     is_between(driven(corner, acceleration, ticks), bottom, top)
       and is_between(driven(corner, -acceleration, ticks), bottom, top)

@@ -272,6 +272,7 @@ fn Polygon.stride(self, ticks: Ticks, acceleration: Acceleration) -> Polygon? {
       drifted is some(shape) and shape.holds(coasting(move, move.to, ticks))
     }
   } by {
+    // This is the second of the move's three parts.
     splits_in_three(move, ticks, acceleration, change, top_speed)
   }
 
@@ -283,6 +284,7 @@ fn Polygon.stride(self, ticks: Ticks, acceleration: Acceleration) -> Polygon? {
       stretched is some(shape) and shape.holds(move.to)
     }
   } by {
+    // This is the third, which ends at the final state, over a larger denominator.
     splits_in_three(move, ticks, acceleration, change, top_speed)
     if stretched is some(shape) { rescaling_keeps(shape, move.to, ticks) }
   }

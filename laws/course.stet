@@ -75,8 +75,6 @@ pub proof fn obeys_the_bounds(course: Course, max_acceleration: Int) {
 pub proof fn is_honest(course: Course, reading: Reading, bounds: Bounds) {
   require course.could_give(reading, bounds.max_error)
   claim reading.is_honest(course.as_motion(), bounds)
-
-  is_sampled(course, reading.time)
 }
 
 pub proof fn is_sampled(course: Course, time: Duration) {
@@ -99,14 +97,6 @@ pub proof fn may_go_flat_out(length: Int, acceleration: Int) {
   spec samples = range_list(0, length + 1).map(tick => flat_out(acceleration, tick))
   spec course = Course { start: 0, length, slices: 1, scale: 2_000_000_000_000, samples }
   claim course.keeps_to(acceleration)
-
-  prove every tick in 0..=length {
-    samples[tick].value.abs() <= range * course.scale
-      and samples[tick].rate.abs() <= range * course.scale
-  } by {
-    mul_monotonic(tick, length, acceleration)
-    mul_monotonic(tick * tick, length * length, acceleration)
-  }
 }
 
 spec fn flat_out(acceleration: Int, tick: Int) -> Sample {

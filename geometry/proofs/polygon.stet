@@ -85,14 +85,6 @@ spec fn mirror_of(plane: HalfPlane) -> HalfPlane {
   HalfPlane { ..plane, value_weight: -plane.value_weight, rate_weight: -plane.rate_weight }
 }
 
-proof fn mirroring_keeps_corner(plane: HalfPlane, corner: Corner) {
-  claim mirror_of(plane).has(corner) == plane.has(corner.mirrored())
-}
-
-proof fn mirroring_keeps_state(plane: HalfPlane, state: State) {
-  claim mirror_of(plane).has_state(state.mirrored()) == plane.has_state(state)
-}
-
 // Whichever way a half-plane faces, one of the two sides or the two extremes keeps the state in it.
 proof fn corners_enclose(shape: Polygon, corners: [Corner]) {
   require lists_corners(corners, shape)
@@ -102,7 +94,6 @@ proof fn corners_enclose(shape: Polygon, corners: [Corner]) {
     prove every plane: HalfPlane {
       if plane.has_all(corners) { plane.has_state(state) }
     } by {
-      mirroring_keeps_state(plane, state)
       if plane.is_outward() {
         // This is the way that `ahead` faces, and the next case is `behind`'s.
         prove plane.has_all(shape.ahead.corners)
@@ -111,8 +102,6 @@ proof fn corners_enclose(shape: Polygon, corners: [Corner]) {
       } else if plane.value_weight > 0 {
         has_lower_state(plane, shape.highest(), state)
       } else {
-        mirroring_keeps_corner(plane, shape.mirrored_lowest())
-
         // The lowest corner does here what the highest does above.
         has_lower_state(mirror_of(plane), shape.mirrored_lowest(), state.mirrored())
       }
@@ -139,7 +128,6 @@ proof fn holds_diagonal(one: Side, other: Side, part: Int, whole: Int) {
   highest = Corner { value: one.last().value, rate: -other.first().rate }
   side.allows_chord(one, lowest, highest, part, whole)
   side.allows_chord(other, highest.mirrored(), lowest.mirrored(), whole - part, whole)
-  prove state.mirrored() == between(highest.mirrored(), lowest.mirrored(), whole - part, whole)
 }
 
 spec fn keeps_values(whole: Side, clipped: Side, low: Int, high: Int) -> Bool {
@@ -169,8 +157,6 @@ proof fn meets_at_value(
   state = on_diagonal(one, other, part, whole)
   holds_diagonal(one, other, part, whole)
   prove state.value == clipped.last().value * whole
-  mul_monotonic(low, clipped.last().value, whole)
-  mul_monotonic(clipped.last().value, high, whole)
   prove clipped.allows(state) and other_clipped.allows(state.mirrored())
   side.ends_hold(clipped, state)
   side.limits_hold(other_clipped)
@@ -195,10 +181,8 @@ proof fn meets_at_rate(one: Side, other: Side, clipped: Side, other_clipped: Sid
   whole = max(-other.first().rate - one.first().rate, 1)
   state = on_diagonal(one, other, part, whole)
   holds_diagonal(one, other, part, whole)
-  prove state.rate == clipped.first().rate * whole
   mul_monotonic(-top_speed, clipped.first().rate, whole)
   mul_monotonic(clipped.first().rate, top_speed, whole)
-  prove clipped.allows(state) and other_clipped.allows(state.mirrored())
   side.ends_hold(clipped, state)
   side.limits_hold(other_clipped)
 }
@@ -217,7 +201,6 @@ proof fn allows_across(one: Side, other: Side, at: Int) {
   whole = max(one.last().value + other.last().value, 1)
   state = on_diagonal(one, other, part, whole)
   holds_diagonal(one, other, part, whole)
-  prove state.value == corner.value * whole
   side.corner_holds(one, at, state)
   side.allows_above(other, state.mirrored(), corner.mirrored())
 }
@@ -237,25 +220,17 @@ proof fn holds_its_corners(shape: Polygon) {
   (ahead, behind) = (shape.ahead, shape.behind)
   holds_diagonal(ahead, behind, 0, 1)
   holds_diagonal(ahead, behind, 1, 1)
-  prove on_diagonal(ahead, behind, 0, 1) == exactly(shape.mirrored_lowest().mirrored())
-  prove on_diagonal(ahead, behind, 1, 1) == exactly(shape.highest())
   prove every at, corner in ahead.corners {
     ahead.allows(exactly(corner)) and behind.allows(exactly(corner.mirrored()))
   } by {
-    side.allows_corner(ahead, corner)
     allows_across(ahead, behind, at)
   }
 
   prove every at, corner in behind.corners {
     behind.allows(exactly(corner)) and ahead.allows(exactly(corner.mirrored()))
   } by {
-    side.allows_corner(behind, corner)
     allows_across(behind, ahead, at)
   }
-}
-
-proof fn mirroring_keeps_bend(a: Corner, b: Corner, c: Corner) {
-  claim bend(a.mirrored(), b.mirrored(), c) == bend(a, b, c.mirrored())
 }
 
 // The four edges that join the sides to the lowest and highest corners are level or upright.
@@ -284,8 +259,6 @@ proof fn is_inside_outline(shape: Polygon, corner: Corner) {
   behind = shape.behind.corners
   prove every i in 1..behind.size {
     bend(behind[i - 1].mirrored(), behind[i].mirrored(), corner) >= 0
-  } by {
-    mirroring_keeps_bend(behind[i - 1], behind[i], corner)
   }
 }
 
@@ -307,7 +280,6 @@ proof fn dedup_keeps_outline(corners: [Corner]) {
   claim is_convex_outline(corners.deduped())
 
   dedup_keeps_edges(corners, corners)
-  prove every corner in corners.deduped() { corners.has(corner) }
 }
 
 proof fn dedup_keeps_edges(all: [Corner], path: [Corner]) {

@@ -110,7 +110,6 @@ proof fn edge_holds(side: Side, at: Int, state: State) {
 
   prove every other in side.corners { left_of(a, b).has(other) }
   prove rises(a, b) and side.is_behind(left_of(a, b))
-  prove left_of(a, b).has_state(state)
 }
 
 // A side allows the straight line between two points that are inward of its ends.
@@ -125,7 +124,6 @@ pub proof fn allows_chord(side: Side, from: Corner, to: Corner, part: Int, whole
   } by {
     has_inward(plane, side.first(), from)
     has_inward(plane, side.last(), to)
-    has_chord(plane, from, to, part, whole)
   }
 }
 
@@ -135,14 +133,6 @@ proof fn has_inward(plane: HalfPlane, corner: Corner, inward: Corner) {
     inward.value <= corner.value,
     inward.rate >= corner.rate
   claim plane.has(inward)
-}
-
-proof fn has_chord(plane: HalfPlane, from: Corner, to: Corner, part: Int, whole: Int) {
-  require plane.has(from), plane.has(to), 0 <= part <= whole, whole > 0
-  claim plane.has_state(between(from, to, part, whole))
-
-  mul_nonnegative(whole - part, -excess(plane, from))
-  mul_nonnegative(part, -excess(plane, to))
 }
 
 spec fn wall_of(side: Side) -> HalfPlane {
@@ -361,13 +351,6 @@ proof fn is_left_of_edge(side: Side, at: Int, point: Corner) {
   claim bend(a, b, point) >= 0
 
   prove every other in side.corners { left_of(a, b).has(other) }
-  prove rises(a, b) and side.is_behind(left_of(a, b))
-  prove left_of(a, b).has_state(State { value: point.value, rate: point.rate, scale: 1 })
-}
-
-pub proof fn allows_corner(side: Side, corner: Corner) {
-  require side.corners.has(corner)
-  claim side.allows(State { value: corner.value, rate: corner.rate, scale: 1 })
 }
 
 // A side allows all that's straight above what it allows.
@@ -381,18 +364,7 @@ pub proof fn allows_above(side: Side, state: State, point: Corner) {
     if side.is_behind(plane) {
       plane.has_state(State { value: point.value, rate: point.rate, scale: 1 })
     }
-  } by {
-    has_above(plane, state, point)
   }
-}
-
-proof fn has_above(plane: HalfPlane, state: State, point: Corner) {
-  require plane.is_outward(), plane.has_state(state)
-  require point.value * state.scale == state.value, point.rate * state.scale >= state.rate
-  claim plane.has_state(State { value: point.value, rate: point.rate, scale: 1 })
-
-  mul_monotonic(state.rate, point.rate * state.scale, -plane.rate_weight)
-  prove plane.weigh(point.value, point.rate) * state.scale <= plane.limit * state.scale
 }
 
 // A state that a side allows is never straight below one of its corners.

@@ -61,10 +61,7 @@ proof fn apex_gains(plane: HalfPlane, offset: Edge, incoming: Edge, edge: Edge, 
   claim gain(plane, outgoing) > 0 or gain(plane, offset) >= gain(plane, edge)
 
   (part, rest, whole) = (edge.cross(outgoing), incoming.cross(edge), incoming.cross(outgoing))
-  prove whole > 0
-  prove gain(plane, offset) * whole >= part * gain(plane, incoming) by {
-    mul_monotonic(offset.rise * whole, part * incoming.rise, -plane.rate_weight)
-  }
+  prove gain(plane, offset) * whole >= part * gain(plane, incoming)
 
   prove gain(plane, edge) * whole == part * gain(plane, incoming) + rest * gain(plane, outgoing)
 }
@@ -106,5 +103,4 @@ proof fn covering_keeps_limits(side: Side, other: Side) {
   claim side.first().rate <= other.first().rate and side.last().value >= other.last().value
 
   prove side.is_behind(wall_of(side)) and side.is_behind(floor_of(side))
-  prove wall_of(side).has(other.last()) and floor_of(side).has(other.first())
 }
