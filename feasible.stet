@@ -256,7 +256,7 @@ pub fn Tracker.earliest(self, limit: Limit) -> Duration? {
 
   claim if result is some(earliest) {
     (limit.is_reached_by(@drives(corners, earliest.micros()))
-        or limit.is_reached_by(@drives(corners, earliest.micros() + 1)))
+        or limit.is_passed_by(@drives(corners, earliest.micros() + 1)))
       and (earliest == @time or not limit.is_passed_by(@drives(corners, earliest.micros())))
   }
 

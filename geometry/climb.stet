@@ -59,7 +59,8 @@ pub fn Climb.ticks_to_reach(self, limit: Amount, horizon: Ticks) -> Ticks? {
   // It's rounded down, and by less than a tick.
   claim if result is some(ticks) and ticks > 0 { @exact_height(ticks) <= limit * parts_per_unit }
   claim if result is some(ticks) {
-    max(@exact_height(ticks), @exact_height(ticks + 1)) >= limit * parts_per_unit
+    @exact_height(ticks) >= limit * parts_per_unit
+      or @exact_height(ticks + 1) > limit * parts_per_unit
   }
 
   if @start >= limit * steps_per_unit { return 0 }
