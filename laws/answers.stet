@@ -1,7 +1,9 @@
-// What the tracker's answers mean for a course that it follows, in plain inequalities. These use
-// none of the terms that the claims conclude with, so they fail if one of those is watered down.
+// What the tracker's answers mean, in plain inequalities. These use none of the terms that the
+// claims describe the answers in, so the guarantees stay proved even if one of those is watered
+// down.
 
-import /feasible { Amount, Corner, Interval, Tracker }
+import /feasible { Amount, Corner, Contradiction, Interval, Reading, Tracker }
+import /geometry/motion { flat_out }
 import /geometry/region { HalfPlane }
 import ./course { Course, is_sampled }
 
@@ -80,4 +82,57 @@ pub proof fn edges_hold(tracker: Tracker, course: Course, a: Corner, b: Corner) 
 
 spec fn is_left_of(a: Corner, b: Corner, value: Int, rate: Int, scale: Int) -> Bool {
   (b.value - a.value) * (rate - a.rate * scale) >= (b.rate - a.rate) * (value - a.value * scale)
+}
+
+// A reading is a contradiction if no corner can get within the largest error of it, by moving
+// rate * t ± acceleration * t² / 2.
+pub fn with_reading(tracker: Tracker, reading: Reading) -> Tracker {
+  spec ticks = reading.time.micros() - tracker.time.micros()
+  spec swerve = tracker.bounds.max_acceleration * ticks * ticks
+  spec error = tracker.bounds.max_error
+  claim if ticks >= 0 and every corner in tracker.corners() {
+    coasted(corner, ticks) + swerve < (reading.value - error) * parts
+  } {
+    fails Contradiction
+  }
+
+  claim if ticks >= 0 and every corner in tracker.corners() {
+    coasted(corner, ticks) - swerve > (reading.value + error) * parts
+  } {
+    fails Contradiction
+  }
+
+  proof if ticks >= 0 {
+    drives_within(
+      tracker.corners(),
+      tracker.bounds.max_acceleration,
+      ticks,
+      reading.value - error,
+      reading.value + error,
+    )
+  }
+
+  var next = copy tracker
+  next.add(reading)
+  next
+}
+
+// In these parts of a unit, a steady acceleration moves a whole number each microsecond.
+const parts = 2_000_000_000_000
+
+spec fn coasted(corner: Corner, ticks: Int) -> Int {
+  2 * (corner.value * 1_000_000 + corner.rate * ticks)
+}
+
+proof fn drives_within(corners: [Corner], acceleration: Int, ticks: Int, low: Int, high: Int) {
+  require acceleration >= 0, ticks >= 0
+
+  spec (swerve, states) = (acceleration * ticks * ticks, flat_out(corners, acceleration, ticks))
+  claim if every corner in corners { coasted(corner, ticks) + swerve < low * parts } {
+    every state in states { state.value < low * 1_000_000 * state.scale }
+  }
+
+  claim if every corner in corners { coasted(corner, ticks) - swerve > high * parts } {
+    every state in states { state.value > high * 1_000_000 * state.scale }
+  }
 }
