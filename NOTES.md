@@ -9,13 +9,14 @@
 2. If my bounds hold, the true value and rate are inside the intervals that I'm given, now and for any later time.
 3. If my bounds hold, a limit is never reached before the moment that I'm given, and never at all if I'm given none.
 4. If my bounds hold, none of my readings is called a contradiction.
-5. A reading that contradicts the polygon is reported, and changes nothing.
-6. The answers are tight enough to use: close to what the readings really allow.
+5. A reading that contradicts the polygon is reported, however little it misses by, and changes nothing.
+6. The answers are tight enough to use: they are the polygon's own, rounded outward, and it is close to what the readings really allow.
 7. No reading, gap or length of run crashes the tracker or makes it grow without limit.
 
 ## Other rules that a user would notice
 - Readings may share a time, and each narrows the polygon further.
 - A reading exactly `max_error` from a possible value is accepted, and touching a limit counts as reaching it.
+- A contradiction's `expected` is rounded outward, so a reading that misses by less than a unit is refused though it seems to fit.
 - A refused reading's time is set aside too, so a later call may pass an earlier time.
 - Any Int is allowed as a reading. One that puts the value out of range is a contradiction, even as the first.
 - `earliest` is rounded down to a microsecond. It gives the latest reading's time if the limit may be reached already, and looks as far ahead as the longest Duration, about 36,000 years.

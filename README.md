@@ -45,24 +45,36 @@ A reading takes about 2 µs, or 10 µs when readings are sparse.
 - **A contradiction means that a bound was broken,** but not necessarily by that reading. A bad reading that happens to fit is accepted, and good ones may then be refused. If contradictions persist, fix the bounds and start a new tracker.
 
 ## What's proved
-"The bounds hold" means that the true motion keeps to `max_acceleration` and the range, and that each reading is within `max_error` of it. The proofs look at the motion once every microsecond, and its values and rates can be any fractions. geometry/motion.stet has the exact conditions.
+"The bounds hold" means that the true motion keeps to `max_acceleration` and the range, and that each reading is within `max_error` of it. The motion can last any time, its values and rates can be any fractions, and its acceleration can change any number of times in a microsecond. laws/course.stet has the exact conditions.
 
 If the bounds hold:
 - The true value and rate are inside the polygon after any number of readings, through all the rounding and simplifying.
 - They are inside every interval, at the latest reading and at any later time.
-- No limit is reached before the time that `earliest` gives, or at all if it gives none.
+- No limit is reached, or even touched, before the time that `earliest` gives, or at all if it gives none.
 - No reading is called a contradiction.
 
-Whatever the readings are:
-- A reading that's further than `max_error` from the interval that `value_at` gives for its time is reported as a contradiction. A refused reading changes nothing.
-- After `add` accepts a reading, `value()` is within `max_error` of it, and the polygon has at most `max_corners` corners.
-- No call panics or overflows, and `add` and `earliest` always finish. Building a `Bounds`, a limit or a `max_corners` that's outside its type's range does panic, in the caller.
+Whatever the readings are, the answers are the polygon's own:
+- `corners()` is a convex outline, listed counterclockwise, with at least one corner and at most `max_corners`.
+- `value()` and `rate()` run from the lowest corner to the highest, rounded outward by less than a unit. `value_at` and `rate_at` run as far as the corners can get by accelerating flat out, rounded in the same way and cut off at the range.
+- `earliest` is when the first corner could reach the limit, rounded down by less than a microsecond. It's none only if no corner can.
+- A reading is reported as a contradiction if it's more than `max_error` above all that the corners can get to by its time, or below, by however little. A refused reading changes nothing.
+
+And also:
+- After a reading is accepted, `value()` is within `max_error` of it.
+- `add` simplifies nothing while each of the polygon's two sides fits in its half of `max_corners`.
+- No call panics or overflows, and `new`, `add`, `earliest` and `corners` always finish. Building a `Bounds`, a limit or a `max_corners` that's outside its type's range does panic, in the caller.
+
+Where the proofs stop:
+- They look at the motion at each whole microsecond, as a Duration counts time, and say nothing of the instants in between.
+- They take the acceleration to be steady over each slice of a microsecond, however fine. That a smooth motion is the limit of such motions isn't proved.
+- They suppose that memory doesn't run out.
 
 ## What's only tested
-- **That the answers are tight.** With 32 corners, intervals that are many units wide average within 0.2% of a plain model's, from 1000 readings a second to one in 100 s. The margin is larger, in proportion, when the readings leave almost no room, as when an object is at its very limit.
-- **That `corners()` lists a convex outline in order.** Each of the polygon's two sides is proved convex, but not the joins between them.
-- **That a reading is refused if it misses the polygon by less than a unit,** and so still fits the rounded interval.
-- **That the conditions in geometry/motion.stet describe real motion.** The tests check the answers against an exactly simulated object.
+- **That the polygon is tight.** The proofs would allow one that's much larger than the readings call for. With 32 corners, intervals average within 0.2% of a plain model's in the runs tried. Those have errors from 2 to 10^8 units, accelerations from 0 to 10^12, and from 10,000 readings a second to one in 1000 s. The margin is larger, in proportion, when an interval is under a few thousand units wide, so that rounding its ends counts, or when the readings leave almost no room, as when an object is at its very limit.
+- **That more corners are tighter.** That holds on average, from 4 corners to 256, and not at every reading. In one run of dense readings, intervals are 0.01% too wide with 32 corners, 0.1% with 16, 3% with 8 and 27% with 6, and 25 times too wide with 4.
+- **That `corners()` never lists a corner twice.**
 
 ## Where things are
 feasible.stet is the interface, and terms.stet defines the words in its claims. In geometry/, start with polygon.stet, and then side.stet.
+
+proved.stet and laws/ prove the main guarantees again in plain units, so that an edit to one of those words can't empty them unnoticed.

@@ -1,5 +1,5 @@
 // What it means for the stated bounds to hold. Every guarantee is about the motions described here,
-// so this is the file to check against the real world. None of it is compiled.
+// and laws/course.stet proves that real ones are among them. None of this is compiled.
 
 import ./grid { Corner, extent, ticks_per_second }
 import ./region { State }
