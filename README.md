@@ -25,7 +25,7 @@ fn main() {
 }
 ```
 
-demo/main.stet is a longer example, which decides when a cart has to brake.
+demo/main.stet is a longer example, which decides when a cart has to brake. If you only act when a reading comes, compare `earliest` with the time of your next reading plus the time that you need, as it does.
 
 | Call | What it does |
 |-|-|

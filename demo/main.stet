@@ -23,7 +23,7 @@ fn can_roll_on(tracker: Tracker, now: Duration) -> Bool {
   }
 
   contact = tracker.earliest(wall) else return true
-  contact - now >= braking_time
+  contact > now + reading_gap + braking_time
 }
 
 fn main() {
