@@ -157,3 +157,12 @@ test "an object that has been accelerating flat out can't also have slowed down"
   rate = tracker_of(0, 2000, [(0s, 0), (1s, 1000), (2s, 4000)]).rate()
   expect rate == between(4000 - 2000 / max_strides, 4000)
 }
+
+test "with the fewest corners, many readings still narrow the rate" {
+  // At a steady rate, 10 s without leaving a band of 10 allows a rate of 1 at most.
+  bounds = Bounds { max_error: 5, max_acceleration: 0 }
+  var tracker = Tracker.new(bounds, Reading { time: 0s, value: 0 }, each(4, 5))
+  for count in 1..=1000 { tracker.add(Reading { time: count * 10ms, value: 0 }) }
+  expect -2 <= tracker.rate().low and tracker.rate().high <= 2
+  expect tracker.add(Reading { time: 11s, value: 900 }) fails Contradiction { .. }
+}
