@@ -173,3 +173,31 @@ test "each doubling of the corners at least halves the average distance from the
   distances = [4, 8, 16, 32, 64, 128, 256].map(limit => distance_from_theory(limit))
   expect every i in 1..distances.size { 0 <= 2 * distances[i] <= distances[i - 1] }
 }
+
+// How wide the rate is from two readings alone. Their errors allow an average rate, and the final
+// one is within acceleration * time / 2 of that.
+fn rate_width_from_two(bounds: Bounds, apart: Duration) -> F64 {
+  seconds = apart.float_seconds()
+  4.0 * F64(bounds.max_error) / seconds + F64(bounds.max_acceleration) * seconds
+}
+
+type SmallLimit = Int where 4 <= it <= 12
+
+test "at any corner limit, all the readings are at least half as good as the best two" (
+  max_corners: SmallLimit,
+  seed: Int,
+) {
+  var rng = random.new(seed)
+  error = 10.pow(4 + rng.below(4))
+  bounds = Bounds { max_error: error, max_acceleration: 10.pow(rng.below(10)) - 1 }
+  (gap, noise) = (10.pow(rng.below(5)) * 100us, error * rng.below(5) / 4)
+  var tracker = Tracker.new(bounds, Reading { time: 0s, value: 0 }, max_corners)
+  var best = F64.infinity()
+  for count in 1..=300 {
+    tracker.add(Reading { time: count * gap, value: rng.below(2 * noise + 1) - noise })
+    best = min(best, rate_width_from_two(bounds, count * gap))
+
+    // Each end is also rounded outward.
+    expect F64(tracker.rate().high - tracker.rate().low) <= 2.0 * best + 2.0
+  }
+}
