@@ -21,4 +21,4 @@
 - Any Int is allowed as a reading. One that puts the value out of range is a contradiction, even as the first.
 - `earliest` is rounded down to a microsecond. It gives the latest reading's time if the limit may be reached already, and looks as far ahead as the longest Duration, about 36,000 years.
 - Corners are rounded outward by millionths, so an interval whose exact end is a whole number may come out one unit wider.
-- `max_corners` is at least 4, and an odd one acts as the even number below it.
+- `max_corners` is at least 4, and an odd one acts as the even number below it. Under 8 it only shortens `corners()`: the tracker still keeps up to 8, and gives the same intervals and times as with 8.

@@ -71,7 +71,7 @@ Where the proofs stop:
 
 ## What's only tested
 - **That the polygon is tight.** The proofs would allow one that's much larger than the readings call for. With 32 corners, intervals average within 0.2% of a plain model's in the runs tried. Those have errors from 2 to 10^8 units, accelerations from 0 to 10^12, and from 10,000 readings a second to one in 1000 s. The margin is larger, in proportion, when an interval is under a few thousand units wide, so that rounding its ends counts, or when the readings leave almost no room, as when an object is at its very limit.
-- **That more corners are tighter.** That holds on average, from 4 corners to 256, and not at every reading. In one run of dense readings, intervals are 0.01% too wide with 32 corners, 0.1% with 16, 3% with 8 and 27% with 6, and 25 times too wide with 4.
+- **That more corners are tighter.** That holds on average, from 8 corners to 256, and not at every reading. In one run of dense readings, intervals are 0.01% too wide with 32 corners, 0.1% with 16 and 3% with 8 or fewer. In a long run with no acceleration, 8 were 65% too wide.
 - **That `corners()` never lists a corner twice.**
 
 ## Where things are

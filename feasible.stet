@@ -27,6 +27,10 @@ const last_tick = 1 << 60
 
 const max_strides = 16
 
+// A tracker has room for this many corners, even if it may only list fewer. With less, the polygon
+// keeps losing the slant that ties the rate to the value, and so forgets the earlier readings.
+const least_room = 8
+
 pub type Amount = grid.Amount
 pub type Magnitude = Int where 0 <= it <= largest
 pub type Corner = grid.Corner
@@ -98,7 +102,7 @@ pub type Tracker {
 }
   claim @polygon.is_within(extent, extent)
   // It never grows without limit, whichever method changes it.
-  claim @polygon.corner_count() <= @max_corners
+  claim @polygon.corner_count() <= max(@max_corners, 8)
 
 // Starts from one reading, which says nothing about the rate. It only fails if the reading puts the
 // value beyond `largest`. More corners give tighter answers on average, and take more time.
@@ -170,7 +174,7 @@ pub fn Tracker.add(edit self, reading: Reading) fails Contradiction | OutOfOrder
   // Nothing is simplified away while there's room for it.
   claim if succeeds
       and (old self).polygon_with(reading, (old self).ticks_until(reading.time)) returns exact
-      and exact.fits_in(@max_corners) {
+      and exact.fits_in(max(@max_corners, 8)) {
     identical(@polygon, exact)
   }
 
@@ -178,7 +182,7 @@ pub fn Tracker.add(edit self, reading: Reading) fails Contradiction | OutOfOrder
   claim terminates
 
   @polygon = @polygon_with(reading, @ticks_until(reading.time))
-  @polygon.simplify(@max_corners)
+  @polygon.simplify(max(@max_corners, least_room))
   @time = reading.time
 }
 
@@ -300,7 +304,10 @@ pub fn Tracker.corners(self) -> List<Corner> {
   claim is_convex_outline(result) and result.size <= @max_corners
   claim terminates
 
-  @polygon.corners()
+  // This only simplifies it if `max_corners` is under `least_room`.
+  var outline = copy @polygon
+  outline.simplify(@max_corners)
+  outline.corners()
 }
 
 fn Tracker.ticks_until(self, time: Duration) -> Ticks fails OutOfOrder {

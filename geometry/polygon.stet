@@ -169,7 +169,7 @@ pub fn Polygon.simplify(edit self, max_corners: CornerLimit) {
   claim if (old self).is_within(extent, extent) { @is_within(extent, extent) }
   claim @corner_count() <= max_corners
   claim if (old self).fits_in(max_corners) { identical(self, old self) }
-  claim @values_are_within(-(old self).mirrored_lowest().value, (old self).highest().value)
+  claim @highest() == (old self).highest() and @mirrored_lowest() == (old self).mirrored_lowest()
   claim every state: State {
     if (old self).holds(state) { @holds(state) }
   }

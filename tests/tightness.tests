@@ -139,7 +139,7 @@ test "that also holds for other bounds, from a steady rate to a violent one" {
 
 test "fewer corners cost this many percent, and more save some" {
   set_time_limit(120s)
-  (max_corners, most) = each((4, 2500.0), (6, 30.0), (8, 4.0), (16, 0.15), (32, 0.015), (64, 0.008))
+  (max_corners, most) = each((4, 4.0), (6, 4.0), (8, 4.0), (16, 0.15), (32, 0.015), (64, 0.008))
   expect excess(10ms, 1000, 2, even, max_corners) < most
 }
 
@@ -170,8 +170,11 @@ fn distance_from_theory(max_corners: CornerLimit) -> Int {
 
 test "each doubling of the corners at least halves the average distance from theory" {
   set_time_limit(120s)
-  distances = [4, 8, 16, 32, 64, 128, 256].map(limit => distance_from_theory(limit))
+  distances = [8, 16, 32, 64, 128, 256].map(limit => distance_from_theory(limit))
   expect every i in 1..distances.size { 0 <= 2 * distances[i] <= distances[i - 1] }
+
+  // A smaller limit only shortens the list of corners.
+  expect [4, 5, 6, 7].all(limit => distance_from_theory(limit) == distances[0])
 }
 
 // How wide the rate is from two readings alone. Their errors allow an average rate, and the final
