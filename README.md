@@ -60,7 +60,7 @@ Whatever the readings are, the answers are the polygon's own:
 - A reading is reported as a contradiction if it's more than `max_error` above all that the corners can get to by its time, or below, by however little. A refused reading changes nothing.
 
 And also:
-- After a reading is accepted, `value()` is within `max_error` of it.
+- After a reading is accepted, `value()` is within `max_error` of it, and inside what `value_at` gave for its time. `rate()` is at most a unit outside what `rate_at` gave.
 - `add` simplifies nothing while each of the polygon's two sides fits in its half of `max_corners`.
 - No call panics or overflows, and `new`, `add`, `earliest` and `corners` always finish. Building a `Bounds`, a limit or a `max_corners` that's outside its type's range does panic, in the caller.
 

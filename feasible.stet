@@ -171,6 +171,16 @@ pub fn Tracker.add(edit self, reading: Reading) fails Contradiction | OutOfOrder
       and @value().high <= reading.value + @bounds.max_error
   }
 
+  // The earlier readings aren't forgotten: the intervals stay inside their forecasts, apart from
+  // the rate's rounding.
+  claim if succeeds and (old self).value_at(reading.time) returns expected {
+    expected.low <= @value().low and @value().high <= expected.high
+  }
+
+  claim if succeeds and (old self).rate_at(reading.time) returns expected {
+    expected.low - 1 <= @rate().low and @rate().high <= expected.high + 1
+  }
+
   // Nothing is simplified away while there's room for it.
   claim if succeeds
       and (old self).polygon_with(reading, (old self).ticks_until(reading.time)) returns exact
@@ -326,6 +336,9 @@ fn Tracker.polygon_with(self, reading: Reading, ticks: Ticks) -> Polygon fails C
   }
 
   claim if reading.is_beyond(@drives(@corners(), reading.time.micros()), @bounds) { fails }
+  claim if succeeds {
+    result.has_rates_of(@polygon, @bounds.max_acceleration * ticks + max_strides)
+  }
 
   expected = @value_after(ticks)
   contradiction = Contradiction { reading, expected }
@@ -349,6 +362,8 @@ fn Tracker.polygon_with(self, reading: Reading, ticks: Ticks) -> Polygon fails C
 // to keep that to 1% of the sensor's error, as far as it's worth the time. Any number would be
 // safe.
 fn strides_for(ticks: Ticks, bounds: Bounds) -> Strides {
+  claim result <= max_strides
+
   seconds = F64(ticks) / F64(grid.ticks_per_second)
   slack = F64(bounds.max_acceleration) * seconds * seconds / 4.0
   wanted_slack = F64(max(bounds.max_error, 1)) / 100.0

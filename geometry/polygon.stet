@@ -140,6 +140,12 @@ pub spec fn Polygon.values_are_within(self, low: Int, high: Int) -> Bool {
   @highest().value <= high and @mirrored_lowest().value <= -low
 }
 
+// Whether its rates go no more than this many steps beyond another polygon's.
+pub spec fn Polygon.has_rates_of(self, other: Polygon, margin: Int) -> Bool {
+  @ahead.first().rate >= other.ahead.first().rate - margin
+    and @behind.first().rate >= other.behind.first().rate - margin
+}
+
 // Keeps the states whose value is in a range. Returns none if there aren't any.
 pub fn Polygon.clip_values(self, low: Coordinate, high: Coordinate) -> Polygon? {
   require -extent <= low <= high <= extent
@@ -147,7 +153,10 @@ pub fn Polygon.clip_values(self, low: Coordinate, high: Coordinate) -> Polygon? 
     clipped.is_within(extent, extent)
   }
 
-  claim if result is some(clipped) { clipped.values_are_within(low, high) }
+  claim if result is some(clipped) {
+    clipped.values_are_within(low, high) and clipped.has_rates_of(self, 0)
+  }
+
   claim every state: State {
     if @holds(state) and low * state.scale <= state.value <= high * state.scale {
       result is some(clipped) and clipped.holds(state)
@@ -196,6 +205,10 @@ pub fn Polygon.stretch(
 ) -> Polygon? {
   proved require @is_within(extent, extent)
   claim if result is some(stretched) { stretched.is_within(extent, extent) }
+  claim if result is some(stretched) {
+    stretched.has_rates_of(self, acceleration * ticks + strides)
+  }
+
   claim every motion: Motion {
     every start: Int {
       if @follows(motion, start, acceleration) and motion.covers(start + ticks) {
@@ -206,7 +219,10 @@ pub fn Polygon.stretch(
 
   longest = ticks.ceil_div(strides)
   var stretched = copy self, left = ticks
+  spec var taken = 0
   while left > 0 {
+    invariant taken <= strides and left <= longest * (strides - taken)
+    invariant stretched.has_rates_of(self, acceleration * (ticks - left) + taken)
     invariant every motion: Motion {
       every start: Int {
         if @follows(motion, start, acceleration) and motion.covers(start + ticks) {
@@ -231,6 +247,7 @@ pub fn Polygon.stretch(
 
     stretched = try next
     left -= stride
+    spec taken += 1
   }
 
   stretched
@@ -243,6 +260,7 @@ fn Polygon.stride(self, ticks: Ticks, acceleration: Acceleration) -> Polygon? {
   require ticks > 0
   proved require @is_within(extent, extent)
   claim if result is some(stretched) { stretched.is_within(extent, extent) }
+  claim if result is some(stretched) { stretched.has_rates_of(self, acceleration * ticks + 1) }
   claim every move: Move {
     if @holds(move.from) and is_possible(move, ticks, acceleration) {
       result is some(stretched) and stretched.holds(move.to)
@@ -296,7 +314,10 @@ fn Polygon.stride(self, ticks: Ticks, acceleration: Acceleration) -> Polygon? {
 fn Polygon.widen_rates(self, change: Int, top_speed: Int) -> Polygon? {
   require 0 <= change <= 2 * extent, 0 <= top_speed <= extent
   proved require @is_within(extent, extent)
-  claim if result is some(widened) { widened.is_within(extent, top_speed) }
+  claim if result is some(widened) {
+    widened.is_within(extent, top_speed) and widened.has_rates_of(self, change)
+  }
+
   claim every move: Move {
     if @holds(move.from) and move.is_rate_change(change) and is_slower_than(move.to, top_speed) {
       result is some(widened) and widened.holds(move.to)
@@ -324,7 +345,7 @@ fn Polygon.drift(self, ticks: Ticks, top_speed: ProofOnly<Int>) -> Polygon {
   proved require @is_within(extent, top_speed)
     and top_speed <= extent
     and side.is_short_drift(top_speed, ticks)
-  claim result.is_within(4 * extent, extent)
+  claim result.is_within(4 * extent, extent) and result.has_rates_of(self, 0)
   claim every move: Move {
     if @holds(move.from) and move.is_drift(ticks) { result.holds(move.to) }
   }
