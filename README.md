@@ -50,7 +50,7 @@ A reading takes about 2 µs, or 10 µs when readings are sparse.
 If the bounds hold:
 - The true value and rate are inside the polygon after any number of readings, through all the rounding and simplifying.
 - They are inside every interval, at the latest reading and at any later time.
-- No limit is reached, or even touched, before the time that `earliest` gives, or at all if it gives none.
+- No limit is reached, or even touched, before the time that `earliest` gives, or at all if it gives none. That includes the instants between whole microseconds.
 - No reading is called a contradiction.
 
 Whatever the readings are, the answers are the polygon's own:
@@ -65,7 +65,7 @@ And also:
 - No call panics or overflows, and `new`, `add`, `earliest` and `corners` always finish. Building a `Bounds`, a limit or a `max_corners` that's outside its type's range does panic, in the caller.
 
 Where the proofs stop:
-- They look at the motion at each whole microsecond, as a Duration counts time, and say nothing of the instants in between.
+- Readings and intervals are at whole microseconds, as a Duration counts time, and nothing is said of times beyond the longest Duration.
 - They take the acceleration to be steady over each slice of a microsecond, however fine. That a smooth motion is the limit of such motions isn't proved.
 - They suppose that memory doesn't run out.
 

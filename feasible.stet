@@ -312,6 +312,7 @@ pub fn Tracker.corners(self) -> List<Corner> {
   }
 
   claim is_convex_outline(result) and result.size <= @max_corners
+  claim never panics
   claim terminates
 
   // This only simplifies it if `max_corners` is under `least_room`.

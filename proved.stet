@@ -4,6 +4,7 @@ import ./feasible { Bounds, Contradiction, CornerLimit, Motion, OutOfOrder, Read
 import ./geometry/region { encloses }
 import ./laws/answers
 import ./laws/course { Course, is_honest, obeys_the_bounds }
+import ./laws/instants
 
 // However many readings come, and in whatever order, none is called a contradiction, and the truth
 // is inside the polygon at the end.

@@ -27,7 +27,7 @@ proof fn slices_make_a_tick(from: Sample, to: Sample, slices: Int, scale: Int, a
   )
 }
 
-spec fn is_within_reach(
+internal spec fn is_within_reach(
   from: Sample,
   to: Sample,
   count: Int,
@@ -46,7 +46,7 @@ spec fn is_within_reach(
     and -fastest * count <= distance <= fastest * count
 }
 
-proof fn over_slices(course: Course, max_acceleration: Int, first: Int, count: Int) {
+internal proof fn over_slices(course: Course, max_acceleration: Int, first: Int, count: Int) {
   require course.keeps_to(max_acceleration),
     first >= 0,
     count >= 0,
