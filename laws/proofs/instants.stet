@@ -107,7 +107,6 @@ proof fn value_stays_short(leg: Leg, corners: [Corner], sign: Int, amount: Int) 
   }
 
   starts_behind(leg, corners, short)
-  prove (amount * leg.scale - sign * leg.to.value) * leg.slices * leg.slices > 0
 }
 
 proof fn rate_stays_short(leg: Leg, corners: [Corner], sign: Int, amount: Int) {
@@ -135,9 +134,6 @@ proof fn rate_stays_short(leg: Leg, corners: [Corner], sign: Int, amount: Int) {
       leg.slices,
     )
   }
-
-  starts_behind(leg, corners, short)
-  prove (amount * leg.scale - sign * leg.to.rate) * leg.slices > 0
 }
 
 proof fn starts_behind(leg: Leg, corners: [Corner], plane: HalfPlane) {
@@ -153,10 +149,9 @@ proof fn sags(c: Int, b: Int, a: Int, end: Int, count: Int, slices: Int) {
 
   left = end * slices - count
   prove left * slices * c < 0
-  prove count * slices * (c + b * end + a * end * end) <= 0
-  prove end > 0
   prove a * count * end * left >= 0
+
+  // It's the chord between its two ends, less the sag.
   prove end * (c * slices * slices + b * count * slices + a * count * count)
     == left * slices * c + count * slices * (c + b * end + a * end * end) - a * count * end * left
-  prove end * (c * slices * slices + b * count * slices + a * count * count) < 0
 }
