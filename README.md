@@ -41,7 +41,7 @@ A reading takes about 2 µs, or 10 µs when readings are sparse.
 ## Stating your bounds
 - **Units.** Values are whole numbers in a unit that you choose, and rates are per second. Answers are rounded outward to whole units, so choose a small one.
 - **Range.** The true value has to stay within 10^12 units of 0 (`largest`), and its rate within 10^12 units per second. An interval that ends there knows nothing more on that side, as with the rate after one reading.
-- **Time** is a Duration since any fixed start, on a clock that doesn't jump. It's taken as exact, so add to `max_error` what the value can move within your timestamps' error.
+- **Time** is a Duration since any fixed start, on a clock that doesn't jump. It's taken as exact, so add to `max_error` what the value can move within your timestamps' error. A time that's wrongly far ahead is accepted. After it, good readings fail with `OutOfOrder`, and `earliest` starts from the wrong time, so it looks as if there's plenty left. Check outside timestamps against your own clock.
 - **A contradiction means that a bound was broken,** but not necessarily by that reading. A bad reading that happens to fit is accepted, and good ones may then be refused. If contradictions persist, fix the bounds and start a new tracker.
 
 ## What's proved
@@ -70,7 +70,7 @@ Where the proofs stop:
 - They suppose that memory doesn't run out.
 
 ## What's only tested
-- **That the polygon is tight.** The proofs would allow one that's much larger than the readings call for. With 32 corners, intervals average within 0.2% of a plain model's in the runs tried. Those have errors from 2 to 10^8 units, accelerations from 0 to 10^12, and from 10,000 readings a second to one in 1000 s. The margin is larger, in proportion, when an interval is under a few thousand units wide, so that rounding its ends counts, or when the readings leave almost no room, as when an object is at its very limit.
+- **That the polygon is tight.** The proofs would allow one that's much larger than the readings call for. With 32 corners, intervals average within 0.2% of a plain model's in the runs tried. Those have evenly spaced readings, errors from 2 to 10^8 units, accelerations from 0 to 10^12, and from 10,000 readings a second to one in 1000 s. The margin is larger, in proportion, when an interval is under a few thousand units wide, so that rounding its ends counts, or when the readings leave almost no room, as when an object is at its very limit. It's about 1% when readings come in bursts. Each reading may also add a millionth to the rate, which counts if `max_acceleration` times the gap in microseconds is under a few hundred. A smaller unit cures both kinds of rounding.
 - **That more corners are tighter.** That holds on average, from 8 corners to 256, and not at every reading. In one run of dense readings, intervals are 0.01% too wide with 32 corners, 0.1% with 16 and 3% with 8 or fewer. In a long run with no acceleration, 8 were 65% too wide.
 - **That `corners()` never lists a corner twice.**
 

@@ -73,6 +73,11 @@ test "a time before the latest reading is refused" {
   expect tracker.rate_at(time) fails OutOfOrder { .. }
 }
 
+test "a time that's wrongly far ahead is accepted, and the right ones are then refused" {
+  var tracker = tracker_of(5, 2, [(0s, 100), (1s, 120), (2000s, 140)])
+  expect tracker.add(Reading { time: 3s, value: 160 }) fails OutOfOrder { time: 3s, latest: 2000s }
+}
+
 test "a first reading can be beyond the largest value by its error, and no further" {
   expect tracker_of(5, 2, [(0s, largest + 5)]).value() == between(largest, largest)
   expect tracker_of(5, 2, [(0s, -largest - 6)]) fails Contradiction { .. }

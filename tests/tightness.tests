@@ -67,21 +67,25 @@ fn widths(interval: Interval, amounts: [F64]) -> (F64, F64) {
 const even = Bounds { max_error: 100_000, max_acceleration: 100_000 }
 
 // How many percent wider than the model's the tracker's intervals are over a run, taking whichever
-// is worse of the value's and the rate's.
+// is worse of the value's and the rate's. After each gap, a burst of readings comes almost at once.
 fn excess(
   gap: Duration,
   readings: Int,
   model_steps: Int,
   bounds: Bounds = even,
   max_corners: CornerLimit = 32,
+  burst: Int = 1,
 ) -> F64 {
   (error, hardest) = (F64(bounds.max_error), F64(bounds.max_acceleration))
-  seconds = gap.float_seconds()
-  var rng = random.new(7), value = 0.0, rate = 0.0, push = 0.0
+  var rng = random.new(7), time = 0s, value = 0.0, rate = 0.0, push = 0.0
   var tracker = Tracker.new(bounds, Reading { time: 0s, value: 0 }, max_corners)
   var shape: List<Point> = [(-error, -1e9), (error, -1e9), (error, 1e9), (-error, 1e9)]
   var values = List<(F64, F64)>(), rates = List<(F64, F64)>()
   for count in 1..=readings {
+    wait = if count % burst == 0 { gap } else { gap / 10_000 }
+    seconds = wait.float_seconds()
+    time += wait
+
     // The polygon's shape matters most when the object is near its limit.
     if rng.chance(min(seconds, 0.3)) {
       push = if rng.chance(0.5) { 0.9 * hardest } else { -0.9 * hardest }
@@ -91,7 +95,7 @@ fn excess(
     rate += push * seconds
     reading = (value + (2.0 * rng.float() - 1.0) * (error - 1.0)).round()
 
-    tracker.add(Reading { time: count * gap, value: reading.to_int() else panic("it's small") })
+    tracker.add(Reading { time, value: reading.to_int() else panic("it's small") })
     for _ in 0..model_steps { shape = moved(shape, seconds / F64(model_steps), hardest) }
     shape = cut(cut(shape, 1.0, reading + error), -1.0, reading - error)
 
@@ -135,6 +139,11 @@ test "that also holds for other bounds, from a steady rate to a violent one" {
   )
 
   expect excess(gap, readings, model_steps, Bounds { max_error, max_acceleration }) < 0.2
+}
+
+test "readings that come in bursts cost about 1%" {
+  set_time_limit(120s)
+  expect excess(each(150ms, 500ms), 2000, 8, burst: 50) < 1.5
 }
 
 test "fewer corners cost this many percent, and more save some" {
