@@ -33,6 +33,7 @@ const least_room = 8
 
 pub type Amount = grid.Amount
 pub type Magnitude = Int where 0 <= it <= largest
+pub type Gap = Duration where it >= 0s
 pub type Corner = grid.Corner
 pub type Coordinate = grid.Coordinate
 pub type CornerLimit = polygon.CornerLimit
@@ -47,6 +48,9 @@ pub data Bounds {
   max_error: Magnitude,
   // The fastest that the rate can change, in units per second, per second.
   max_acceleration: Magnitude,
+  // The longest time from one accepted reading to the next. Without one, a reading whose time is
+  // wrongly far ahead is accepted.
+  max_gap: Gap? = none,
 }
 
 pub data Reading { time: Duration, value: Int }
@@ -93,6 +97,16 @@ OutOfOrder is Shown {
   }
 }
 
+// A reading came more than `max_gap` after the latest one that was accepted. Either its time is
+// wrong, or there really was so long a silence, and then only a new tracker can take more readings.
+pub data TooFarAhead { time: Duration, latest: Duration, max_gap: Gap }
+
+TooFarAhead is Shown {
+  fn text(self) -> Text {
+    "the time {@time} is more than the longest gap, {@max_gap}, after the latest reading, at {@latest}"
+  }
+}
+
 // The values and rates that are possible at `time`, which is that of the latest accepted reading.
 pub type Tracker {
   pub readonly bounds: Bounds,
@@ -132,24 +146,26 @@ pub fn Tracker.new(bounds: Bounds, first: Reading, max_corners: CornerLimit = 32
 
 // Moves on to a reading's time, and narrows the polygon to the states that could have given it.
 // Several readings may share a time. A reading that's refused changes nothing.
-pub fn Tracker.add(edit self, reading: Reading) fails Contradiction | OutOfOrder {
+pub fn Tracker.add(edit self, reading: Reading) fails Contradiction | OutOfOrder | TooFarAhead {
+  spec is_timely =
+    reading.time >= old @time and not reading.is_too_far_after(old @time, old @bounds)
+
   // If the bounds hold, the reading is accepted, and the truth is still inside the polygon.
   claim every truth: Motion {
-    if (old self).follows(truth)
-        and reading.is_honest(truth, @bounds)
-        and reading.time >= old @time {
+    if (old self).follows(truth) and reading.is_honest(truth, @bounds) and is_timely {
       succeeds and @follows(truth)
     }
   }
 
-  // A reading that no possible value could have given is reported, and so is one that's late.
-  claim if (old self).value_at(reading.time) returns expected
+  // A reading that no possible value could have given is reported.
+  claim if is_timely
+      and (old self).value_at(reading.time) returns expected
       and reading.misses(expected, @bounds) {
     fails Contradiction
   }
 
   // That's so however little the polygon's corners miss it by.
-  claim if reading.time >= old @time
+  claim if is_timely
       and reading.is_beyond(
         (old self).drives((old self).corners(), reading.time.micros()),
         @bounds,
@@ -161,8 +177,21 @@ pub fn Tracker.add(edit self, reading: Reading) fails Contradiction | OutOfOrder
     problem.reading == reading and problem.expected == (old self).value_at(reading.time)
   }
 
+  // A reading whose time is out of place is reported for that, whatever its value is.
   claim (fails OutOfOrder) == (reading.time < old @time)
+  claim (fails TooFarAhead) == reading.is_too_far_after(old @time, @bounds)
+  claim if fails TooFarAhead(problem) {
+    problem.time == reading.time
+      and problem.latest == old @time
+      and @bounds.max_gap == problem.max_gap
+  }
+
   claim if fails { identical(self, old self) }
+
+  // However wrong a reading's time is, it can't move the tracker on by more than the longest gap.
+  claim if @bounds.max_gap is some(max_gap) {
+    @time.micros() - (old @time).micros() <= max_gap.micros()
+  }
 
   // A reading that's accepted is used in full, and the polygon stays small.
   claim if succeeds { @time == reading.time and @corners().size <= @max_corners }
@@ -191,7 +220,12 @@ pub fn Tracker.add(edit self, reading: Reading) fails Contradiction | OutOfOrder
   claim @bounds == old @bounds and @max_corners == old @max_corners
   claim terminates
 
-  @polygon = @polygon_with(reading, @ticks_until(reading.time))
+  ticks = @ticks_until(reading.time)
+  if @bounds.max_gap is some(max_gap) and ticks > max_gap.micros() {
+    fail TooFarAhead { time: reading.time, latest: @time, max_gap }
+  }
+
+  @polygon = @polygon_with(reading, ticks)
   @polygon.simplify(max(@max_corners, least_room))
   @time = reading.time
 }

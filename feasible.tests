@@ -1,6 +1,11 @@
-fn tracker_of(max_error: Int, max_acceleration: Int, readings: [(Duration, Int)]) -> Tracker {
+fn tracker_of(
+  max_error: Int,
+  max_acceleration: Int,
+  readings: [(Duration, Int)],
+  max_gap: Gap? = none,
+) -> Tracker {
   all = readings.map(((time, value)) => Reading { time, value })
-  var tracker = Tracker.new(Bounds { max_error, max_acceleration }, all[0])
+  var tracker = Tracker.new(Bounds { max_error, max_acceleration, max_gap }, all[0])
   for reading in all[1..] { tracker.add(reading) }
   tracker
 }
@@ -73,9 +78,63 @@ test "a time before the latest reading is refused" {
   expect tracker.rate_at(time) fails OutOfOrder { .. }
 }
 
-test "a time that's wrongly far ahead is accepted, and the right ones are then refused" {
+test "with no longest gap, a time that's far ahead is accepted, and the right ones are refused" {
   var tracker = tracker_of(5, 2, [(0s, 100), (1s, 120), (2000s, 140)])
   expect tracker.add(Reading { time: 3s, value: 160 }) fails OutOfOrder { time: 3s, latest: 2000s }
+}
+
+// It rolls at about 1000 mm/s, toward a wall at 10,000 mm.
+fn cart(max_gap: Gap?) -> Tracker {
+  tracker_of(20, 500, [(0s, 12), (500ms, 490), (1s, 1018), (1.5s, 1485)], max_gap)
+}
+
+test "with a longest gap, a wrong time doesn't hide the wall" {
+  var tracker = cart(2s)
+  expect tracker.add(Reading { time: 3602s, value: 2000 }) fails TooFarAhead {
+    time: 3602s,
+    latest: 1.5s,
+    max_gap: 2s,
+  }
+
+  expect tracker.time == 1.5s and tracker.earliest(:value_at_least(10_000)) == 5.480536s
+  tracker.add(Reading { time: 2.5s, value: 2507 })
+}
+
+test "with no longest gap, a wrong time hides the wall" {
+  var tracker = cart(none)
+  tracker.add(Reading { time: 3602s, value: 2000 })
+  expect tracker.earliest(:value_at_least(10_000)) == 3602.010691s
+}
+
+test "exactly the longest gap is allowed, and forecasts look beyond it" {
+  var tracker = tracker_of(5, 2, [(0s, 100)], 1s)
+  expect tracker.add(Reading { time: 1s + 1us, value: 120 }) fails TooFarAhead { .. }
+  tracker.add(Reading { time: 1s, value: 120 })
+  expect tracker.rate() == between(9, 31) and tracker.earliest(:value_at_least(191)) == 3s
+  expect tracker.value_at(3s) == between(129, 191) and tracker.rate_at(3s) == between(5, 35)
+}
+
+test "a reading is too far ahead whatever its value is, and no refusal shortens the gap" {
+  var tracker = tracker_of(5, 2, [(0s, 100), (1s, 120)], 1s)
+  before = copy tracker
+  expect tracker.add(Reading { time: 2s, value: 900 }) fails Contradiction { .. }
+  expect tracker.add(Reading { time: 2.5s, value: 900 }) fails TooFarAhead { latest: 1s, .. }
+  expect tracker.add(Reading { time: 3s, value: 160 }) fails TooFarAhead { latest: 1s, .. }
+  expect tracker.add(Reading { time: 500ms, value: 110 }) fails OutOfOrder { .. }
+  expect tracker == before
+}
+
+test "a longest gap of 0 only allows readings at the same time" {
+  var tracker = tracker_of(5, 2, [(0s, 100), (0s, 104)], 0s)
+  expect tracker.value() == between(99, 105)
+  expect tracker.add(Reading { time: 1us, value: 104 }) fails TooFarAhead { .. }
+}
+
+test "a gap that's too long for a Duration is longer than any longest gap" {
+  end = (1 << 60) * 1us
+  var tracker = tracker_of(5, 0, [(-end, 0)], end)
+  expect tracker.add(Reading { time: end, value: 0 }) fails TooFarAhead { .. }
+  tracker.add(Reading { time: 0s, value: 0 })
 }
 
 test "a first reading can be beyond the largest value by its error, and no further" {
@@ -101,6 +160,8 @@ test "refusals explain themselves" {
   expect "{contradiction}" == "the reading 7 at 3s is too far from the possible values, 1 to 2"
   expect "{OutOfOrder { time: 1s, latest: 2s }}"
     == "the time 1s is before the latest reading, at 2s"
+  expect "{TooFarAhead { time: 3602s, latest: 1.5s, max_gap: 2s }}"
+    == "the time 3602s is more than the longest gap, 2s, after the latest reading, at 1.5s"
 }
 
 test "the polygon never has more corners than it's allowed" {
@@ -122,6 +183,8 @@ test "the default and the ranges are those that the README gives" {
   expect [-1, 0, largest, largest + 1].map(n => Magnitude.of(n) is not none)
     == [false, true, true, false]
   expect [3, 4, Int.max_value()].map(n => CornerLimit.of(n) is not none) == [false, true, true]
+  expect Bounds { max_error: 5, max_acceleration: 2 }.max_gap is none
+  expect [-1us, 0s, last_tick * 1us].map(gap => Gap.of(gap) is not none) == [false, true, true]
 }
 
 test "the earliest moment for each kind of limit" {

@@ -1,13 +1,15 @@
 // This file is only here for its proofs. The package's users can't import it.
 
-import ./feasible { Bounds, Contradiction, CornerLimit, Motion, OutOfOrder, Reading, Tracker }
+import ./feasible {
+  Bounds, Contradiction, CornerLimit, Motion, OutOfOrder, Reading, TooFarAhead, Tracker,
+}
 import ./geometry/region { encloses }
 import ./laws/answers
 import ./laws/course { Course, is_honest, obeys_the_bounds }
 import ./laws/instants
 
-// However many readings come, and in whatever order, none is called a contradiction, and the truth
-// is inside the polygon at the end.
+// However many readings come, in whatever order and however far apart, none is called a
+// contradiction, and the truth is inside the polygon at the end.
 pub fn track(
   bounds: Bounds,
   max_corners: CornerLimit,
@@ -38,7 +40,7 @@ pub fn track(
       if bounds_hold(bounds, truth, first, later) { tracker.follows(truth) }
     }
 
-    tracker.add(reading) catch OutOfOrder(_) { continue }
+    tracker.add(reading) catch OutOfOrder(_) | TooFarAhead(_) { continue }
   }
 
   tracker

@@ -19,6 +19,11 @@ pub spec fn Reading.is_honest(self, truth: Motion, bounds: Bounds) -> Bool {
     )
 }
 
+// Whether there's a longest gap, and a reading is more than that after a time.
+pub spec fn Reading.is_too_far_after(self, time: Duration, bounds: Bounds) -> Bool {
+  bounds.max_gap is some(max_gap) and @time.micros() > time.micros() + max_gap.micros()
+}
+
 // Whether every value in an interval is too far from a reading to have given it.
 pub spec fn Reading.misses(self, values: Interval, bounds: Bounds) -> Bool {
   @value + bounds.max_error < values.low or @value - bounds.max_error > values.high

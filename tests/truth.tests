@@ -132,8 +132,11 @@ fn nearest_misses(tracker: Tracker, micros: Int) -> List<Int> {
 fn follow(seed: Int, readings: Int) -> Int {
   var rng = random.new(seed)
   hardest = if rng.chance(0.1) { 0 } else { any_size(12, edit rng) }
-  bounds = Bounds { max_error: any_size(11, edit rng), max_acceleration: hardest }
+  max_error = any_size(11, edit rng)
   longest_gap = any_size(9, edit rng)
+
+  // Up to three moves come between two readings, so the longest gap is only just long enough.
+  bounds = Bounds { max_error, max_acceleration: hardest, max_gap: 3 * longest_gap * 1us }
 
   var truth = Truth {
     micros: rng.below(1 << 50) - (1 << 49),
@@ -180,10 +183,12 @@ test "the truth is inside every answer, at every scale" {
 
 // Here the readings are anything at all, so nothing is true but the shape.
 test "no readings can crash the tracker, or put a dent in its polygon" (
-  bounds: Bounds,
+  max_error: feasible.Magnitude,
+  max_acceleration: feasible.Magnitude,
   first: feasible.Amount,
   steps: List<(Duration, Int)>,
 ) {
+  bounds = Bounds { max_error, max_acceleration }
   var tracker = Tracker.new(bounds, Reading { time: 0s, value: first })
   for (gap, offset) in steps {
     time = tracker.time + gap.abs()
