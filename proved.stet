@@ -6,6 +6,7 @@ import ./feasible {
 import ./geometry/region { encloses }
 import ./laws/answers
 import ./laws/course { Course, is_honest, obeys_the_bounds }
+import ./laws/gaps
 import ./laws/instants
 
 // However many readings come, in whatever order and however far apart, none is called a
@@ -44,6 +45,54 @@ pub fn track(
   }
 
   tracker
+}
+
+// If the longest gap holds too, no reading that comes in order is refused, and the tracker gets to
+// the latest of their times.
+pub fn track_in_order(
+  bounds: Bounds,
+  max_corners: CornerLimit,
+  first: Reading,
+  later: [Reading],
+) -> Tracker {
+  claim every course: Course {
+    if is_real_run(bounds, course, first, later) and gap_holds(bounds, first, later) {
+      succeeds and result.follows(course.as_motion()) and result.time == latest_time(first, later)
+    }
+  }
+
+  prove every course: Course {
+    if is_real_run(bounds, course, first, later) {
+      bounds_hold(bounds, course.as_motion(), first, later)
+    }
+  } by {
+    real_runs_count(bounds, course, first, later)
+  }
+
+  var tracker = Tracker.new(bounds, first, max_corners)
+  for at, reading in later {
+    invariant tracker.time == latest_time(first, later[..at])
+    invariant every truth: Motion {
+      if bounds_hold(bounds, truth, first, later) { tracker.follows(truth) }
+    }
+
+    if reading.time >= tracker.time { tracker.add(reading) }
+  }
+
+  tracker
+}
+
+// Whether each reading is within any longest gap of the latest time before it.
+spec fn gap_holds(bounds: Bounds, first: Reading, later: [Reading]) -> Bool {
+  max_gap = bounds.max_gap else return true
+  every at, reading in later {
+    reading.time.micros() - latest_time(first, later[..at]).micros() <= max_gap.micros()
+  }
+}
+
+spec fn latest_time(first: Reading, later: [Reading]) -> Duration {
+  last = later.last() else return first.time
+  max(latest_time(first, later[..later.size - 1]), last.time)
 }
 
 spec fn bounds_hold(bounds: Bounds, truth: Motion, first: Reading, later: [Reading]) -> Bool {

@@ -8,6 +8,15 @@ pub spec fn Tracker.follows(self, truth: Motion) -> Bool {
   @polygon.follows(truth, @time.micros(), @bounds.max_acceleration)
 }
 
+// Whether two trackers are the same, apart from any longest gap.
+pub spec fn Tracker.is_like(self, other: Tracker) -> Bool {
+  @bounds.max_error == other.bounds.max_error
+    and @bounds.max_acceleration == other.bounds.max_acceleration
+    and @max_corners == other.max_corners
+    and @time == other.time
+    and identical(@polygon, other.polygon)
+}
+
 // Whether a reading is within the largest error of the true value at its time.
 pub spec fn Reading.is_honest(self, truth: Motion, bounds: Bounds) -> Bool {
   truth.covers(@time.micros())

@@ -1,0 +1,27 @@
+// A longest gap only decides which readings are accepted. Two trackers that differ in nothing else
+// start alike, stay alike through each reading that both accept, and give the same answers.
+
+import /feasible { Bounds, CornerLimit, Limit, Reading, Tracker }
+
+pub proof fn start_alike(a: Bounds, b: Bounds, first: Reading, max_corners: CornerLimit) {
+  require a.max_error == b.max_error, a.max_acceleration == b.max_acceleration
+  claim if Tracker.new(a, first, max_corners) returns tracker {
+    Tracker.new(b, first, max_corners) returns other and tracker.is_like(other)
+  }
+}
+
+pub fn stay_alike(edit a: Tracker, edit b: Tracker, reading: Reading) {
+  claim if succeeds and (old a).is_like(old b) { a.is_like(b) }
+
+  a.add(reading)
+  b.add(reading)
+}
+
+pub proof fn answer_alike(a: Tracker, b: Tracker, time: Duration, limit: Limit) {
+  require a.is_like(b), time >= a.time
+
+  claim a.value() == b.value() and a.rate() == b.rate()
+  claim a.value_at(time) == b.value_at(time) and a.rate_at(time) == b.rate_at(time)
+  claim a.earliest(limit) == b.earliest(limit)
+  claim a.corners() == b.corners()
+}
