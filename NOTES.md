@@ -17,7 +17,7 @@
 - Values and rates are taken to stay within ±10^12 of the user's units, which is what 64-bit corners can hold. That counts as one of the stated bounds.
 - The feasible states make a curved shape, so the polygon around them also holds a thin margin of states that aren't feasible. A contradiction that falls in that margin goes unnoticed.
 - A reading that arrives out of order is refused, since the polygon only moves forward in time.
-- A reading that's more than `max_gap` after the latest accepted one fails with `TooFarAhead`, whatever its value is, so it's never called a contradiction. Exactly `max_gap` is allowed, and a `max_gap` of 0 only allows readings at the first one's time.
+- A gap of exactly `max_gap` is allowed, and a `max_gap` of 0 only allows readings at the first one's time.
 - Readings may share a time, and each narrows the polygon further.
 - A reading exactly `max_error` from a possible value is accepted, and touching a limit counts as reaching it.
 - A refused reading's time is set aside too, so a later call may pass an earlier time, and the gap to the next reading is no shorter for it.

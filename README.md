@@ -1,20 +1,22 @@
 # feasible
 Hard limits on a value and its rate, from timed readings whose error is bounded.
 
-A statistical filter says where a value probably is. A safety check needs to know where it can't be. You state the largest sensor error and the fastest change of rate, and pass in readings. The package keeps a convex polygon around every value and rate that fits them, and answers from that.
+A statistical filter says where a value probably is. A safety check needs to know where it can't be. You state the largest sensor error, the fastest change of rate and the longest gap between readings, and pass in readings. The package keeps a convex polygon around every value and rate that fits them, and answers from that.
 
 Add it with `stet add DIR you/feasible`, where DIR is this folder. Then:
 
 ```stet
-import you/feasible { Bounds, Contradiction, Reading, Tracker }
+import you/feasible { Bounds, Reading, Tracker }
 
 fn main() {
   // In millimeters: readings are good to 5 mm, and the rate changes by at most 2 mm/s each second.
-  bounds = Bounds { max_error: 5, max_acceleration: 2 }
+  // A good reading comes at least every 5 s.
+  bounds = Bounds { max_error: 5, max_acceleration: 2, max_gap: 5s }
   var tracker = Tracker.new(bounds, Reading { time: 0s, value: 100 })
 
-  for reading in [Reading { time: 1s, value: 120 }, Reading { time: 2s, value: 900 }] {
-    tracker.add(reading) catch Contradiction(problem) { Log.line("{problem}") }  // 900 is set aside.
+  // The second has a wrong value and the third a wrong time, so both are set aside.
+  for (time, value) in [(1s, 120), (2s, 900), (3603s, 160)] {
+    tracker.add(Reading { time, value }) catch problem { Log.line("{problem}") }
   }
 
   Console.print("{tracker.rate()} mm/s")      // 9 to 31 mm/s
@@ -30,7 +32,7 @@ demo/main.stet is a longer example, which decides when a cart has to brake. If y
 | Call | What it does |
 |-|-|
 | `Tracker.new(bounds, first)` | Starts from one reading. An optional `max_corners`, 32 by default, limits the polygon's size. |
-| `add(reading)` | Takes a reading, or fails with `Contradiction` or `OutOfOrder` and changes nothing. |
+| `add(reading)` | Takes a reading, or fails with `Contradiction`, `OutOfOrder` or `TooFarAhead` and changes nothing. |
 | `value()`, `rate()` | The intervals at `tracker.time`, which is that of the latest accepted reading. |
 | `value_at(time)`, `rate_at(time)` | The intervals at that time or a later one. An earlier one fails with `OutOfOrder`. |
 | `earliest(limit)` | The first time, from `tracker.time` on, at which a limit could be reached, or none if it can't be. A limit is `:value_at_least(n)`, `:value_at_most(n)`, `:rate_at_least(n)` or `:rate_at_most(n)`. |
@@ -41,7 +43,10 @@ A reading takes about 2 µs, or 10 µs when readings are sparse.
 ## Stating your bounds
 - **Units.** Values are whole numbers in a unit that you choose, and rates are per second. Answers are rounded outward to whole units, so choose a small one.
 - **Range.** The true value has to stay within 10^12 units of 0 (`largest`), and its rate within 10^12 units per second. An interval that ends there knows nothing more on that side, as with the rate after one reading.
-- **Time** is a Duration since any fixed start, on a clock that doesn't jump. It's taken as exact, so add to `max_error` what the value can move within your timestamps' error. A time that's wrongly far ahead is accepted. After it, good readings fail with `OutOfOrder`, and `earliest` starts from the wrong time, so it looks as if there's plenty left. Check outside timestamps against your own clock.
+- **Time** is a Duration since any fixed start, on a clock that doesn't jump. It's taken as exact, so add to `max_error` what the value can move within your timestamps' error.
+- **State `max_gap`,** the longest time from one accepted reading to the next, which is 0 or more. A reading that comes later than that fails with `TooFarAhead`, whatever its value is. It doesn't limit how far `value_at`, `rate_at` and `earliest` look ahead. You can leave it out, but then a time that's wrongly far ahead is accepted. After that, good readings fail with `OutOfOrder`, and `earliest` starts from the wrong time, so it looks as if there's plenty left. The longest gap has its limits:
+  - A wrong time that's within the gap, or on the first reading, isn't caught. So keep the gap short, and check outside timestamps against your own clock.
+  - After a real silence that's longer than the gap, later readings are refused until you start a new tracker. Refused readings count as silence, so leave room for a few.
 - **A contradiction means that a bound was broken,** but not necessarily by that reading. A bad reading that happens to fit is accepted, and good ones may then be refused. If contradictions persist, fix the bounds and start a new tracker.
 
 ## What's proved
@@ -52,14 +57,17 @@ If the bounds hold:
 - They are inside every interval, at the latest reading and at any later time.
 - No limit is reached, or even touched, before the time that `earliest` gives, or at all if it gives none. That includes the instants between whole microseconds.
 - No reading is called a contradiction.
+- If the readings keep to `max_gap` too, or there is none, no reading that comes in order is refused. The guarantees above don't depend on that.
 
 Whatever the readings are, the answers are the polygon's own:
 - `corners()` is a convex outline, listed counterclockwise, with at least one corner and at most `max_corners`.
 - `value()` and `rate()` run from the lowest corner to the highest, rounded outward by less than a unit. `value_at` and `rate_at` run as far as the corners can get by accelerating flat out, rounded in the same way and cut off at the range.
 - `earliest` is when the first corner could reach the limit, rounded down by less than a microsecond. It's none only if no corner can.
-- A reading is reported as a contradiction if it's more than `max_error` above all that the corners can get to by its time, or below, by however little. A refused reading changes nothing.
+- A reading that's in order and within any `max_gap` is reported as a contradiction if it's more than `max_error` above all that the corners can get to by its time, or below, by however little. A refused reading changes nothing.
 
 And also:
+- A reading fails with `TooFarAhead` just when it's more than `max_gap` after the latest accepted one, so none moves the tracker's time on by more than that.
+- For the same accepted readings, the intervals, times and corners are the same with a `max_gap` as without one.
 - After a reading is accepted, `value()` is within `max_error` of it, and inside what `value_at` gave for its time. `rate()` is at most a unit outside what `rate_at` gave.
 - `add` simplifies nothing while each of the polygon's two sides fits in its half of `max_corners`.
 - No call panics or overflows, and `new`, `add`, `earliest` and `corners` always finish. Building a `Bounds`, a limit or a `max_corners` that's outside its type's range does panic, in the caller.

@@ -1,6 +1,6 @@
 // A cart rolls toward a wall 10 m away. Its range finder is good to 20 mm, and its speed changes by
 // at most 500 mm/s each second. It has to brake while the wall is certainly still 2 s away.
-import feasible { Bounds, Contradiction, Limit, Motion, Reading, Tracker }
+import feasible { Bounds, Limit, Motion, Reading, Tracker }
 
 const wall: Limit = :value_at_least(10_000)
 const braking_time = 2s
@@ -27,11 +27,12 @@ fn can_roll_on(tracker: Tracker, now: Duration) -> Bool {
 }
 
 fn main() {
-  bounds = Bounds { max_error: 20, max_acceleration: 500 }
+  // The longest gap leaves room for three readings in a row to be set aside.
+  bounds = Bounds { max_error: 20, max_acceleration: 500, max_gap: 4 * reading_gap }
   var tracker = Tracker.new(bounds, Reading { time: 0s, value: positions[0] })
   for index in 1..positions.size {
     now = index * reading_gap
-    tracker.add(Reading { time: now, value: positions[index] }) catch Contradiction(problem) {
+    tracker.add(Reading { time: now, value: positions[index] }) catch problem {
       Console.print("Set aside: {problem}")
     }
 
