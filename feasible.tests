@@ -164,6 +164,17 @@ test "refusals explain themselves" {
     == "the time 3602s is more than the longest gap, 2s, after the latest reading, at 1.5s"
 }
 
+test "a report doesn't call the rounded ends possible" {
+  // The value can only be from 5 to 25.
+  var tracker = tracker_of(0, 2, [(0s, 0), (3s, 9)])
+  reading = Reading { time: 5s, value: 4 }
+  contradiction = Contradiction { reading, expected: between(4, 26) }
+  expect tracker.add(reading) fails Contradiction { reading, expected: between(4, 26) }
+  expect "{contradiction}"
+    == "the reading 4 at 5s is too far from every possible value (rounded outward, they span 4 to 26)"
+  tracker.add(Reading { time: 5s, value: 5 })
+}
+
 test "the polygon never has more corners than it's allowed" {
   max_corners = each(4, 5, 6, 32, 33, 64, 200)
   bounds = Bounds { max_error: 1000, max_acceleration: 10 }
