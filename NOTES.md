@@ -1,6 +1,6 @@
 # Notes
 ## Open questions about the spec
-- **Should a contradiction give the exact possible values?** Its `expected` is rounded outward, so a reading that misses by less than a unit is refused though it seems to fit: "the reading 13 at 4s is too far from the possible values, 13 to 14". The alternative is to give them in millionths.
+None.
 
 ## Rules that must always hold
 1. If my bounds hold, the true value and rate are always inside the polygon, however it has been rounded or simplified.
@@ -21,6 +21,7 @@
 - Readings may share a time, and each narrows the polygon further.
 - A reading exactly `max_error` from a possible value is accepted, and touching a limit counts as reaching it.
 - A refused reading's time is set aside too, so a later call may pass an earlier time, and the gap to the next reading is no shorter for it.
+- A contradiction's `expected` is what `value_at` gives, so a reading that misses by less than a unit may seem to fit it. Its text never calls those ends possible: "the reading 4 at 5s is too far from every possible value (rounded outward, they span 4 to 26)".
 - Any Int is allowed as a reading. One that puts the value out of range is a contradiction, even as the first.
 - `earliest` is rounded down to a microsecond. It gives the latest reading's time if the limit may be reached already, and looks as far ahead as the longest Duration, about 36,000 years.
 - Corners are rounded outward by millionths, so an interval whose exact end is a whole number may come out one unit wider.

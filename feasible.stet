@@ -55,7 +55,7 @@ pub data Bounds {
 
 pub data Reading { time: Duration, value: Int }
 
-// Both ends are included.
+// Both ends are included. They're rounded outward, so an end may not itself be possible.
 pub data Interval { low: Amount, high: Amount }
 
 Interval is Shown {
@@ -79,12 +79,13 @@ fn Limit.as_upper_limit(self) -> (Quantity, Amount) {
 }
 
 // No state that the earlier readings allow could have given this reading, so a bound has been
-// broken, by this reading or before it. `expected` is what the true value could have been.
+// broken, by this reading or before it. `expected` is what `value_at` gave for its time. That's
+// rounded outward, so the reading may seem to fit it.
 pub data Contradiction { reading: Reading, expected: Interval }
 
 Contradiction is Shown {
   fn text(self) -> Text {
-    "the reading {@reading.value} at {@reading.time} is too far from the possible values, {@expected}"
+    "the reading {@reading.value} at {@reading.time} is too far from every possible value (rounded outward, they span {@expected})"
   }
 }
 

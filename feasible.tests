@@ -157,7 +157,8 @@ test "after the longest possible gap, tracking starts again" {
 
 test "refusals explain themselves" {
   contradiction = Contradiction { reading: Reading { time: 3s, value: 7 }, expected: between(1, 2) }
-  expect "{contradiction}" == "the reading 7 at 3s is too far from the possible values, 1 to 2"
+  expect "{contradiction}"
+    == "the reading 7 at 3s is too far from every possible value (rounded outward, they span 1 to 2)"
   expect "{OutOfOrder { time: 1s, latest: 2s }}"
     == "the time 1s is before the latest reading, at 2s"
   expect "{TooFarAhead { time: 3602s, latest: 1.5s, max_gap: 2s }}"
