@@ -1,17 +1,21 @@
 # Notes
 ## Open questions about the spec
-None.
+- Does an allowance's 5% cover forecasts too? It's taken to be about `value()` and `rate()`, since the ticket names intervals and forecasts apart. The polygon keeps its shape, with one corner that has both the highest value and the highest rate, even if those come from different choices. So `value_at` and `earliest` can be further from the best, and README.md says how far.
 
 ## Rules that must always hold
 1. If my bounds hold, the true value and rate are always inside the polygon, however it has been rounded or simplified.
 2. If my bounds hold, the true value and rate are inside the intervals that I'm given, now and for any later time.
 3. If my bounds hold, a limit is never reached before the moment that I'm given, and never at all if I'm given none.
-4. If my bounds hold, none of my readings is called a contradiction. If the longest gap is among them, none that comes in order is refused at all.
+4. If my bounds hold, none of my good readings is called a contradiction. If the longest gap is among them, none that comes in order is refused at all. With no allowance, every reading has to be good.
 5. A reading that contradicts the polygon is reported, however little it misses by, and changes nothing.
 6. The answers are tight enough to use: they are the polygon's own, rounded outward, and it is close to what the readings really allow.
 7. No reading, gap or length of run crashes the tracker or makes it grow without limit.
 8. If I state a longest gap, no reading ever moves the tracker's time on by more than that, and one that's refused for it changes nothing.
 9. For the same accepted readings, my intervals, times and corners are the same with a longest gap as without one.
+10. If my bounds hold, an allowance among them, rules 1 to 4 hold whichever readings are bad, and by however much. The allowance is at most k bad readings in any n accepted ones in a row, counting the first, and in any shorter run.
+11. With an allowance, a reading is accepted if some choice lets it be good, and the answers hold under every choice. A choice calls some accepted readings bad, keeps to the allowance, and leaves the rest consistent.
+12. A refused reading neither uses up the allowance nor moves its count on.
+13. With an allowance, the intervals average within 5% of the span of what each choice's good readings give, over runs of a dozen readings and apart from rounding. Long runs don't drift wider, and 1 in 10 keeps up with 1000 readings a second.
 
 ## Other rules that a user would notice
 - Values and rates are taken to stay within ±10^12 of the user's units, which is what 64-bit corners can hold. That counts as one of the stated bounds.
@@ -26,3 +30,5 @@ None.
 - `earliest` is rounded down to a microsecond. It gives the latest reading's time if the limit may be reached already, and looks as far ahead as the longest Duration, about 36,000 years.
 - Corners are rounded outward by millionths, so an interval whose exact end is a whole number may come out one unit wider.
 - `max_corners` is at least 4, and an odd one acts as the even number below it. Under 8 it only shortens `corners()`: the tracker still keeps up to 8, and gives the same intervals and times as with 8.
+- With an allowance, a reading that's inside the polygon but fits no choice is a contradiction, though the allowance might have covered it. Its `expected` then seems to fit it. One that fits the margin around a choice, or lies between choices that have been merged, is accepted.
+- With an allowance, `max_corners` also limits each choice's own polygon.
