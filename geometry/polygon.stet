@@ -173,6 +173,12 @@ pub fn Polygon.clip_values(self, low: Coordinate, high: Coordinate) -> Polygon? 
   Polygon { ahead, behind }
 }
 
+// The smallest lens around two polygons. Its highest corner may take its value from one of them and
+// its rate from the other, and so may its lowest.
+pub fn Polygon.hull(self, other: Polygon) -> Polygon {
+  Polygon { ahead: @ahead.hull(other.ahead), behind: @behind.hull(other.behind) }
+}
+
 // Grows the polygon until it has at most this many corners. Its extremes stay put.
 pub fn Polygon.simplify(edit self, max_corners: CornerLimit) {
   claim if (old self).is_within(extent, extent) { @is_within(extent, extent) }

@@ -45,3 +45,13 @@ test "stretching never leaves the extent" {
   stretched = Polygon.everything().stretch(ticks, each(0, 1, largest)) else panic("0 stays put")
   expect stretched.corners().all(corner => max(corner.value.abs(), corner.rate.abs()) <= extent)
 }
+
+test "a hull bridges the gap between two polygons" {
+  (low, high) = (box((0, 2), (0, 2)), box((10, 12), (5, 7)))
+  expect points(low.hull(high)) == [(0, 0), (2, 0), (12, 5), (12, 7), (10, 7), (0, 2)]
+  expect low.hull(low) == low and low.hull(box((1, 1), (1, 2))) == low
+}
+
+test "a hull is still a lens if the faster polygon is behind the slower" {
+  expect points(box((0, 2), (5, 7)).hull(box((10, 12), (0, 2)))) == points(box((0, 12), (0, 7)))
+}

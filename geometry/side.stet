@@ -106,6 +106,16 @@ fn stays_outside(corners: [Corner], at: Size, next: Corner) -> Bool {
   corners[at].rate < next.rate and (at == 0 or turns_left(corners[at - 1], corners[at], next))
 }
 
+// The tightest side that allows all that either of two sides does.
+pub fn Side.hull(self, other: Side) -> Side {
+  var corners = @corners + other.corners
+  corners.sort_by_int(corner => corner.value)
+  var hull = Side.new(corners[0])
+  hull.corners.reserve(corners.size)
+  for corner in corners { hull.include(corner) }
+  hull
+}
+
 // Cuts the side down to the states whose value is in a range. Returns none if it allows none.
 pub fn Side.clip_values(self, low: Coordinate, high: Coordinate) -> Side? {
   require low <= high

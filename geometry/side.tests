@@ -49,6 +49,14 @@ test "a side is the convex hull of the corners that it was given" (sample: Sampl
   expect side.points().all(point => sample.points().has(point))
 }
 
+test "the hull of two sides has all of their corners, and no new ones" (a: Sample, b: Sample) {
+  hull = a.side().hull(b.side())
+  points = a.side().points() + b.side().points()
+  expect hull.is_convex() and hull == b.side().hull(a.side())
+  expect points.all(((value, rate)) => hull.has_point(value, rate))
+  expect hull.points().all(point => points.has(point))
+}
+
 fn Side.clipped(self, low: Int, high: Int) -> List<(Int, Int)>? {
   (try @clip_values(low, high)).points()
 }
