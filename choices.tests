@@ -1,0 +1,47 @@
+const anywhere = Values { low: -extent, high: extent }
+
+// The choices after readings at one time, with a largest error of 5 steps.
+fn after(max_bad: Int, in_any: Int, readings: [Int]) -> Choices? {
+  var choices = Choices.new(Allowance { max_bad, in_any })
+  for value in readings {
+    choices = try choices.split(Values { low: value - 5, high: value + 5 }, anywhere)
+  }
+
+  choices
+}
+
+// Each choice's verdicts, with an x for a bad reading, and its values.
+fn described(choices: Choices?) -> List<Text>? {
+  (try choices).polygons.map((verdicts, shape) => {
+    letters = verdicts.map(verdict => if verdict == :bad { "x" } else { "." }).join("")
+    "{letters} {-shape.mirrored_lowest().value} {shape.highest().value}"
+  })
+}
+
+test "each choice splits in two, as far as the allowance and its polygon let it" {
+  expect described(after(1, 3, [100, 104])) == [".. 99 105", ".x 95 105", "x. 99 109"]
+  expect described(after(1, 3, [100, 104, 112])) == ["..x 99 105", "x.. 107 109"]
+}
+
+test "a reading has to be good under some choice, even if it's between two of them" {
+  expect after(1, 3, [100, 200, each(89, 111, 150, 189, 211)]) is none
+  expect after(1, 3, [100, 200, each(90, 110, 190, 210)]) is not none
+}
+
+test "the hull is around every choice" {
+  hull = try (try after(1, 3, [100, 200])).hull()
+  expect (-hull.mirrored_lowest().value, hull.highest().value) == (95, 205)
+}
+
+test "choices that end alike share a polygon, so there are never more than 576" {
+  (max_bad, in_any, most) = each((1, 3, 88), (1, 10, 13), (2, 5, 300), (3, 7, 557), (3, 16, 576))
+  expect (try after(max_bad, in_any, List.filled(20, 0))).polygons.size == most
+}
+
+test "a choice that has to leave the extent is dropped" {
+  start = Choices.new(Allowance { max_bad: 1, in_any: 3 })
+  first = try start.split(Values { low: 0, high: 0 }, anywhere)
+  second = try first.stretch(1_000_000, 0, 1).split(Values { low: extent, high: extent }, anywhere)
+  expect second.polygons.has([:good, :good])
+  expect not second.stretch(1, 0, 1).polygons.has([:good, :good])
+}
