@@ -9,6 +9,8 @@ must not panic
 
 part terms, lemmas
 
+import ./allowance
+import ./choices { Choices, Values }
 import ./geometry/climb { Fraction, parts_per_step, reaches_first }
 import ./geometry/forecast { Quantity, is_worst, is_worst_corner, worst_case }
 import ./geometry/grid { Ticks, extent }
@@ -34,6 +36,7 @@ const least_room = 8
 pub type Amount = grid.Amount
 pub type Magnitude = Int where 0 <= it <= largest
 pub type Gap = Duration where it >= 0s
+pub type Allowance = allowance.Allowance
 pub type Corner = grid.Corner
 pub type Coordinate = grid.Coordinate
 pub type CornerLimit = polygon.CornerLimit
@@ -51,6 +54,8 @@ pub data Bounds {
   // The longest time from one accepted reading to the next. Without one, a reading whose time is
   // wrongly far ahead is accepted.
   max_gap: Gap? = none,
+  // How many readings may be further off than `max_error`. Without one, none may be.
+  allowance: Allowance? = none,
 }
 
 pub data Reading { time: Duration, value: Int }
@@ -60,6 +65,12 @@ pub data Interval { low: Amount, high: Amount }
 
 Interval is Shown {
   fn text(self) -> Text { "{@low} to {@high}" }
+}
+
+fn Interval.in_steps(self) -> Values {
+  require @low <= @high
+
+  Values { low: @low * steps_per_unit, high: @high * steps_per_unit }
 }
 
 // Something that a safety check wants to stay clear of. Touching a limit counts as reaching it.
@@ -78,9 +89,9 @@ fn Limit.as_upper_limit(self) -> (Quantity, Amount) {
   }
 }
 
-// No state that the earlier readings allow could have given this reading, so a bound has been
-// broken, by this reading or before it. `expected` is what `value_at` gave for its time. That's
-// rounded outward, so the reading may seem to fit it.
+// No state that the earlier readings allow could have given this reading, so either it's bad or a
+// bound was broken before it. `expected` is what `value_at` gave for its time. That's rounded
+// outward, and spans all of an allowance's choices, so the reading may seem to fit it.
 pub data Contradiction { reading: Reading, expected: Interval }
 
 Contradiction is Shown {
@@ -114,6 +125,8 @@ pub type Tracker {
   pub readonly max_corners: CornerLimit,
   pub readonly time: Duration,
   polygon: Polygon,
+  // With an allowance, the readings narrow these, and `polygon` is drawn around them.
+  choices: Choices?,
 }
   claim @polygon.is_within(extent, extent)
   // It never grows without limit, whichever method changes it.
@@ -134,14 +147,22 @@ pub fn Tracker.new(bounds: Bounds, first: Reading, max_corners: CornerLimit = 32
     }
   }
 
-  claim if succeeds {
+  claim if succeeds and bounds.allowance is none {
     result.value().low == max(first.value - bounds.max_error, -largest)
       and result.value().high == min(first.value + bounds.max_error, largest)
   }
 
   claim terminates
 
-  unknown = Tracker { bounds, max_corners, time: first.time, polygon: Polygon.everything() }
+  unknown = Tracker {
+    bounds,
+    max_corners,
+    time: first.time,
+    polygon: Polygon.everything(),
+    choices: bounds.allowance.map(stated => Choices.new(stated)),
+  }
+
+  if unknown.choices is some(choices) { return unknown.split_at(first, 0, choices) }
   Tracker { ..unknown, polygon: unknown.polygon_with(first, 0) }
 }
 
@@ -151,9 +172,14 @@ pub fn Tracker.add(edit self, reading: Reading) fails Contradiction | OutOfOrder
   spec is_timely =
     reading.time >= old @time and not reading.is_too_far_after(old @time, old @bounds)
 
+  spec trusts_all = (old @bounds).allowance is none
+
   // If the bounds hold, the reading is accepted, and the truth is still inside the polygon.
   claim every truth: Motion {
-    if (old self).follows(truth) and reading.is_honest(truth, @bounds) and is_timely {
+    if trusts_all
+        and (old self).follows(truth)
+        and reading.is_honest(truth, @bounds)
+        and is_timely {
       succeeds and @follows(truth)
     }
   }
@@ -194,9 +220,9 @@ pub fn Tracker.add(edit self, reading: Reading) fails Contradiction | OutOfOrder
     @time.micros() - (old @time).micros() <= max_gap.micros()
   }
 
-  // A reading that's accepted is used in full, and the polygon stays small.
+  // The polygon stays small, and with no allowance, a reading that's accepted is used in full.
   claim if succeeds { @time == reading.time and @corners().size <= @max_corners }
-  claim if succeeds {
+  claim if succeeds and trusts_all {
     reading.value - @bounds.max_error <= @value().low
       and @value().high <= reading.value + @bounds.max_error
   }
@@ -213,6 +239,7 @@ pub fn Tracker.add(edit self, reading: Reading) fails Contradiction | OutOfOrder
 
   // Nothing is simplified away while there's room for it.
   claim if succeeds
+      and trusts_all
       and (old self).polygon_with(reading, (old self).ticks_until(reading.time)) returns exact
       and exact.fits_in(max(@max_corners, 8)) {
     identical(@polygon, exact)
@@ -224,6 +251,11 @@ pub fn Tracker.add(edit self, reading: Reading) fails Contradiction | OutOfOrder
   ticks = @ticks_until(reading.time)
   if @bounds.max_gap is some(max_gap) and ticks > max_gap.micros() {
     fail TooFarAhead { time: reading.time, latest: @time, max_gap }
+  }
+
+  if @choices is some(choices) {
+    self = @split_at(reading, ticks, choices)
+    return
   }
 
   @polygon = @polygon_with(reading, ticks)
@@ -378,20 +410,42 @@ fn Tracker.polygon_with(self, reading: Reading, ticks: Ticks) -> Polygon fails C
 
   expected = @value_after(ticks)
   contradiction = Contradiction { reading, expected }
+  values = @values_giving(reading, ticks, expected) else fail contradiction
+  strides = strides_for(ticks, @bounds)
+  stretched = @polygon.stretch(ticks, @bounds.max_acceleration, strides) else fail contradiction
+  stretched.clip_values(values.low, values.high) else fail contradiction
+}
+
+// The tracker after a reading that its choices may call good or bad. A reading that none of them
+// lets be good is refused, so that it doesn't use up the allowance.
+fn Tracker.split_at(self, reading: Reading, ticks: Ticks, choices: Choices) -> Tracker
+    fails Contradiction {
+  expected = @value_after(ticks)
+  contradiction = Contradiction { reading, expected }
+  if_good = @values_giving(reading, ticks, expected) else fail contradiction
+  stretched = choices.stretch(ticks, @bounds.max_acceleration, strides_for(ticks, @bounds))
+  var next = stretched.split(if_good, if_bad: expected.in_steps()) else fail contradiction
+  var around = next.hull() else fail contradiction
+  room = max(@max_corners, least_room)
+  next.simplify(room)
+  around.simplify(room)
+  Tracker { ..self, time: reading.time, polygon: around, choices: next }
+}
+
+// The expected values that are within the largest error of a reading, or none if the polygon can't
+// get to any.
+fn Tracker.values_giving(self, reading: Reading, ticks: Ticks, expected: Interval) -> Values? {
   low = max(i128(reading.value) - @bounds.max_error, expected.low)
   high = min(i128(reading.value) + @bounds.max_error, expected.high)
-  if low > high { fail contradiction }
+  if low > high { return none }
 
   // `expected` is rounded outward, and so is the stretched polygon, so either may let in a reading
   // that's just out of reach.
   if @falls_short(:value, Int(low), ticks) or @falls_short(:negated_value, Int(-high), ticks) {
-    fail contradiction
+    return none
   }
 
-  strides = strides_for(ticks, @bounds)
-  stretched = @polygon.stretch(ticks, @bounds.max_acceleration, strides) else fail contradiction
-  stretched.clip_values(Int(low) * steps_per_unit, Int(high) * steps_per_unit)
-    else fail contradiction
+  Interval { low: Int(low), high: Int(high) }.in_steps()
 }
 
 // A stride of time t overstates the value by up to acceleration * t² / 4. This takes enough of them
