@@ -2,7 +2,9 @@
 // where it really is. The simulation's arithmetic is exact, so nothing here has a tolerance.
 
 import big { Integer }
-import feasible { Bounds, Contradiction, Corner, Interval, Limit, Reading, Tracker, largest }
+import feasible {
+  Allowance, Bounds, Contradiction, Corner, Interval, Limit, Reading, Tracker, largest,
+}
 import random { Rng }
 
 const million = 1_000_000
@@ -128,15 +130,45 @@ fn nearest_misses(tracker: Tracker, micros: Int) -> List<Int> {
   if -largest < outer.low and outer.high < largest { [below - error, above + error] } else { [] }
 }
 
+// A bad reading on either side: only just bad, or as far off as can still fit the expected values.
+fn Truth.glitch(self, max_error: Int, expected: Interval, edit rng: Rng) -> Reading {
+  value = if rng.chance(0.5) {
+    least = Int(@value.floor_div(parts)) + max_error + 1
+    mostly_extreme(least, max(least, expected.high + max_error), edit rng)
+  } else {
+    most = -Int((-@value).floor_div(parts)) - max_error - 1
+    mostly_extreme(min(most, expected.low - max_error), most, edit rng)
+  }
+
+  Reading { time: @micros * 1us, value }
+}
+
+// Whether the next reading is to be bad, which it often is if the allowance has room.
+fn glitches(allowance: Allowance?, was_bad: [Bool], edit rng: Rng) -> Bool {
+  allowance is some(stated)
+    and (was_bad + [true]).last_items(stated.in_any).count(bad => bad) <= stated.max_bad
+    and rng.chance(0.6)
+}
+
+fn is_accepted(edit tracker: Tracker, reading: Reading) -> Bool {
+  tracker.add(reading) catch Contradiction(_) { return false }
+  true
+}
+
 // Returns how many readings it took before the object left the range.
-fn follow(seed: Int, readings: Int) -> Int {
+fn follow(seed: Int, readings: Int, allowance: Allowance? = none) -> Int {
   var rng = random.new(seed)
   hardest = if rng.chance(0.1) { 0 } else { any_size(12, edit rng) }
   max_error = any_size(11, edit rng)
   longest_gap = any_size(9, edit rng)
 
   // Up to three moves come between two readings, so the longest gap is only just long enough.
-  bounds = Bounds { max_error, max_acceleration: hardest, max_gap: 3 * longest_gap * 1us }
+  bounds = Bounds {
+    max_error,
+    max_acceleration: hardest,
+    max_gap: 3 * longest_gap * 1us,
+    allowance,
+  }
 
   var truth = Truth {
     micros: rng.below(1 << 50) - (1 << 49),
@@ -144,7 +176,14 @@ fn follow(seed: Int, readings: Int) -> Int {
     rate: -any_size(16, edit rng),
   }
 
-  var tracker = Tracker.new(bounds, truth.reading(bounds.max_error, edit rng), 4 + rng.below(30))
+  var was_bad: List<Bool> = [glitches(allowance, [], edit rng)]
+  first = if was_bad[0] {
+    truth.glitch(max_error, Interval { low: -largest, high: largest }, edit rng)
+  } else {
+    truth.reading(max_error, edit rng)
+  }
+
+  var tracker = Tracker.new(bounds, first, 4 + rng.below(30))
   var acceleration = hardest
   for count in 0..readings {
     for _ in 0..rng.below(4) {
@@ -166,7 +205,11 @@ fn follow(seed: Int, readings: Int) -> Int {
       expect tracker == before
     }
 
-    tracker.add(truth.reading(bounds.max_error, edit rng))
+    // A glitch that's refused isn't counted, and a good reading takes its place.
+    is_bad = glitches(allowance, was_bad, edit rng)
+      and is_accepted(edit tracker, truth.glitch(max_error, before.value_at(time), edit rng))
+    if not is_bad { tracker.add(truth.reading(bounds.max_error, edit rng)) }
+    was_bad.push(is_bad)
     check_forecasts(tracker, truth)
     expect is_inside(truth, tracker.corners()) and is_convex(tracker.corners())
   }
@@ -181,14 +224,16 @@ test "the truth is inside every answer, at every scale" {
   expect total > 7000
 }
 
+test "with an allowance, it's inside every answer whichever readings are bad" {
+  set_time_limit(120s)
+  (max_bad, in_any, runs) = each((1, 3, 40), (1, 10, 100), (2, 5, 20), (3, 7, 20), (3, 16, 20))
+  var total = 0
+  for seed in 0..runs { total += follow(seed, 40, Allowance { max_bad, in_any }) }
+  expect total > 20 * runs
+}
+
 // Here the readings are anything at all, so nothing is true but the shape.
-test "no readings can crash the tracker, or put a dent in its polygon" (
-  max_error: feasible.Magnitude,
-  max_acceleration: feasible.Magnitude,
-  first: feasible.Amount,
-  steps: List<(Duration, Int)>,
-) {
-  bounds = Bounds { max_error, max_acceleration }
+fn check_shape(bounds: Bounds, first: feasible.Amount, steps: [(Duration, Int)]) {
   var tracker = Tracker.new(bounds, Reading { time: 0s, value: first })
   for (gap, offset) in steps {
     time = tracker.time + gap.abs()
@@ -200,4 +245,24 @@ test "no readings can crash the tracker, or put a dent in its polygon" (
         and tracker.rate().low <= tracker.rate().high
     }
   }
+}
+
+test "no readings can crash the tracker, or put a dent in its polygon" (
+  max_error: feasible.Magnitude,
+  max_acceleration: feasible.Magnitude,
+  first: feasible.Amount,
+  steps: List<(Duration, Int)>,
+) {
+  check_shape(Bounds { max_error, max_acceleration }, first, steps)
+}
+
+test "nor can they with an allowance, however far it's exceeded" (
+  max_error: feasible.Magnitude,
+  max_acceleration: feasible.Magnitude,
+  allowance: Allowance,
+  first: feasible.Amount,
+  steps: List<(Duration, Int)>,
+) {
+  set_time_limit(120s)
+  check_shape(Bounds { max_error, max_acceleration, allowance }, first, steps)
 }
