@@ -44,6 +44,7 @@ pub type CornerLimit = polygon.CornerLimit
 // Only claims use these.
 pub type Motion = motion.Motion
 pub type State = region.State
+pub type Verdict = allowance.Verdict
 
 // What the caller promises. Every guarantee depends on it.
 pub data Bounds {
@@ -131,6 +132,9 @@ pub type Tracker {
   claim @polygon.is_within(extent, extent)
   // It never grows without limit, whichever method changes it.
   claim @polygon.corner_count() <= max(@max_corners, 8)
+  claim if @choices is some(choices) { choices.has_corners_within(max(@max_corners, 8)) }
+  claim @choices?.allowance == @bounds.allowance
+  claim if @choices is some(choices) { choices.has_rates_of(@polygon, 0) }
 
 // Starts from one reading, which says nothing about the rate. It only fails if the reading puts the
 // value beyond `largest`. More corners give tighter answers on average, and take more time.
@@ -143,7 +147,17 @@ pub fn Tracker.new(bounds: Bounds, first: Reading, max_corners: CornerLimit = 32
 
   claim every truth: Motion {
     if truth.obeys(bounds.max_acceleration) and first.is_honest(truth, bounds) {
-      succeeds and result.follows(truth)
+      succeeds and result.follows_under(truth, [:good])
+    }
+  }
+
+  // With an allowance, it may be bad, by any amount.
+  claim every truth: Motion {
+    if succeeds
+        and bounds.allowance is not none
+        and truth.obeys(bounds.max_acceleration)
+        and truth.covers(first.time.micros()) {
+      result.follows_under(truth, [:bad])
     }
   }
 
@@ -162,6 +176,13 @@ pub fn Tracker.new(bounds: Bounds, first: Reading, max_corners: CornerLimit = 32
     choices: bounds.allowance.map(stated => Choices.new(stated)),
   }
 
+  prove every truth: Motion {
+    if truth.obeys(bounds.max_acceleration) and truth.covers(first.time.micros()) {
+      unknown.follows_under(truth, [])
+    }
+  }
+
+  proof could_be_honest(first, bounds)
   if unknown.choices is some(choices) { return unknown.split_at(first, 0, choices) }
   Tracker { ..unknown, polygon: unknown.polygon_with(first, 0) }
 }
@@ -181,6 +202,29 @@ pub fn Tracker.add(edit self, reading: Reading) fails Contradiction | OutOfOrder
         and reading.is_honest(truth, @bounds)
         and is_timely {
       succeeds and @follows(truth)
+    }
+  }
+
+  // With an allowance, it's accepted if some choice lets it be good, and that choice is kept.
+  claim every truth: Motion {
+    every verdicts: List<Verdict> {
+      if (old self).follows_under(truth, verdicts)
+          and reading.is_honest(truth, @bounds)
+          and is_timely {
+        succeeds and @follows_under(truth, verdicts + [:good])
+      }
+    }
+  }
+
+  // So is each choice that has room to call it bad, whatever its value is.
+  claim every truth: Motion {
+    every verdicts: List<Verdict> {
+      if succeeds
+          and (old self).follows_under(truth, verdicts)
+          and @bounds.allows_bad_after(verdicts)
+          and truth.covers(reading.time.micros()) {
+        @follows_under(truth, verdicts + [:bad])
+      }
     }
   }
 
@@ -404,6 +448,7 @@ fn Tracker.polygon_with(self, reading: Reading, ticks: Ticks) -> Polygon fails C
   }
 
   claim if reading.is_beyond(@drives(@corners(), reading.time.micros()), @bounds) { fails }
+  claim if succeeds and ticks == 0 { result.corner_count() <= @polygon.corner_count() + 4 }
   claim if succeeds {
     result.has_rates_of(@polygon, @bounds.max_acceleration * ticks + max_strides)
   }
@@ -420,12 +465,58 @@ fn Tracker.polygon_with(self, reading: Reading, ticks: Ticks) -> Polygon fails C
 // lets be good is refused, so that it doesn't use up the allowance.
 fn Tracker.split_at(self, reading: Reading, ticks: Ticks, choices: Choices) -> Tracker
     fails Contradiction {
+  proved require reading.time.micros() == @time.micros() + ticks and identical(@choices, choices)
+  claim every truth: Motion {
+    every verdicts: List<Verdict> {
+      if @follows_under(truth, verdicts) and reading.is_honest(truth, @bounds) {
+        succeeds and result.follows_under(truth, verdicts + [:good])
+      }
+    }
+  }
+
+  claim every truth: Motion {
+    every verdicts: List<Verdict> {
+      if succeeds
+          and @follows_under(truth, verdicts)
+          and @bounds.allows_bad_after(verdicts)
+          and truth.covers(reading.time.micros()) {
+        result.follows_under(truth, verdicts + [:bad])
+      }
+    }
+  }
+
+  claim if reading.is_beyond(@drives(@corners(), reading.time.micros()), @bounds) { fails }
+  claim if succeeds {
+    result.polygon.has_rates_of(@polygon, @bounds.max_acceleration * ticks + max_strides)
+  }
+
+  claim if succeeds {
+    result.polygon.values_are_within(
+      @value_after(ticks).low * steps_per_unit,
+      @value_after(ticks).high * steps_per_unit,
+    )
+  }
+
   expected = @value_after(ticks)
   contradiction = Contradiction { reading, expected }
   if_good = @values_giving(reading, ticks, expected) else fail contradiction
   stretched = choices.stretch(ticks, @bounds.max_acceleration, strides_for(ticks, @bounds))
   var next = stretched.split(if_good, if_bad: expected.in_steps()) else fail contradiction
+  prove every truth: Motion {
+    every verdicts: List<Verdict> {
+      if @follows_under(truth, verdicts)
+          and @bounds.allows_bad_after(verdicts)
+          and truth.covers(reading.time.micros()) {
+        next.holds(verdicts + [:bad], truth.at(reading.time.micros()))
+      }
+    }
+  } by {
+    prove stretched.holds(verdicts, truth.at(reading.time.micros()))
+    prove expected.in_steps().has(truth.at(reading.time.micros()))
+  }
+
   var around = next.hull() else fail contradiction
+  prove around.values_are_within(expected.in_steps().low, expected.in_steps().high)
   room = max(@max_corners, least_room)
   next.simplify(room)
   around.simplify(room)
@@ -435,6 +526,18 @@ fn Tracker.split_at(self, reading: Reading, ticks: Ticks, choices: Choices) -> T
 // The expected values that are within the largest error of a reading, or none if the polygon can't
 // get to any.
 fn Tracker.values_giving(self, reading: Reading, ticks: Ticks, expected: Interval) -> Values? {
+  spec tick = @time.micros() + ticks
+  claim every truth: Motion {
+    if @follows(truth)
+        and reading.time.micros() == tick
+        and reading.is_honest(truth, @bounds)
+        and expected.has_value(truth.at(tick)) {
+      result is some(values) and values.has(truth.at(tick))
+    }
+  }
+
+  claim if reading.is_beyond(@drives(@corners(), tick), @bounds) { result is none }
+
   low = max(i128(reading.value) - @bounds.max_error, expected.low)
   high = min(i128(reading.value) + @bounds.max_error, expected.high)
   if low > high { return none }

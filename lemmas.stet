@@ -15,3 +15,20 @@ proof fn climbs_with_corners(tracker: Tracker, corners: [Corner], limit: Limit, 
 
   is_worst_corner(tracker.polygon, corners, quantity, acceleration, ticks)
 }
+
+// Any reading that doesn't put the value out of range could be a good one.
+proof fn could_be_honest(reading: Reading, bounds: Bounds) {
+  claim reading.misses(Interval { low: -largest, high: largest }, bounds) or any truth: Motion {
+    truth.obeys(bounds.max_acceleration) and reading.is_honest(truth, bounds)
+  }
+
+  state = State {
+    value: max(-largest, min(reading.value, largest)) * steps_per_unit,
+    rate: 0,
+    scale: 1,
+  }
+
+  still = Motion { start: reading.time.micros(), states: [state] }
+  prove reading.misses(Interval { low: -largest, high: largest }, bounds)
+    or (still.obeys(bounds.max_acceleration) and reading.is_honest(still, bounds))
+}

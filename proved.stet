@@ -1,7 +1,7 @@
 // This file is only here for its proofs. The package's users can't import it.
 
 import ./feasible {
-  Bounds, Contradiction, CornerLimit, Motion, OutOfOrder, Reading, TooFarAhead, Tracker,
+  Bounds, Contradiction, CornerLimit, Motion, OutOfOrder, Reading, TooFarAhead, Tracker, Verdict,
 }
 import ./geometry/region { encloses }
 import ./laws/answers
@@ -36,12 +36,14 @@ pub fn track(
   }
 
   var tracker = Tracker.new(bounds, first, max_corners)
+  spec var verdicts: List<Verdict> = [:good]
   for reading in later {
     invariant every truth: Motion {
-      if bounds_hold(bounds, truth, first, later) { tracker.follows(truth) }
+      if bounds_hold(bounds, truth, first, later) { tracker.follows_under(truth, verdicts) }
     }
 
     tracker.add(reading) catch OutOfOrder(_) | TooFarAhead(_) { continue }
+    spec verdicts += [:good]
   }
 
   tracker
@@ -70,13 +72,18 @@ pub fn track_in_order(
   }
 
   var tracker = Tracker.new(bounds, first, max_corners)
+  spec var verdicts: List<Verdict> = [:good]
   for at, reading in later {
-    invariant tracker.time == latest_time(first, later[..at])
+    invariant tracker.bounds == bounds and tracker.time == latest_time(first, later[..at])
     invariant every truth: Motion {
-      if bounds_hold(bounds, truth, first, later) { tracker.follows(truth) }
+      if bounds_hold(bounds, truth, first, later) { tracker.follows_under(truth, verdicts) }
     }
 
-    if reading.time >= tracker.time { tracker.add(reading) }
+    prove if gap_holds(bounds, first, later) { not reading.is_too_far_after(tracker.time, bounds) }
+    if reading.time >= tracker.time {
+      tracker.add(reading)
+      spec verdicts += [:good]
+    }
   }
 
   tracker

@@ -8,13 +8,27 @@ pub spec fn Tracker.follows(self, truth: Motion) -> Bool {
   @polygon.follows(truth, @time.micros(), @bounds.max_acceleration)
 }
 
+// Whether it's also inside the polygon of the choice that gives the accepted readings these
+// verdicts, if there's an allowance.
+pub spec fn Tracker.follows_under(self, truth: Motion, verdicts: [Verdict]) -> Bool {
+  @follows(truth)
+    and if @choices is some(choices) { choices.holds(verdicts, truth.at(@time.micros())) }
+}
+
+// Whether there's an allowance, and it lets the reading after these verdicts be bad.
+pub spec fn Bounds.allows_bad_after(self, verdicts: [Verdict]) -> Bool {
+  @allowance is some(stated) and stated.is_kept_by_latest(verdicts + [:bad])
+}
+
 // Whether two trackers are the same, apart from any longest gap.
 pub spec fn Tracker.is_like(self, other: Tracker) -> Bool {
   @bounds.max_error == other.bounds.max_error
     and @bounds.max_acceleration == other.bounds.max_acceleration
+    and @bounds.allowance == other.bounds.allowance
     and @max_corners == other.max_corners
     and @time == other.time
     and identical(@polygon, other.polygon)
+    and identical(@choices, other.choices)
 }
 
 // Whether a reading is within the largest error of the true value at its time.

@@ -49,6 +49,11 @@ internal spec fn bend(a: Corner, b: Corner, c: Corner) -> Int {
   (b.value - a.value) * (c.rate - b.rate) - (b.rate - a.rate) * (c.value - b.value)
 }
 
+// The higher of two corners' values, with the higher of their rates.
+internal spec fn Corner.max(self, other: Corner) -> Corner {
+  Corner { value: max(@value, other.value), rate: max(@rate, other.rate) }
+}
+
 // The same corner, seen with both axes reversed.
 internal fn Corner.mirrored(self) -> Corner { Corner { value: -@value, rate: -@rate } }
 

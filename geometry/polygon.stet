@@ -154,7 +154,9 @@ pub fn Polygon.clip_values(self, low: Coordinate, high: Coordinate) -> Polygon? 
   }
 
   claim if result is some(clipped) {
-    clipped.values_are_within(low, high) and clipped.has_rates_of(self, 0)
+    clipped.values_are_within(low, high)
+      and clipped.has_rates_of(self, 0)
+      and clipped.corner_count() <= @corner_count() + 4
   }
 
   claim every state: State {
@@ -176,6 +178,16 @@ pub fn Polygon.clip_values(self, low: Coordinate, high: Coordinate) -> Polygon? 
 // The smallest lens around two polygons. Its highest corner may take its value from one of them and
 // its rate from the other, and so may its lowest.
 pub fn Polygon.hull(self, other: Polygon) -> Polygon {
+  claim result.highest() == @highest().max(other.highest())
+  claim result.mirrored_lowest() == @mirrored_lowest().max(other.mirrored_lowest())
+  claim if @is_within(extent, extent) and other.is_within(extent, extent) {
+    result.is_within(extent, extent)
+  }
+
+  claim every state: State {
+    if @holds(state) or other.holds(state) { result.holds(state) }
+  }
+
   Polygon { ahead: @ahead.hull(other.ahead), behind: @behind.hull(other.behind) }
 }
 

@@ -108,11 +108,29 @@ fn stays_outside(corners: [Corner], at: Size, next: Corner) -> Bool {
 
 // The tightest side that allows all that either of two sides does.
 pub fn Side.hull(self, other: Side) -> Side {
+  claim result.first().rate == min(@first().rate, other.first().rate)
+    and result.last().value == max(@last().value, other.last().value)
+  claim result.first().value >= min(@first().value, other.first().value)
+    and result.last().rate <= max(@last().rate, other.last().rate)
+  claim every state: State {
+    if @allows(state) or other.allows(state) { result.allows(state) }
+  }
+
   var corners = @corners + other.corners
   corners.sort_by_int(corner => corner.value)
   var hull = Side.new(corners[0])
   hull.corners.reserve(corners.size)
-  for corner in corners { hull.include(corner) }
+  for at, corner in corners {
+    invariant hull.last().value == corners[max(at - 1, 0)].value
+    invariant corners.has(hull.first()) and corners.has(hull.last())
+    invariant every done in corners[..at] { hull.first().rate <= done.rate }
+    invariant every plane: HalfPlane {
+      if hull.is_behind(plane) { plane.has_all(corners[..at]) }
+    }
+
+    hull.include(corner)
+  }
+
   hull
 }
 
@@ -123,6 +141,7 @@ pub fn Side.clip_values(self, low: Coordinate, high: Coordinate) -> Side? {
   claim if result is some(clipped) {
     clipped.is_within(max(low, min(high, @first().value)), high, @first().rate, @last().rate)
       and clipped.last().value == min(high, @last().value)
+      and clipped.corners.size <= @corners.size + 2
   }
 
   claim every state: State {
@@ -148,6 +167,7 @@ pub fn Side.clip_values(self, low: Coordinate, high: Coordinate) -> Side? {
   clipped.corners.reserve(@corners.size + 2)
   for at, corner in @corners {
     invariant clipped.is_within(low, end, @first().rate, @last().rate)
+    invariant clipped.corners.size <= at + 1
     invariant if at > 0 and @first().value < end { clipped.first().value >= @first().value }
     invariant clipped.last().value == low
       or (at > 0 and clipped.last().value <= @corners[at - 1].value)

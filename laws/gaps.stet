@@ -5,6 +5,7 @@ import /feasible { Bounds, CornerLimit, Limit, Reading, Tracker }
 
 pub proof fn start_alike(a: Bounds, b: Bounds, first: Reading, max_corners: CornerLimit) {
   require a.max_error == b.max_error, a.max_acceleration == b.max_acceleration
+  require a.allowance == b.allowance
   claim if Tracker.new(a, first, max_corners) returns tracker {
     Tracker.new(b, first, max_corners) returns other and tracker.is_like(other)
   }
