@@ -7,6 +7,7 @@ import ./geometry/region { encloses }
 import ./laws/answers
 import ./laws/course { Course, is_honest, obeys_the_bounds }
 import ./laws/gaps
+import ./laws/glitches
 import ./laws/instants
 
 // However many readings come, in whatever order and however far apart, none is called a
