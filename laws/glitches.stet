@@ -94,6 +94,41 @@ spec fn Run.is_right_about(self, course: Course) -> Bool {
   }
 }
 
+// Setting a bad reading aside never breaks the allowance. So a sensor that keeps to it is covered,
+// whichever of its bad readings are refused.
+pub proof fn may_drop_a_bad_reading(bounds: Bounds, course: Course, readings: [Reading], at: Int) {
+  require bounds_hold(bounds, course, readings)
+  require 0 <= at < readings.size, is_bad(readings[at], course, bounds)
+
+  spec rest = readings[..at] + readings[at + 1..]
+  claim bounds_hold(bounds, course, rest)
+
+  if bounds.allowance is some(allowance) {
+    prove every end in 0..=rest.size {
+      count_bad(rest[max(end - allowance.in_any, 0)..end], course, bounds) <= allowance.max_bad
+    } by {
+      start = max(end - allowance.in_any, 0)
+      if end <= at {
+        prove rest[start..end] == readings[start..end]
+      } else if start > at {
+        prove rest[start..end] == readings[start + 1..end + 1]
+        prove count_bad(readings[max(end + 1 - allowance.in_any, 0)..end + 1], course, bounds)
+          <= allowance.max_bad
+      } else {
+        // The window loses a bad reading, and gains one that's no worse.
+        prove readings[start..end] == readings[start..at] + [readings[at]] + readings[at + 1..end]
+        prove rest[start..end] == readings[start..at] + readings[at + 1..end] + [readings[end]]
+        prove count_bad(rest[start..end], course, bounds)
+          <= count_bad(readings[start..end], course, bounds)
+      }
+    }
+  }
+}
+
+spec fn count_bad(readings: [Reading], course: Course, bounds: Bounds) -> Int {
+  readings.count(reading => is_bad(reading, course, bounds))
+}
+
 spec fn is_bad(reading: Reading, course: Course, bounds: Bounds) -> Bool {
   not course.could_give(reading, bounds.max_error)
 }
@@ -105,9 +140,7 @@ spec fn bounds_hold(bounds: Bounds, course: Course, readings: [Reading]) -> Bool
   course.keeps_to(bounds.max_acceleration)
     and (every reading in readings { course.lasts_through(reading.time) })
     and every end in 0..=readings.size {
-      readings[max(end - allowance.in_any, 0)..end].count(
-        reading => is_bad(reading, course, bounds)
-      ) <= allowance.max_bad
+      count_bad(readings[max(end - allowance.in_any, 0)..end], course, bounds) <= allowance.max_bad
     }
 }
 
@@ -164,5 +197,5 @@ proof fn one_more(bounds: Bounds, course: Course, readings: [Reading], reading: 
 
 proof fn counts_agree(readings: [Reading], course: Course, bounds: Bounds) {
   claim verdicts_on(readings, course, bounds).count(verdict => verdict == :bad)
-    == readings.count(reading => is_bad(reading, course, bounds))
+    == count_bad(readings, course, bounds)
 }
