@@ -1,14 +1,24 @@
-// A cart rolls toward a wall 10 m away. Its range finder is good to 20 mm, and its speed changes by
-// at most 500 mm/s each second. It has to brake while the wall is certainly still 2 s away.
-import feasible { Bounds, Limit, Motion, Reading, Tracker }
+// A cart rolls toward a wall 10 m away. Its range finder is good to 20 mm, apart from one reading
+// in ten, and its speed changes by at most 500 mm/s each second. It has to brake while the wall is
+// certainly still 2 s away.
+import feasible { Allowance, Bounds, Limit, Motion, Reading, Tracker }
 
 const wall: Limit = :value_at_least(10_000)
 const braking_time = 2s
 const reading_gap = 500ms
 
-// Millimeters from the start, every half second. The fifth is a reflection.
+// The longest gap leaves room for three readings in a row to be set aside.
+const bounds = Bounds {
+  max_error: 20,
+  max_acceleration: 500,
+  max_gap: 4 * reading_gap,
+  allowance: Allowance { max_bad: 1, in_any: 10 },
+}
+
+// Millimeters from the start, every half second. The 6100 is a reflection, which is set aside and
+// so isn't counted. The 2120 is a glitch that fits, when the cart is really at 2250.
 const positions = [
-  12, 490, 1018, 1485, 6100, 2507, 2991, 3515, 4003, 4488, 5010, 5496, 6014, 6490, 7005,
+  12, -10, 18, 35, 207, 6100, 791, 1265, 1753, 2120, 2760, 3246, 3764, 4240, 4755, 5250, 5742, 6261,
 ]
 
 // Whether the cart can put off braking until the next reading.
@@ -27,9 +37,8 @@ fn can_roll_on(tracker: Tracker, now: Duration) -> Bool {
 }
 
 fn main() {
-  // The longest gap leaves room for three readings in a row to be set aside.
-  bounds = Bounds { max_error: 20, max_acceleration: 500, max_gap: 4 * reading_gap }
   var tracker = Tracker.new(bounds, Reading { time: 0s, value: positions[0] })
+  var is_rolling = false
   for index in 1..positions.size {
     now = index * reading_gap
     tracker.add(Reading { time: now, value: positions[index] }) catch problem {
@@ -43,7 +52,11 @@ fn main() {
       )
     }
 
-    if not can_roll_on(tracker, now) {
+    // With one reading in doubt it takes three to know anything, so the cart starts at rest.
+    if can_roll_on(tracker, now) {
+      if not is_rolling { Console.print("Go!") }
+      is_rolling = true
+    } else if is_rolling {
       Console.print("Brake!")
       return
     }
