@@ -327,6 +327,4 @@ proof fn key_is_enough(allowance: Allowance, verdicts: [Verdict]) {
   claim allowance.is_kept_by_latest(key + [:bad]) == allowance.is_kept_by_latest(verdicts + [:bad])
   claim key_of(allowance, key + [:good]) == key_of(allowance, verdicts + [:good])
   claim key_of(allowance, key + [:bad]) == key_of(allowance, verdicts + [:bad])
-
-  prove latest(key + [:bad], allowance.in_any) == latest(verdicts + [:bad], allowance.in_any)
 }

@@ -80,7 +80,6 @@ pub fn track_in_order(
       if bounds_hold(bounds, truth, first, later) { tracker.follows_under(truth, verdicts) }
     }
 
-    prove if gap_holds(bounds, first, later) { not reading.is_too_far_after(tracker.time, bounds) }
     if reading.time >= tracker.time {
       tracker.add(reading)
       spec verdicts += [:good]

@@ -1,9 +1,8 @@
 // The guarantees over a whole run with an allowance, which is said again here in plain terms. A
 // tracker that follows a course has the answers that answers.stet and instants.stet describe.
 
-import /allowance { latest }
 import /feasible { Bounds, Contradiction, CornerLimit, Reading, Tracker, Verdict }
-import ./course { Course, is_honest, is_sampled, obeys_the_bounds }
+import ./course { Course, obeys_the_bounds }
 
 pub data Run { tracker: Tracker, accepted: List<Reading>, contradictions: List<Reading> }
 
@@ -36,9 +35,7 @@ pub fn track(bounds: Bounds, max_corners: CornerLimit, first: Reading, later: [R
     contradictions: [],
   }
 
-  prove every course: Course { run.is_right_about(course) } by {
-    prove verdicts_on(run.accepted, course, bounds) == [verdict_on(first, course, bounds)]
-  }
+  prove every course: Course { run.is_right_about(course) }
 
   for reading in later {
     invariant run.tracker.bounds == bounds
@@ -108,18 +105,13 @@ pub proof fn may_drop_a_bad_reading(bounds: Bounds, course: Course, readings: [R
       count_bad(rest[max(end - allowance.in_any, 0)..end], course, bounds) <= allowance.max_bad
     } by {
       start = max(end - allowance.in_any, 0)
-      if end <= at {
-        prove rest[start..end] == readings[start..end]
-      } else if start > at {
-        prove rest[start..end] == readings[start + 1..end + 1]
+      if start > at {
         prove count_bad(readings[max(end + 1 - allowance.in_any, 0)..end + 1], course, bounds)
           <= allowance.max_bad
-      } else {
+      } else if end > at {
         // The window loses a bad reading, and gains one that's no worse.
         prove readings[start..end] == readings[start..at] + [readings[at]] + readings[at + 1..end]
         prove rest[start..end] == readings[start..at] + readings[at + 1..end] + [readings[end]]
-        prove count_bad(rest[start..end], course, bounds)
-          <= count_bad(readings[start..end], course, bounds)
       }
     }
   }
@@ -168,8 +160,6 @@ proof fn in_terms(bounds: Bounds, course: Course, reading: Reading) {
   claim is_in_terms(bounds, course, reading)
 
   obeys_the_bounds(course, bounds.max_acceleration)
-  is_sampled(course, reading.time)
-  if not is_bad(reading, course, bounds) { is_honest(course, reading, bounds) }
 }
 
 // If the bounds hold after a reading, they did before it, and left it room to be bad if it is.
@@ -184,14 +174,7 @@ proof fn one_more(bounds: Bounds, course: Course, readings: [Reading], reading: 
 
   if bounds.allowance is some(allowance) {
     all = readings + [reading]
-    prove every end in 0..=readings.size {
-      all[max(end - allowance.in_any, 0)..end] == readings[max(end - allowance.in_any, 0)..end]
-    }
-
-    window = all[max(all.size - allowance.in_any, 0)..all.size]
-    counts_agree(window, course, bounds)
-    prove latest(verdicts_on(all, course, bounds), allowance.in_any)
-      == verdicts_on(window, course, bounds)
+    counts_agree(all[max(all.size - allowance.in_any, 0)..all.size], course, bounds)
   }
 }
 
