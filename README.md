@@ -1,7 +1,7 @@
 # feasible
 Hard limits on a value and its rate, from timed readings whose error is bounded.
 
-A statistical filter says where a value probably is. A safety check needs to know where it can't be. You state the largest sensor error, the fastest change of rate and the longest gap between readings, and pass in readings. The package keeps a convex polygon around every value and rate that fits them, and answers from that.
+A statistical filter says where a value probably is. A safety check needs to know where it can't be. You state the largest sensor error, the fastest change of rate and the longest gap between readings, and how many readings may be bad if your sensor glitches. Then you pass in readings. The package keeps a convex polygon around every value and rate that fits them, and answers from that.
 
 Add it with `stet add DIR you/feasible`, where DIR is this folder. Then:
 
@@ -27,7 +27,7 @@ fn main() {
 }
 ```
 
-demo/main.stet is a longer example, which decides when a cart has to brake. If you only act when a reading comes, compare `earliest` with the time of your next reading plus the time that you need, as it does.
+demo/main.stet is a longer example, which decides when a cart has to brake, and survives a glitch. If you only act when a reading comes, compare `earliest` with the time of your next reading plus the time that you need, as it does.
 
 | Call | What it does |
 |-|-|
@@ -38,7 +38,7 @@ demo/main.stet is a longer example, which decides when a cart has to brake. If y
 | `earliest(limit)` | The first time, from `tracker.time` on, at which a limit could be reached, or none if it can't be. A limit is `:value_at_least(n)`, `:value_at_most(n)`, `:rate_at_least(n)` or `:rate_at_most(n)`. |
 | `corners()` | The polygon, counterclockwise, in millionths of a unit. |
 
-A reading takes about 2 µs, or 10 µs when readings are sparse.
+With no allowance, a reading takes about 2 µs, or 10 µs when readings are sparse.
 
 ## Stating your bounds
 - **Units.** Values are whole numbers in a unit that you choose, and rates are per second. Answers are rounded outward to whole units, so choose a small one.
@@ -47,19 +47,53 @@ A reading takes about 2 µs, or 10 µs when readings are sparse.
 - **State `max_gap`,** the longest time from one accepted reading to the next, which is 0 or more. A reading that comes later than that fails with `TooFarAhead`, whatever its value is. It doesn't limit how far `value_at`, `rate_at` and `earliest` look ahead. You can leave it out, but then a time that's wrongly far ahead is accepted. After that, good readings fail with `OutOfOrder`, and `earliest` starts from the wrong time, so it looks as if there's plenty left. The longest gap has its limits:
   - A wrong time that's within the gap, or on the first reading, isn't caught. So keep the gap short, and check outside timestamps against your own clock.
   - After a real silence that's longer than the gap, later readings are refused until you start a new tracker. Refused readings count as silence, so leave room for a few.
-- **A contradiction means that a bound was broken,** but not necessarily by that reading. A bad reading that happens to fit is accepted, and good ones may then be refused. If contradictions persist, fix the bounds and start a new tracker.
+- **A contradiction means that a bound was broken,** but not necessarily by that reading. With no allowance, a bad reading that happens to fit voids every guarantee: it's accepted, and good ones may then be refused. While an allowance holds, a contradiction is just a bad reading. If contradictions persist, fix the bounds and start a new tracker.
+
+## Allowing for bad readings
+A reading is bad if it's more than `max_error` from the true value, by any amount. If your sensor glitches, import `Allowance` and say how often:
+
+```stet
+// At most 1 of any 10 readings in a row is bad.
+bounds = Bounds {
+  max_error: 20,
+  max_acceleration: 500,
+  max_gap: 2s,
+  allowance: Allowance { max_bad: 1, in_any: 10 },
+}
+```
+
+`max_bad` is 1 to 3, and `in_any` is more than twice that, and at most 16. The first reading counts, and may be bad. A run that's shorter than `in_any` has at most `max_bad` bad readings too. Only accepted readings are counted, so a refused one neither uses up the allowance nor moves the count on.
+
+A *choice* is a way of calling some accepted readings bad that keeps to the allowance and leaves the rest consistent. The polygon is drawn around all of the choices, and a reading is accepted if one of them lets it be good. So a reading that's accepted may still be bad, and it moves the time on all the same.
+
+**To pick one,** look at your sensor's worst stretch, and not at its average. Make `max_bad` the most glitches that come close together, and `in_any` the longest window that never has more. A smaller `max_bad` saves much more width than a larger `in_any` does, so if you're unsure of the window, shorten it.
+
+- **Nothing is promised once the allowance is exceeded,** even after the bad readings have passed, and you may not be told. Glitches that come at random exceed any allowance in the end: if 1 reading in 100 is bad, about 1 glitch in 12 has another within the next nine readings.
+- **Good readings that are refused for their time bring the bad ones closer together,** since they aren't counted. Shorten `in_any` by as many as may be out of order or too far ahead in a window.
+
+**It costs width.** The answers may be the whole range until `max_bad` + 2 readings have come, so wait for those, as the demo does. After that, the latest `max_bad` readings may all be bad, so the value is about as wide as a forecast from before them. That matters most when readings are sparse. Only while the allowance has certainly been used up are they trusted in full.
+
+**It costs time,** since the tracker keeps up to 576 polygons, however long the run is. These are for the bounds above, with the width as a multiple of the value's with no allowance:
+
+| Allowance | Width at 20 readings a second | Width at 2 a second | Time for a reading | If they're sparse |
+|-|-|-|-|-|
+| 1 in 10 | 1.8 | 9 | 0.02 ms | 0.1 ms |
+| 1 in 3 | 1.9 | 9 | 0.1 ms | 0.7 ms |
+| 2 in 8 | 2.5 | 24 | 0.2 ms | 1 ms |
+| 3 in 16 | 3.2 | 45 | 0.7 ms | 4 ms |
+| 3 in 7 | 3.5 | 45 | 0.8 ms | 8 ms |
 
 ## What's proved
-"The bounds hold" means that the true motion keeps to `max_acceleration` and the range, and that each reading is within `max_error` of it. The motion can last any time, its values and rates can be any fractions, and its acceleration can change any number of times in a microsecond. laws/course.stet has the exact conditions.
+"The bounds hold" means that the true motion keeps to `max_acceleration` and the range, and that each reading is within `max_error` of it, apart from the bad ones that an allowance permits. The motion can last any time, its values and rates can be any fractions, and its acceleration can change any number of times in a microsecond. laws/course.stet and laws/glitches.stet have the exact conditions.
 
-If the bounds hold:
+If the bounds hold, with no allowance or with one, and whichever readings are bad:
 - The true value and rate are inside the polygon after any number of readings, through all the rounding and simplifying.
 - They are inside every interval, at the latest reading and at any later time.
 - No limit is reached, or even touched, before the time that `earliest` gives, or at all if it gives none. That includes the instants between whole microseconds.
-- No reading is called a contradiction.
-- If the readings keep to `max_gap` too, or there is none, no reading that comes in order is refused. The guarantees above don't depend on that.
+- No good reading is called a contradiction.
+- If the readings keep to `max_gap` too, or there is none, no good reading that comes in order is refused. The guarantees above don't depend on that.
 
-Whatever the readings are, the answers are the polygon's own:
+Whatever the readings and the allowance are, the answers are the polygon's own:
 - `corners()` is a convex outline, listed counterclockwise, with at least one corner and at most `max_corners`.
 - `value()` and `rate()` run from the lowest corner to the highest, rounded outward by less than a unit. `value_at` and `rate_at` run as far as the corners can get by accelerating flat out, rounded in the same way and cut off at the range.
 - `earliest` is when the first corner could reach the limit, rounded down by less than a microsecond. It's none only if no corner can.
@@ -68,9 +102,11 @@ Whatever the readings are, the answers are the polygon's own:
 And also:
 - A reading fails with `TooFarAhead` just when it's more than `max_gap` after the latest accepted one, so none moves the tracker's time on by more than that.
 - For the same accepted readings, the intervals, times and corners are the same with a `max_gap` as without one.
-- After a reading is accepted, `value()` is within `max_error` of it, and inside what `value_at` gave for its time. `rate()` is at most a unit outside what `rate_at` gave.
-- `add` simplifies nothing while each of the polygon's two sides fits in its half of `max_corners`.
-- No call panics or overflows, and `new`, `add`, `earliest` and `corners` always finish. Building a `Bounds`, a limit or a `max_corners` that's outside its type's range does panic, in the caller.
+- With an allowance, a reading that's on time is accepted if some choice lets it be good, and the answers hold under every choice.
+- Leaving out a bad reading never breaks an allowance. So a sensor that keeps to one is covered, whichever of its bad readings are refused.
+- After a reading is accepted, `value()` is inside what `value_at` gave for its time, and `rate()` is at most a unit outside what `rate_at` gave. With no allowance, `value()` is also within `max_error` of the reading.
+- With no allowance, `add` simplifies nothing while each of the polygon's two sides fits in its half of `max_corners`.
+- No call panics or overflows, and `new`, `add`, `earliest` and `corners` always finish. Building a `Bounds`, an `Allowance`, a limit or a `max_corners` that's outside its type's range does panic, in the caller.
 
 Where the proofs stop:
 - Readings and intervals are at whole microseconds, as a Duration counts time, and nothing is said of times beyond the longest Duration.
@@ -80,9 +116,11 @@ Where the proofs stop:
 ## What's only tested
 - **That the polygon is tight.** The proofs would allow one that's much larger than the readings call for. With 32 corners, intervals average within 0.2% of a plain model's in the runs tried. Those have evenly spaced readings, errors from 2 to 10^8 units, accelerations from 0 to 10^12, and from 10,000 readings a second to one in 1000 s. The margin is larger, in proportion, when an interval is under a few thousand units wide, so that rounding its ends counts, or when the readings leave almost no room, as when an object is at its very limit. It's about 1% when readings come in bursts. Each reading may also add a millionth to the rate, which counts if `max_acceleration` times the gap in microseconds is under a few hundred. A smaller unit cures both kinds of rounding.
 - **That more corners are tighter.** That holds on average, from 8 corners to 256, and not at every reading. In one run of dense readings, intervals are 0.01% too wide with 32 corners, 0.1% with 16 and 3% with 8 or fewer. In a long run with no acceleration, 8 were 65% too wide.
+- **That an allowance's answers are tight,** and so that readings are trusted once it's used up. The best interval spans what a tracker with no allowance gives for each choice's good readings. With 32 corners, `value()` and `rate()` average within 0.5% of that in the runs tried, which have 12 to 40 readings, evenly spaced, uneven or in bursts. With 8 corners or fewer, they were up to 4.4% wider than the best with 32. Forecasts average up to about 5% wider with 3 bad readings allowed, and 2% with 1, since the polygon pairs one choice's highest value with another's highest rate. Over 20,000 readings, the value doesn't drift wider.
+- **That there are at most 576 polygons.** It's proved that each has a limited number of corners, and that they're told apart by at most 15 readings.
 - **That `corners()` never lists a corner twice.**
 
 ## Where things are
-feasible.stet is the interface, and terms.stet defines the words in its claims. In geometry/, start with polygon.stet, and then side.stet.
+feasible.stet is the interface, and terms.stet defines the words in its claims. In geometry/, start with polygon.stet, and then side.stet. choices.stet keeps the polygons of an allowance's choices.
 
 proved.stet and laws/ prove the main guarantees again in plain units, so that an edit to one of those words can't empty them unnoticed.
