@@ -146,6 +146,12 @@ pub spec fn Polygon.has_rates_of(self, other: Polygon, margin: Int) -> Bool {
     and @behind.first().rate >= other.behind.first().rate - margin
 }
 
+// Whether neither its values nor its rates go beyond another polygon's.
+pub spec fn Polygon.is_in_box_of(self, other: Polygon) -> Bool {
+  @values_are_within(-other.mirrored_lowest().value, other.highest().value)
+    and @has_rates_of(other, 0)
+}
+
 // Keeps the states whose value is in a range. Returns none if there aren't any.
 pub fn Polygon.clip_values(self, low: Coordinate, high: Coordinate) -> Polygon? {
   require -extent <= low <= high <= extent
@@ -170,6 +176,26 @@ pub fn Polygon.clip_values(self, low: Coordinate, high: Coordinate) -> Polygon? 
   proof {
     meets_at_value(@ahead, @behind, ahead, behind, low, high)
     meets_at_value(@behind, @ahead, behind, ahead, -high, -low)
+  }
+
+  Polygon { ahead, behind }
+}
+
+// Keeps the states whose rate is in a range. Returns none if there aren't any.
+pub fn Polygon.clip_rates(self, low: Coordinate, high: Coordinate) -> Polygon? {
+  require low <= high
+  claim if result is some(clipped) { clipped.is_in_box_of(self) }
+  claim every state: State {
+    if @holds(state) and low * state.scale <= state.rate <= high * state.scale {
+      result is some(clipped) and clipped.holds(state)
+    }
+  }
+
+  ahead = try @ahead.clip_rates(low, high)
+  behind = try @behind.clip_rates(-high, -low)
+  proof {
+    meets_at_rate(@ahead, @behind, ahead, behind, low, high)
+    meets_at_rate(@behind, @ahead, behind, ahead, -high, -low)
   }
 
   Polygon { ahead, behind }
@@ -352,8 +378,8 @@ fn Polygon.widen_rates(self, change: Int, top_speed: Int) -> Polygon? {
   ahead = try wide_ahead.clip_rates(-top_speed, top_speed)
   behind = try wide_behind.clip_rates(-top_speed, top_speed)
   proof {
-    meets_at_rate(one, other, ahead, behind, top_speed)
-    meets_at_rate(other, one, behind, ahead, top_speed)
+    meets_at_rate(one, other, ahead, behind, -top_speed, top_speed)
+    meets_at_rate(other, one, behind, ahead, -top_speed, top_speed)
   }
 
   Polygon { ahead, behind }

@@ -35,6 +35,13 @@ test "clipping the values narrows the rates too" {
   expect leaning.clip_values(31, 40) is none and leaning.clip_values(-5, -1) is none
 }
 
+test "clipping the rates narrows the values too" {
+  leaning = box((0, 0), (0, 10)).stretch(3 * second, 0) else panic("it's in range")
+  expect points(leaning.clip_rates(2, 5)) == [(6, 2), (15, 5)]
+  expect leaning.clip_rates(0, 10) == leaning
+  expect leaning.clip_rates(11, 20) is none and leaning.clip_rates(-5, -1) is none
+}
+
 test "a polygon that has wholly left the extent is empty" {
   expect box((0, 0), (extent, extent)).stretch(second, 0) is not none
   expect box((1, 1), (extent, extent)).stretch(second, 0) is none

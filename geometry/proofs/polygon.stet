@@ -162,27 +162,34 @@ proof fn meets_at_value(
   side.limits_hold(other_clipped)
 }
 
-spec fn keeps_rates(whole: Side, clipped: Side, top_speed: Int) -> Bool {
+spec fn keeps_rates(whole: Side, clipped: Side, low: Int, high: Int) -> Bool {
   every state: State {
-    if whole.allows(state) and is_slower_than(state, top_speed) { clipped.allows(state) }
+    if whole.allows(state) and low * state.scale <= state.rate <= high * state.scale {
+      clipped.allows(state)
+    }
   }
 }
 
 // And likewise at the lowest rate that's left.
-proof fn meets_at_rate(one: Side, other: Side, clipped: Side, other_clipped: Side, top_speed: Int) {
+proof fn meets_at_rate(
+  one: Side,
+  other: Side,
+  clipped: Side,
+  other_clipped: Side,
+  low: Int,
+  high: Int,
+) {
   require meets(one, other), meets(other, one)
-  require keeps_rates(one, clipped, top_speed), keeps_rates(other, other_clipped, top_speed)
-  require max(-top_speed, one.first().rate)
-    <= clipped.first().rate
-    <= min(top_speed, -other.first().rate)
+  require keeps_rates(one, clipped, low, high), keeps_rates(other, other_clipped, -high, -low)
+  require max(low, one.first().rate) <= clipped.first().rate <= min(high, -other.first().rate)
   claim clipped.first().value >= -other_clipped.last().value
 
   part = clipped.first().rate - one.first().rate
   whole = max(-other.first().rate - one.first().rate, 1)
   state = on_diagonal(one, other, part, whole)
   holds_diagonal(one, other, part, whole)
-  mul_monotonic(-top_speed, clipped.first().rate, whole)
-  mul_monotonic(clipped.first().rate, top_speed, whole)
+  mul_monotonic(low, clipped.first().rate, whole)
+  mul_monotonic(clipped.first().rate, high, whole)
   side.ends_hold(clipped, state)
   side.limits_hold(other_clipped)
 }
