@@ -3,7 +3,7 @@
 // polygon.
 
 import ./climb { Climb, Fraction, parts_per_step }
-import ./grid { Corner, steps_per_unit }
+import ./grid { Corner, Ticks, steps_per_unit }
 import ./motion { Motion, can_become, driven, flat_out, is_in_range, obeys_over }
 import ./polygon { Acceleration, Polygon }
 import ./region { State }
@@ -36,6 +36,37 @@ pub fn worst_case(shape: Polygon, quantity: Quantity, acceleration: Acceleration
       acceleration: 0,
     }
   }
+}
+
+// The worst cases for the value and for its negative, this long before the polygon's time. Going
+// back in time is a climb too, with the rate negated.
+pub fn worst_cases_before(
+  shape: Polygon,
+  acceleration: Acceleration,
+  ticks: Ticks,
+) -> (Climb, Climb) {
+  (high, low) = (shape.highest_before(ticks), shape.mirrored_lowest_before(ticks))
+  (
+    Climb { start: high.value, rate: -high.rate, acceleration },
+    Climb { start: low.value, rate: -low.rate, acceleration },
+  )
+}
+
+// No motion that ends in the polygon was above those.
+pub proof fn was_worst(
+  shape: Polygon,
+  acceleration: Acceleration,
+  motion: Motion,
+  end: Int,
+  ticks: Ticks,
+) {
+  require shape.follows(motion, end, acceleration), motion.covers(end - ticks)
+
+  spec (worst, state) = (worst_cases_before(shape, acceleration, ticks), motion.at(end - ticks))
+  claim worst.0.is_above(Quantity.value.of(state), ticks)
+  claim worst.1.is_above(Quantity.negated_value.of(state), ticks)
+
+  obeys_over(motion, acceleration, end - ticks, ticks)
 }
 
 // No motion that starts in the polygon ever gets above the worst case.

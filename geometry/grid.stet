@@ -54,6 +54,11 @@ internal spec fn Corner.max(self, other: Corner) -> Corner {
   Corner { value: max(@value, other.value), rate: max(@rate, other.rate) }
 }
 
+// Its value this long ago if it has kept its rate, in steps, multiplied by `ticks_per_second`.
+internal fn Corner.value_before(self, ticks: Ticks) -> i128 {
+  i128(@value) * ticks_per_second - i128(@rate) * ticks
+}
+
 // The same corner, seen with both axes reversed.
 internal fn Corner.mirrored(self) -> Corner { Corner { value: -@value, rate: -@rate } }
 

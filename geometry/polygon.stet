@@ -9,7 +9,8 @@ part proofs/polygon
 import ./grid { Coordinate, Corner, Ticks, bend, extent, largest, ticks_per_second }
 import ./motion { Motion, can_become, is_in_range, obeys_over }
 import ./region {
-  HalfPlane, Move, State, between, encloses, has_lower_state, is_convex_outline, is_edge_of,
+  HalfPlane, Move, State, between, encloses, exactly, has_lower_state, is_convex_outline,
+  is_edge_of,
 }
 import ./side { Side }
 
@@ -78,6 +79,28 @@ pub fn Polygon.mirrored_lowest(self) -> Corner {
   }
 
   Corner { value: @behind.last().value, rate: -@ahead.first().rate }
+}
+
+// The corner that had the highest value this long ago, if each has kept its rate since. Unlike the
+// one that will have the highest, it depends on the time.
+pub fn Polygon.highest_before(self, ticks: Ticks) -> Corner {
+  claim @holds(exactly(result))
+  claim every state: State {
+    if @holds(state) { state.was_at_most(result, ticks) }
+  }
+
+  proof holds_its_corners(self)
+  @ahead.highest_before(ticks)
+}
+
+pub fn Polygon.mirrored_lowest_before(self, ticks: Ticks) -> Corner {
+  claim @holds(exactly(result.mirrored()))
+  claim every state: State {
+    if @holds(state) { state.mirrored().was_at_most(result, ticks) }
+  }
+
+  proof holds_its_corners(self)
+  @behind.highest_before(ticks)
 }
 
 // This counts a corner twice if it's both the end of a side and the lowest or highest.

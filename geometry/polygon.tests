@@ -42,6 +42,15 @@ test "clipping the rates narrows the values too" {
   expect leaning.clip_rates(11, 20) is none and leaning.clip_rates(-5, -1) is none
 }
 
+test "the corner that had the highest value depends on how long ago" {
+  // Its corners are (2, 1), (12, 1), (16, 3) and (6, 3).
+  leaning = box((0, 10), (1, 3)).stretch(2 * second, 0) else panic("it's in range")
+  expect leaning.highest_before(each(0, 2 * second - 1)) == Corner { value: 16, rate: 3 }
+  expect leaning.highest_before(each(2 * second + 1, 1 << 61)) == Corner { value: 12, rate: 1 }
+  expect leaning.mirrored_lowest_before(second).mirrored() == Corner { value: 2, rate: 1 }
+  expect leaning.mirrored_lowest_before(3 * second).mirrored() == Corner { value: 6, rate: 3 }
+}
+
 test "a polygon that has wholly left the extent is empty" {
   expect box((0, 0), (extent, extent)).stretch(second, 0) is not none
   expect box((1, 1), (extent, extent)).stretch(second, 0) is none

@@ -6,11 +6,21 @@ import ./grid { Corner, bend, ticks_per_second }
 // multiplied by `scale`.
 pub spec data State { value: Int, rate: Int, scale: Int } where scale > 0
 
+pub spec fn exactly(corner: Corner) -> State {
+  State { value: corner.value, rate: corner.rate, scale: 1 }
+}
+
 pub spec fn State.mirrored(self) -> State { State { ..self, value: -@value, rate: -@rate } }
 
 // Whether neither the value nor the rate is above a corner's.
 pub spec fn State.is_at_most(self, corner: Corner) -> Bool {
   @value <= corner.value * @scale and @rate <= corner.rate * @scale
+}
+
+// Whether its value was no higher than a corner's this long ago, if both have kept their rates.
+pub spec fn State.was_at_most(self, corner: Corner, ticks: Int) -> Bool {
+  @value * ticks_per_second - @rate * ticks
+    <= (corner.value * ticks_per_second - corner.rate * ticks) * @scale
 }
 
 internal spec fn State.transposed(self) -> State { State { ..self, value: -@rate, rate: -@value } }

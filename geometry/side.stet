@@ -67,6 +67,18 @@ pub fn Side.first(self) -> Corner { @corners[0] }
 
 pub fn Side.last(self) -> Corner { @corners[@corners.size - 1] }
 
+// The corner that had the highest value this long ago, if each has kept its rate since.
+pub fn Side.highest_before(self, ticks: Ticks) -> Corner {
+  claim @corners.has(result)
+  claim every state: State {
+    if @allows(state) { state.was_at_most(result, ticks) }
+  }
+
+  highest = @corners.max_by(corner => corner.value_before(ticks)) else @first()
+  proof was_highest(self, highest, ticks)
+  highest
+}
+
 // Grows the side just enough to allow one more corner, and drops the corners that end up inside.
 // Every new side is built this way, so rounding can't leave a dent in one.
 fn Side.include(edit self, corner: Corner) {

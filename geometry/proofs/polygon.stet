@@ -194,10 +194,6 @@ proof fn meets_at_rate(
   side.limits_hold(other_clipped)
 }
 
-spec fn exactly(corner: Corner) -> State {
-  State { value: corner.value, rate: corner.rate, scale: 1 }
-}
-
 // The diagonal runs between the two sides, so each allows the other's corners.
 proof fn allows_across(one: Side, other: Side, at: Int) {
   require meets(one, other), meets(other, one), 0 <= at < one.corners.size

@@ -377,3 +377,19 @@ pub proof fn corner_holds(side: Side, at: Int, state: State) {
   limits_hold(side)
   if at > 0 { edge_holds(side, at, state) }
 }
+
+// The states that had at most some value, some time ago, make an outward half-plane.
+proof fn was_highest(side: Side, highest: Corner, ticks: Ticks) {
+  require every corner in side.corners { corner.value_before(ticks) <= highest.value_before(ticks) }
+  claim every state: State {
+    if side.allows(state) { state.was_at_most(highest, ticks) }
+  }
+
+  plane = HalfPlane {
+    value_weight: ticks_per_second,
+    rate_weight: -ticks,
+    limit: highest.value_before(ticks),
+  }
+
+  prove side.is_behind(plane)
+}
