@@ -184,7 +184,7 @@ pub fn Polygon.clip_values(self, low: Coordinate, high: Coordinate) -> Polygon? 
 
   claim if result is some(clipped) {
     clipped.values_are_within(low, high)
-      and clipped.has_rates_of(self, 0)
+      and clipped.is_in_box_of(self)
       and clipped.corner_count() <= @corner_count() + 4
   }
 

@@ -1,0 +1,46 @@
+import ./grid { largest }
+
+const second = ticks_per_second
+const unit = steps_per_unit
+
+fn box(values: (Int, Int), rates: (Int, Int)) -> Polygon? {
+  tall = try Polygon.everything().clip_values(values.0 * unit, values.1 * unit)
+  tall.clip_rates(rates.0 * unit, rates.1 * unit)
+}
+
+fn seen(low: Int, high: Int, delay: Int, acceleration: Int = 0) -> Sighting {
+  Sighting { low, high, delay, acceleration }
+}
+
+test "with no delay, it just clips the values" {
+  expect seen(20, 30, 0, 9).clip(try box((0, 100), (2, 4))) == box((20, 30), (2, 4))
+}
+
+test "the values move on by the slowest rate and the fastest, and by the acceleration" {
+  shape = try box((0, 100), (2, 4))
+  expect seen(20, 30, 2 * second).clip(shape) == box((24, 38), (2, 4))
+  expect seen(20, 30, 2 * second, 3).clip(shape) == box((18, 44), (2, 4))
+}
+
+test "it bounds a rate that was unknown" {
+  shape = try box((115, 125), (-largest, largest))
+  expect seen(95, 105, second, 2).clip(shape) == box((115, 125), (9, 31))
+}
+
+test "its limits are rounded outward" {
+  clipped = try seen(0, 0, 3 * second).clip(try box((10, 10), (0, 9)))
+  expect clipped.corners().map(corner => corner.rate) == [3_333_333, 3_333_334]
+}
+
+test "a band that misses the polygon is noticed, even if it crosses the polygon's box" {
+  // A second ago it was from 0 to 10, whatever its rate is.
+  leaning = try (try box((0, 10), (0, 100))).stretch(second, 0)
+  expect seen(11, 20, second).clip(leaning) is none and seen(-9, -1, second).clip(leaning) is none
+  expect seen(10, 20, second).clip(leaning) is not none
+  expect seen(-9, 0, second).clip(leaning) is not none
+}
+
+test "the longest delay doesn't overflow" {
+  clipped = try seen(0, 0, 1 << 61, each(0, 1, largest)).clip(Polygon.everything())
+  expect clipped.highest().value == extent
+}
