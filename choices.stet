@@ -5,10 +5,11 @@
 // same allowance left, so they can share one polygon around them all.
 
 import ./allowance { Allowance, Verdict, latest }
-import ./geometry/grid { Coordinate, Ticks, extent }
+import ./geometry/grid { Coordinate, Ticks, extent, steps_per_unit }
 import ./geometry/motion { Motion }
 import ./geometry/polygon { Acceleration, CornerLimit, Polygon, Strides }
 import ./geometry/region { State }
+import ./geometry/sighting { Sighting }
 
 // Choices are told apart by at least this many readings, which makes a run of a dozen lose nothing.
 // A shared polygon also holds the states between its choices, and if a short window's choices were
@@ -27,6 +28,13 @@ internal data Values { low: Coordinate, high: Coordinate } where -extent <= low 
 
 internal spec fn Values.has(self, state: State) -> Bool {
   @low * state.scale <= state.value <= @high * state.scale
+}
+
+// Whether a sighting has no delay, and its values are among these.
+internal spec fn Values.has_all_of(self, sighting: Sighting) -> Bool {
+  sighting.delay == 0
+    and @low <= sighting.low * steps_per_unit
+    and sighting.high * steps_per_unit <= @high
 }
 
 // Whether a state is in the polygon of the choice that gives the readings these verdicts.
@@ -48,6 +56,10 @@ internal spec fn Choices.values_are_within(self, values: Values) -> Bool {
 
 internal spec fn Choices.has_rates_of(self, other: Polygon, margin: Int) -> Bool {
   every _, shape in @polygons { shape.has_rates_of(other, margin) }
+}
+
+internal spec fn Choices.is_in_box_of(self, other: Polygon) -> Bool {
+  every _, shape in @polygons { shape.is_in_box_of(other) }
 }
 
 internal spec fn Choices.has_corners_within(self, max_corners: Int) -> Bool {
@@ -117,9 +129,9 @@ internal fn Choices.stretch(
   next
 }
 
-// Splits each choice at a reading. The value is in `if_good` if the reading is good, and otherwise
-// in `if_bad`. Returns none if no choice lets it be good.
-internal fn Choices.split(self, if_good: Values, if_bad: Values) -> Choices? {
+// Splits each choice at a reading. `if_good` holds if the reading is good, and otherwise the value
+// is in `if_bad`. Returns none if no choice lets it be good.
+internal fn Choices.split(self, if_good: Sighting, if_bad: Values) -> Choices? {
   claim if result is some(next) { next.allowance == @allowance }
   claim every state: State {
     every verdicts: List<Verdict> {
@@ -140,8 +152,9 @@ internal fn Choices.split(self, if_good: Values, if_bad: Values) -> Choices? {
     }
   }
 
-  claim if result is some(next) and if_bad.low <= if_good.low and if_good.high <= if_bad.high {
-    next.values_are_within(if_bad)
+  claim if result is some(next) and if_bad.has_all_of(if_good) { next.values_are_within(if_bad) }
+  claim every other: Polygon {
+    if result is some(next) and @is_in_box_of(other) { next.is_in_box_of(other) }
   }
 
   claim every other: Polygon {
@@ -172,8 +185,9 @@ internal fn Choices.split(self, if_good: Values, if_bad: Values) -> Choices? {
       }
     }
 
-    invariant if if_bad.low <= if_good.low and if_good.high <= if_bad.high {
-      next.values_are_within(if_bad)
+    invariant if if_bad.has_all_of(if_good) { next.values_are_within(if_bad) }
+    invariant every other: Polygon {
+      if @is_in_box_of(other) { next.is_in_box_of(other) }
     }
 
     invariant every other: Polygon {
@@ -182,7 +196,7 @@ internal fn Choices.split(self, if_good: Values, if_bad: Values) -> Choices? {
       }
     }
 
-    if shape.clip_values(if_good.low, if_good.high) is some(clipped) {
+    if if_good.clip(shape) is some(clipped) {
       next.include(verdicts + [:good], clipped)
       may_be_good = true
     }
@@ -247,6 +261,10 @@ fn Choices.include(edit self, verdicts: [Verdict], shape: Polygon) {
     }
   }
 
+  claim every other: Polygon {
+    if (old self).is_in_box_of(other) and shape.is_in_box_of(other) { @is_in_box_of(other) }
+  }
+
   key = copy verdicts.last_items(max(@allowance.in_any - 1, least_memory))
   @polygons[key] = if @polygons.get(key) is some(other) { other.hull(shape) } else { shape }
 }
@@ -261,7 +279,7 @@ internal fn Choices.simplify(edit self, max_corners: CornerLimit) {
   }
 
   claim every other: Polygon {
-    if (old self).has_rates_of(other, 0) { @has_rates_of(other, 0) }
+    if (old self).is_in_box_of(other) { @is_in_box_of(other) }
   }
 
   for _, edit shape in @polygons { shape.simplify(max_corners) }
@@ -269,7 +287,11 @@ internal fn Choices.simplify(edit self, max_corners: CornerLimit) {
 
 // One polygon around all of the choices, or none if there aren't any.
 internal fn Choices.hull(self) -> Polygon? {
-  claim if result is some(hull) { hull.is_within(extent, extent) and @has_rates_of(hull, 0) }
+  claim if result is some(hull) { hull.is_within(extent, extent) and @is_in_box_of(hull) }
+  claim every other: Polygon {
+    if result is some(hull) and @is_in_box_of(other) { hull.is_in_box_of(other) }
+  }
+
   claim every state: State {
     every verdicts: List<Verdict> {
       if @holds(verdicts, state) { result is some(hull) and hull.holds(state) }
@@ -292,7 +314,11 @@ internal fn Choices.hull(self) -> Polygon? {
   for _, shape in @polygons {
     invariant if hull is some(around) { around.is_within(extent, extent) }
     invariant every key, done in @polygons {
-      if not _rest.has(key) { hull is some(around) and done.has_rates_of(around, 0) }
+      if not _rest.has(key) { hull is some(around) and done.is_in_box_of(around) }
+    }
+
+    invariant every other: Polygon {
+      if hull is some(around) and @is_in_box_of(other) { around.is_in_box_of(other) }
     }
 
     invariant every state: State {

@@ -1,10 +1,15 @@
+import ./geometry/grid { largest }
+
+const unit = steps_per_unit
 const anywhere = Values { low: -extent, high: extent }
 
-// The choices after readings at one time, with a largest error of 5 steps.
+fn between(low: Int, high: Int) -> Sighting { Sighting { low, high, delay: 0, acceleration: 0 } }
+
+// The choices after readings at one time, with a largest error of 5.
 fn after(max_bad: Int, in_any: Int, readings: [Int]) -> Choices? {
   var choices = Choices.new(Allowance { max_bad, in_any })
   for value in readings {
-    choices = try choices.split(Values { low: value - 5, high: value + 5 }, anywhere)
+    choices = try choices.split(between(value - 5, value + 5), anywhere)
   }
 
   choices
@@ -14,7 +19,7 @@ fn after(max_bad: Int, in_any: Int, readings: [Int]) -> Choices? {
 fn described(choices: Choices?) -> List<Text>? {
   (try choices).polygons.map((verdicts, shape) => {
     letters = verdicts.map(verdict => if verdict == :bad { "x" } else { "." }).join("")
-    "{letters} {-shape.mirrored_lowest().value} {shape.highest().value}"
+    "{letters} {F64(-shape.mirrored_lowest().value) / F64(unit)} {F64(shape.highest().value) / F64(unit)}"
   })
 }
 
@@ -28,9 +33,21 @@ test "a reading has to be good under some choice, even if it's between two of th
   expect after(1, 3, [100, 200, each(90, 110, 190, 210)]) is not none
 }
 
+test "a sighting with a delay narrows each choice by its own rates" {
+  // The rate is at least 20, unless the third reading is bad, when it may be as low as 10.
+  var choices = try after(1, 5, [60])
+  for value in [80, 110] {
+    choices = try choices.stretch(1_000_000, 0, 1).split(between(value - 5, value + 5), anywhere)
+  }
+
+  late = Sighting { low: 97, high: 100, delay: 500_000, acceleration: 0 }
+  expect described(choices.split(late, anywhere))
+    == [".... 107 115", "...x 105 115", "..x. 102 115", ".x.. 107 115", "x... 107 115"]
+}
+
 test "the hull is around every choice" {
   hull = try (try after(1, 3, [100, 200])).hull()
-  expect (-hull.mirrored_lowest().value, hull.highest().value) == (95, 205)
+  expect (-hull.mirrored_lowest().value, hull.highest().value) == (95 * unit, 205 * unit)
 }
 
 test "choices that end alike share a polygon, so there are never more than 576" {
@@ -40,8 +57,8 @@ test "choices that end alike share a polygon, so there are never more than 576" 
 
 test "a choice that has to leave the extent is dropped" {
   start = Choices.new(Allowance { max_bad: 1, in_any: 3 })
-  first = try start.split(Values { low: 0, high: 0 }, anywhere)
-  second = try first.stretch(1_000_000, 0, 1).split(Values { low: extent, high: extent }, anywhere)
+  first = try start.split(between(0, 0), anywhere)
+  second = try first.stretch(1_000_000, 0, 1).split(between(largest, largest), anywhere)
   expect second.polygons.has([:good, :good])
   expect not second.stretch(1, 0, 1).polygons.has([:good, :good])
 }

@@ -17,6 +17,7 @@ import ./geometry/grid { Ticks, extent }
 import ./geometry/motion { flat_out }
 import ./geometry/polygon { Polygon, Strides }
 import ./geometry/region { encloses, is_convex_outline }
+import ./geometry/sighting { Sighting }
 
 // The true value has to stay within this many units of 0, and its rate within this many per second.
 pub const largest = grid.largest
@@ -134,7 +135,7 @@ pub type Tracker {
   claim @polygon.corner_count() <= max(@max_corners, 8)
   claim if @choices is some(choices) { choices.has_corners_within(max(@max_corners, 8)) }
   claim @choices?.allowance == @bounds.allowance
-  claim if @choices is some(choices) { choices.has_rates_of(@polygon, 0) }
+  claim if @choices is some(choices) { choices.is_in_box_of(@polygon) }
 
 // Starts from one reading, which says nothing about the rate. It only fails if the reading puts the
 // value beyond `largest`. More corners give tighter answers on average, and take more time.
@@ -455,10 +456,10 @@ fn Tracker.polygon_with(self, reading: Reading, ticks: Ticks) -> Polygon fails C
 
   expected = @value_after(ticks)
   contradiction = Contradiction { reading, expected }
-  values = @values_giving(reading, ticks, expected) else fail contradiction
+  sighting = @sighting_after(reading, ticks, expected) else fail contradiction
   strides = strides_for(ticks, @bounds)
   stretched = @polygon.stretch(ticks, @bounds.max_acceleration, strides) else fail contradiction
-  stretched.clip_values(values.low, values.high) else fail contradiction
+  sighting.clip(stretched) else fail contradiction
 }
 
 // The tracker after a reading that its choices may call good or bad. A reading that none of them
@@ -499,7 +500,7 @@ fn Tracker.split_at(self, reading: Reading, ticks: Ticks, choices: Choices) -> T
 
   expected = @value_after(ticks)
   contradiction = Contradiction { reading, expected }
-  if_good = @values_giving(reading, ticks, expected) else fail contradiction
+  if_good = @sighting_after(reading, ticks, expected) else fail contradiction
   stretched = choices.stretch(ticks, @bounds.max_acceleration, strides_for(ticks, @bounds))
   var next = stretched.split(if_good, if_bad: expected.in_steps()) else fail contradiction
   prove every truth: Motion {
@@ -523,32 +524,38 @@ fn Tracker.split_at(self, reading: Reading, ticks: Ticks, choices: Choices) -> T
   Tracker { ..self, time: reading.time, polygon: around, choices: next }
 }
 
-// The expected values that are within the largest error of a reading, or none if the polygon can't
-// get to any.
-fn Tracker.values_giving(self, reading: Reading, ticks: Ticks, expected: Interval) -> Values? {
+// What a reading that's in order says, or none if the polygon can't get to any of its values.
+fn Tracker.sighting_after(self, reading: Reading, ticks: Ticks, expected: Interval) -> Sighting? {
   spec tick = @time.micros() + ticks
   claim every truth: Motion {
     if @follows(truth)
         and reading.time.micros() == tick
         and reading.is_honest(truth, @bounds)
         and expected.has_value(truth.at(tick)) {
-      result is some(values) and values.has(truth.at(tick))
+      result is some(sighting) and sighting.has(truth.at(tick))
     }
   }
 
   claim if reading.is_beyond(@drives(@corners(), tick), @bounds) { result is none }
 
-  low = max(i128(reading.value) - @bounds.max_error, expected.low)
-  high = min(i128(reading.value) + @bounds.max_error, expected.high)
-  if low > high { return none }
+  sighting = try reading.as_sighting(expected, 0, @bounds)
 
   // `expected` is rounded outward, and so is the stretched polygon, so either may let in a reading
   // that's just out of reach.
-  if @falls_short(:value, Int(low), ticks) or @falls_short(:negated_value, Int(-high), ticks) {
+  if @falls_short(:value, sighting.low, ticks)
+      or @falls_short(:negated_value, -sighting.high, ticks) {
     return none
   }
 
-  Interval { low: Int(low), high: Int(high) }.in_steps()
+  sighting
+}
+
+// The expected values that are within the largest error of a reading, if there are any.
+fn Reading.as_sighting(self, expected: Interval, delay: Ticks, bounds: Bounds) -> Sighting? {
+  low = max(i128(@value) - bounds.max_error, expected.low)
+  high = min(i128(@value) + bounds.max_error, expected.high)
+  if low > high { return none }
+  Sighting { low: Int(low), high: Int(high), delay, acceleration: bounds.max_acceleration }
 }
 
 // A stride of time t overstates the value by up to acceleration * t² / 4. This takes enough of them
