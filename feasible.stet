@@ -12,12 +12,14 @@ part terms, lemmas
 import ./allowance
 import ./choices { Choices, Values }
 import ./geometry/climb { Fraction, parts_per_step, reaches_first }
-import ./geometry/forecast { Quantity, is_worst, is_worst_corner, worst_case }
+import ./geometry/forecast {
+  Quantity, is_worst, is_worst_corner, was_worst, worst_case, worst_cases_before,
+}
 import ./geometry/grid { Ticks, extent }
 import ./geometry/motion { flat_out }
 import ./geometry/polygon { Polygon, Strides }
 import ./geometry/region { encloses, is_convex_outline }
-import ./geometry/sighting { Sighting }
+import ./geometry/sighting { Sighting, is_sighted }
 
 // The true value has to stay within this many units of 0, and its rate within this many per second.
 pub const largest = grid.largest
@@ -37,6 +39,7 @@ const least_room = 8
 pub type Amount = grid.Amount
 pub type Magnitude = Int where 0 <= it <= largest
 pub type Gap = Duration where it >= 0s
+pub type Delay = Duration where it >= 0s
 pub type Allowance = allowance.Allowance
 pub type Corner = grid.Corner
 pub type Coordinate = grid.Coordinate
@@ -53,11 +56,13 @@ pub data Bounds {
   max_error: Magnitude,
   // The fastest that the rate can change, in units per second, per second.
   max_acceleration: Magnitude,
-  // The longest time from one accepted reading to the next. Without one, a reading whose time is
-  // wrongly far ahead is accepted.
+  // How far after the tracker's time a reading can be. Without one, a reading whose time is wrongly
+  // far ahead is accepted.
   max_gap: Gap? = none,
   // How many readings may be further off than `max_error`. Without one, none may be.
   allowance: Allowance? = none,
+  // How far before the tracker's time a reading can be, if it arrives late. Without one, none can.
+  max_delay: Delay? = none,
 }
 
 pub data Reading { time: Duration, value: Int }
@@ -92,8 +97,9 @@ fn Limit.as_upper_limit(self) -> (Quantity, Amount) {
 }
 
 // No state that the earlier readings allow could have given this reading, so either it's bad or a
-// bound was broken before it. `expected` is what `value_at` gave for its time. That's rounded
-// outward, and spans all of an allowance's choices, so the reading may seem to fit it.
+// bound was broken before it. `expected` is what `value_at` gave for its time, or if it's late,
+// what the value can have been then. That's rounded outward, and spans all of an allowance's
+// choices, so the reading may seem to fit it.
 pub data Contradiction { reading: Reading, expected: Interval }
 
 Contradiction is Shown {
@@ -102,7 +108,8 @@ Contradiction is Shown {
   }
 }
 
-// A tracker can't look back past the latest reading that it accepted.
+// A tracker can't answer for a time before its own, or take a reading from more than `max_delay`
+// before it.
 pub data OutOfOrder { time: Duration, latest: Duration }
 
 OutOfOrder is Shown {
@@ -122,6 +129,7 @@ TooFarAhead is Shown {
 }
 
 // The values and rates that are possible at `time`, which is that of the latest accepted reading.
+// "Latest" always goes by the readings' times, and not by when they arrived.
 pub type Tracker {
   pub readonly bounds: Bounds,
   pub readonly max_corners: CornerLimit,
@@ -189,11 +197,13 @@ pub fn Tracker.new(bounds: Bounds, first: Reading, max_corners: CornerLimit = 32
 }
 
 // Moves on to a reading's time, and narrows the polygon to the states that could have given it.
-// Several readings may share a time. A reading that's refused changes nothing.
+// Several readings may share a time. One that's late, by up to `max_delay`, narrows the polygon at
+// the tracker's own time. A reading that's refused changes nothing.
 pub fn Tracker.add(edit self, reading: Reading) fails Contradiction | OutOfOrder | TooFarAhead {
-  spec is_timely =
-    reading.time >= old @time and not reading.is_too_far_after(old @time, old @bounds)
+  spec is_timely = not reading.is_too_far_before(old @time, old @bounds)
+    and not reading.is_too_far_after(old @time, old @bounds)
 
+  spec is_in_order = reading.time >= old @time
   spec trusts_all = (old @bounds).allowance is none
 
   // If the bounds hold, the reading is accepted, and the truth is still inside the polygon.
@@ -246,11 +256,21 @@ pub fn Tracker.add(edit self, reading: Reading) fails Contradiction | OutOfOrder
   }
 
   claim if fails Contradiction(problem) {
-    problem.reading == reading and problem.expected == (old self).value_at(reading.time)
+    problem.reading == reading
+      and if is_in_order { problem.expected == (old self).value_at(reading.time) }
+  }
+
+  // Even if it's late, `expected` has the true value at the reading's time.
+  claim every truth: Motion {
+    if fails Contradiction(problem)
+        and (old self).follows(truth)
+        and truth.covers(reading.time.micros()) {
+      problem.expected.has_value(truth.at(reading.time.micros()))
+    }
   }
 
   // A reading whose time is out of place is reported for that, whatever its value is.
-  claim (fails OutOfOrder) == (reading.time < old @time)
+  claim (fails OutOfOrder) == reading.is_too_far_before(old @time, @bounds)
   claim (fails TooFarAhead) == reading.is_too_far_after(old @time, @bounds)
   claim if fails TooFarAhead(problem) {
     problem.time == reading.time
@@ -265,9 +285,13 @@ pub fn Tracker.add(edit self, reading: Reading) fails Contradiction | OutOfOrder
     @time.micros() - (old @time).micros() <= max_gap.micros()
   }
 
-  // The polygon stays small, and with no allowance, a reading that's accepted is used in full.
-  claim if succeeds { @time == reading.time and @corners().size <= @max_corners }
-  claim if succeeds and trusts_all {
+  // A late reading never moves the time, and never widens an answer.
+  claim if succeeds { @time == max(old @time, reading.time) }
+  claim if not is_in_order { @polygon.is_in_box_of(old @polygon) }
+
+  // The polygon stays small, and with no allowance, a reading that's in order is used in full.
+  claim if succeeds { @corners().size <= @max_corners }
+  claim if succeeds and trusts_all and is_in_order {
     reading.value - @bounds.max_error <= @value().low
       and @value().high <= reading.value + @bounds.max_error
   }
@@ -292,6 +316,11 @@ pub fn Tracker.add(edit self, reading: Reading) fails Contradiction | OutOfOrder
 
   claim @bounds == old @bounds and @max_corners == old @max_corners
   claim terminates
+
+  if reading.time < @time {
+    self = @with_late(reading)
+    return
+  }
 
   ticks = @ticks_until(reading.time)
   if @bounds.max_gap is some(max_gap) and ticks > max_gap.micros() {
@@ -502,7 +531,7 @@ fn Tracker.split_at(self, reading: Reading, ticks: Ticks, choices: Choices) -> T
   contradiction = Contradiction { reading, expected }
   if_good = @sighting_after(reading, ticks, expected) else fail contradiction
   stretched = choices.stretch(ticks, @bounds.max_acceleration, strides_for(ticks, @bounds))
-  var next = stretched.split(if_good, if_bad: expected.in_steps()) else fail contradiction
+  next = stretched.split(if_good, if_bad: expected.in_steps()) else fail contradiction
   prove every truth: Motion {
     every verdicts: List<Verdict> {
       if @follows_under(truth, verdicts)
@@ -516,12 +545,42 @@ fn Tracker.split_at(self, reading: Reading, ticks: Ticks, choices: Choices) -> T
     prove expected.in_steps().has(truth.at(reading.time.micros()))
   }
 
-  var around = next.hull() else fail contradiction
-  prove around.values_are_within(expected.in_steps().low, expected.in_steps().high)
+  @with_choices(next, reading.time) else fail contradiction
+}
+
+// The tracker after a reading from before its time. An allowance counts it as the next reading.
+fn Tracker.with_late(self, reading: Reading) -> Tracker fails Contradiction | OutOfOrder {
+  require reading.time < @time
+
+  delay = @time.micros() - reading.time.micros()
+  if delay > (@bounds.max_delay else 0s).micros() {
+    fail OutOfOrder { time: reading.time, latest: @time }
+  }
+
+  expected = @value_before(delay)
+  contradiction = Contradiction { reading, expected }
+  if_good = reading.as_sighting(expected, delay, @bounds) else fail contradiction
+
+  // Even with an allowance, this is what reports a reading that contradicts the polygon itself.
+  var narrowed = if_good.clip(@polygon) else fail contradiction
+  if @choices is some(choices) {
+    next = choices.split(if_good, if_bad: @value().in_steps()) else fail contradiction
+    return @with_choices(next, @time) else fail contradiction
+  }
+
+  narrowed.simplify(max(@max_corners, least_room))
+  Tracker { ..self, polygon: narrowed }
+}
+
+// Draws the polygon around some choices, and simplifies them all. Returns none if there aren't any.
+fn Tracker.with_choices(self, take choices: Choices, time: Duration) -> Tracker? {
+  proved require choices.allowance == @bounds.allowance
+
+  var around = try choices.hull()
   room = max(@max_corners, least_room)
-  next.simplify(room)
+  choices.simplify(room)
   around.simplify(room)
-  Tracker { ..self, time: reading.time, polygon: around, choices: next }
+  Tracker { ..self, time, polygon: around, choices }
 }
 
 // What a reading that's in order says, or none if the polygon can't get to any of its values.
@@ -577,6 +636,18 @@ fn Tracker.value_after(self, ticks: Ticks) -> Interval {
   }
 
   Interval { low: -@highest_after(:negated_value, ticks), high: @highest_after(:value, ticks) }
+}
+
+fn Tracker.value_before(self, ticks: Ticks) -> Interval {
+  spec tick = @time.micros() - ticks
+  claim every truth: Motion {
+    if @follows(truth) and truth.covers(tick) { result.has_value(truth.at(tick)) }
+  } by {
+    was_worst(@polygon, @bounds.max_acceleration, truth, @time.micros(), ticks)
+  }
+
+  (value, negated_value) = worst_cases_before(@polygon, @bounds.max_acceleration, ticks)
+  Interval { low: -negated_value.highest_after(ticks), high: value.highest_after(ticks) }
 }
 
 fn Tracker.rate_after(self, ticks: Ticks) -> Interval {

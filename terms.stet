@@ -20,7 +20,7 @@ pub spec fn Bounds.allows_bad_after(self, verdicts: [Verdict]) -> Bool {
   @allowance is some(stated) and stated.is_kept_by_latest(verdicts + [:bad])
 }
 
-// Whether two trackers are the same, apart from any longest gap.
+// Whether two trackers are the same, apart from any longest gap or delay.
 pub spec fn Tracker.is_like(self, other: Tracker) -> Bool {
   @bounds.max_error == other.bounds.max_error
     and @bounds.max_acceleration == other.bounds.max_acceleration
@@ -47,6 +47,11 @@ pub spec fn Reading.is_too_far_after(self, time: Duration, bounds: Bounds) -> Bo
   bounds.max_gap is some(max_gap) and @time.micros() > time.micros() + max_gap.micros()
 }
 
+// Whether a reading is before a time by more than the longest delay, or at all if there's none.
+pub spec fn Reading.is_too_far_before(self, time: Duration, bounds: Bounds) -> Bool {
+  @time.micros() < time.micros() - (bounds.max_delay else 0s).micros()
+}
+
 // Whether every value in an interval is too far from a reading to have given it.
 pub spec fn Reading.misses(self, values: Interval, bounds: Bounds) -> Bool {
   @value + bounds.max_error < values.low or @value - bounds.max_error > values.high
@@ -70,7 +75,8 @@ pub spec fn Interval.has_rate(self, state: State) -> Bool {
   is_between(state.rate, state.scale, @low, @high)
 }
 
-// Where some corners get to by a tick, if they leave the latest reading flat out, either way.
+// Where some corners get to by a tick, if they leave the latest reading flat out, either way. For
+// an earlier tick, it's where they came from.
 pub spec fn Tracker.drives(self, corners: [Corner], tick: Int) -> [State] {
   flat_out(corners, @bounds.max_acceleration, tick - @time.micros())
 }

@@ -1,0 +1,137 @@
+// Worked examples of a longest delay.
+
+import feasible {
+  Allowance, Bounds, Contradiction, Delay, Interval, OutOfOrder, Reading, TooFarAhead, Tracker,
+  largest,
+}
+
+const steady = Bounds { max_error: 5, max_acceleration: 0, max_delay: 10ms }
+
+fn tracker_of(bounds: Bounds, readings: [(Duration, Int)]) -> Tracker {
+  all = readings.map(((time, value)) => Reading { time, value })
+  var tracker = Tracker.new(bounds, all[0])
+  for reading in all[1..] { tracker.add(reading) }
+  tracker
+}
+
+// Its value is 95 to 105.
+fn at_100s(bounds: Bounds = steady) -> Tracker { tracker_of(bounds, [(0s, 80), (100s, 100)]) }
+
+fn between(low: Int, high: Int) -> Interval { Interval { low, high } }
+
+test "a late reading narrows the value, and leaves the time where it is" {
+  var tracker = at_100s()
+  expect tracker.value() == between(95, 105)
+  tracker.add(Reading { time: 99.995s, value: 104 })
+  expect tracker.value() == between(99, 105) and tracker.time == 100s
+  expect tracker.value_at(99.995s) fails OutOfOrder { time: 99.995s, latest: 100s }
+  expect tracker.rate_at(99.995s) fails OutOfOrder { time: 99.995s, latest: 100s }
+}
+
+test "exactly the longest delay is allowed, and it's measured from the tracker's time" {
+  var tracker = at_100s()
+  time = 99.989999s
+  expect tracker.add(Reading { time, value: each(104, 900) }) fails OutOfOrder {
+    time,
+    latest: 100s,
+  }
+
+  expect tracker == at_100s()
+  tracker.add(Reading { time: 99.99s, value: 104 })
+  expect tracker.add(Reading { time: 99.985s, value: 104 }) fails OutOfOrder { latest: 100s, .. }
+}
+
+test "a late contradiction is reported as it was passed, and changes nothing" {
+  var tracker = at_100s()
+  reading = Reading { time: 99.995s, value: each(900, Int.min_value(), Int.max_value()) }
+  expect tracker.add(reading) fails Contradiction { reading, expected: between(94, 105) }
+  expect tracker.value() == between(95, 105) and tracker.corners() == at_100s().corners()
+  expect tracker == at_100s()
+}
+
+test "with no longest delay, or one of 0, no reading may be late" {
+  max_delay: Delay? = each(none, 0s)
+  var tracker = at_100s(Bounds { ..steady, max_delay })
+  expect tracker.add(Reading { time: 99.999999s, value: 104 }) fails OutOfOrder { .. }
+  tracker.add(Reading { time: 100s, value: 104 })
+}
+
+test "the longest gap is still measured from the tracker's time" {
+  var tracker = at_100s(Bounds { ..steady, max_gap: 100s })
+  tracker.add(Reading { time: 99.995s, value: 104 })
+  expect tracker.add(Reading { time: 200.000001s, value: 120 }) fails TooFarAhead {
+    latest: 100s,
+    ..,
+  }
+
+  tracker.add(Reading { time: 200s, value: 120 })
+}
+
+test "with an allowance, a late reading can vouch for the one before it" {
+  bounds = Bounds { ..steady, allowance: Allowance { max_bad: 1, in_any: 5 } }
+  var tracker = tracker_of(bounds, [(0s, 60), (100s, 80), (200s, 110)])
+  expect tracker.value() == between(85, 115)
+  tracker.add(Reading { time: 199.995s, value: 112 })
+  expect tracker.value() == between(105, 115) and tracker.time == 200s
+}
+
+test "there's no longest delay by default, and a negative one is ruled out" {
+  expect Bounds { max_error: 5, max_acceleration: 2 }.max_delay is none
+  expect [-1us, 0s, 10ms].map(delay => Delay.of(delay) is not none) == [false, true, true]
+}
+
+test "a reading from before the first is late too, and bounds the rate" {
+  bounds = Bounds { max_error: 5, max_acceleration: 2, max_delay: 1s }
+  var tracker = tracker_of(bounds, [(1s, 120)])
+  expect tracker.add(Reading { time: -1us, value: 100 }) fails OutOfOrder { .. }
+  tracker.add(Reading { time: 0s, value: 100 })
+  expect tracker.value() == between(115, 125) and tracker.rate() == between(9, 31)
+  expect tracker.time == 1s
+}
+
+test "a late reading is judged by what the value was at its own time" {
+  // It's moving at about 10,000 a second, so 10 ms ago it was about 100 lower.
+  var tracker = tracker_of(steady, [(0s, 0), (1s, 10_000)])
+  reading = Reading { time: 0.99s, value: 10_000 }
+  expect tracker.add(reading) fails Contradiction { reading, expected: between(9895, 9905) }
+  tracker.add(Reading { time: 0.99s, value: 9904 })
+  expect tracker.value() == between(9998, 10_005)
+}
+
+test "a late reading is a contradiction however little it misses by" {
+  // At 99.995 s the value was at least 94.999 and at most 104.9995.
+  var tracker = at_100s()
+  expect tracker.add(Reading { time: 99.995s, value: each(89, 110) }) fails Contradiction { .. }
+  tracker.add(Reading { time: 99.995s, value: each(90, 109) })
+}
+
+test "an allowance counts late readings in the order of arrival" {
+  // 108 and 92 can't both be good. Both 108s can be bad only if they're a whole window apart, as
+  // they are by arrival with a window of 3, though not by time.
+  (in_any, low) = each((3, 95), (4, 102))
+  bounds = Bounds { ..steady, allowance: Allowance { max_bad: 1, in_any } }
+  still: List<(Duration, Int)> = [(-3000s, 100), (-2000s, 100), (-1000s, 100), (0s, 100)]
+  burst = [(-1ms, 108), (-4ms, 92), (-3ms, 100), (-2ms, 108)]
+  expect tracker_of(bounds, still + burst).value() == between(low, 105)
+}
+
+test "a late reading that fits no choice is refused, and isn't counted" {
+  bounds = Bounds { ..steady, allowance: Allowance { max_bad: 1, in_any: 3 } }
+
+  // Whichever reading is bad, the value is near 200 or 300, and not between them.
+  var tracker = tracker_of(bounds, [(0s, 100), (100s, 150), (200s, 300)])
+  before = copy tracker
+  expect tracker.value() == between(185, 305)
+  expect tracker.add(Reading { time: 199.995s, value: 250 }) fails Contradiction { .. }
+  expect tracker == before
+}
+
+test "a delay that's too long for a Duration is longer than any longest delay" {
+  end = (1 << 60) * 1us
+  bounds = Bounds { max_error: 5, max_acceleration: each(0, largest), max_delay: end }
+  var tracker = tracker_of(bounds, [(end, 0)])
+  expect tracker.add(Reading { time: -end, value: 0 }) fails OutOfOrder { .. }
+  expect tracker.add(Reading { time: 0s, value: largest + 6 }) fails Contradiction { .. }
+  tracker.add(Reading { time: 0s, value: largest + 5 })
+  expect tracker.value() == between(-5, 5)
+}
