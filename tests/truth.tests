@@ -3,7 +3,7 @@
 
 import big { Integer }
 import feasible {
-  Allowance, Bounds, Contradiction, Corner, Interval, Limit, Reading, Tracker, largest,
+  Allowance, Bounds, Contradiction, Corner, Interval, Limit, OutOfOrder, Reading, Tracker, largest,
 }
 import random { Rng }
 
@@ -155,8 +155,43 @@ fn is_accepted(edit tracker: Tracker, reading: Reading) -> Bool {
   true
 }
 
-// Returns how many readings it took before the object left the range.
-fn follow(seed: Int, readings: Int, allowance: Allowance? = none) -> Int {
+// Gives the tracker a reading from before its time, and adds to `was_bad` if that's accepted.
+fn add_late(edit tracker: Tracker, then: Truth, edit was_bad: List<Bool>, edit rng: Rng) {
+  before = copy tracker
+  (time, max_error) = (then.micros * 1us, tracker.bounds.max_error)
+  good = then.reading(max_error, edit rng)
+  if time < tracker.time - (tracker.bounds.max_delay else 0s) {
+    expect tracker.add(good) fails OutOfOrder { time, latest: before.time }
+    expect tracker == before
+    return
+  }
+
+  // With under 8 corners, `corners()` is larger than the polygon that the tracker keeps.
+  expected = span(driven_corners(tracker, then.micros).map(state => state.value), parts)
+  for value in nearest_misses(tracker, then.micros) {
+    reading = Reading { time, value }
+    expect tracker.add(reading) fails Contradiction { reading, .. }
+    if tracker.max_corners >= 8 {
+      expect tracker.add(reading) fails Contradiction { expected, .. }
+    }
+
+    expect tracker == before
+  }
+
+  is_bad = glitches(tracker.bounds.allowance, was_bad, edit rng)
+    and is_accepted(edit tracker, then.glitch(max_error, expected, edit rng))
+  if not is_bad { tracker.add(good) }
+  was_bad.push(is_bad)
+  expect tracker.time == before.time
+  expect is_part_of(tracker.value(), before.value()) and is_part_of(tracker.rate(), before.rate())
+}
+
+fn is_part_of(part: Interval, whole: Interval) -> Bool {
+  whole.low <= part.low and part.high <= whole.high
+}
+
+// Returns how many readings it took before the object left the range, not counting late ones.
+fn follow(seed: Int, readings: Int, allowance: Allowance? = none, has_delay: Bool = false) -> Int {
   var rng = random.new(seed)
   hardest = if rng.chance(0.1) { 0 } else { any_size(12, edit rng) }
   max_error = any_size(11, edit rng)
@@ -168,6 +203,7 @@ fn follow(seed: Int, readings: Int, allowance: Allowance? = none) -> Int {
     max_acceleration: hardest,
     max_gap: 3 * longest_gap * 1us,
     allowance,
+    max_delay: if has_delay { any_size(10, edit rng) * 1us } else { none },
   }
 
   var truth = Truth {
@@ -184,12 +220,13 @@ fn follow(seed: Int, readings: Int, allowance: Allowance? = none) -> Int {
   }
 
   var tracker = Tracker.new(bounds, first, 4 + rng.below(30))
-  var acceleration = hardest
+  var acceleration = hardest, past: List<Truth> = [truth]
   for count in 0..readings {
     for _ in 0..rng.below(4) {
       if rng.chance(0.3) { acceleration = mostly_extreme(-hardest, hardest, edit rng) }
       micros = mostly_extreme(1, longest_gap, edit rng)
       halfway = truth.after(micros / 2, acceleration)
+      past += [halfway, truth.after(micros - 1, acceleration)]
       truth = truth.after(micros, acceleration)
       if not halfway.is_in_range() or not truth.is_in_range() { return count }
       check_forecasts(tracker, truth)
@@ -210,6 +247,11 @@ fn follow(seed: Int, readings: Int, allowance: Allowance? = none) -> Int {
       and is_accepted(edit tracker, truth.glitch(max_error, before.value_at(time), edit rng))
     if not is_bad { tracker.add(truth.reading(bounds.max_error, edit rng)) }
     was_bad.push(is_bad)
+    while has_delay and rng.chance(0.5) {
+      then = rng.choice(past.last_items(any_size(2, edit rng))) else panic("it has the first")
+      if then.micros < truth.micros { add_late(edit tracker, then, edit was_bad, edit rng) }
+    }
+
     check_forecasts(tracker, truth)
     expect is_inside(truth, tracker.corners()) and is_convex(tracker.corners())
   }
@@ -229,6 +271,19 @@ test "with an allowance, it's inside every answer whichever readings are bad" {
   (max_bad, in_any, runs) = each((1, 3, 40), (1, 10, 100), (2, 5, 20), (3, 7, 20), (3, 16, 20))
   var total = 0
   for seed in 0..runs { total += follow(seed, 40, Allowance { max_bad, in_any }) }
+  expect total > 20 * runs
+}
+
+test "it's still inside them when readings come late, with an allowance or without" {
+  set_time_limit(120s)
+  (allowance, runs): (Allowance?, Int) = each(
+    (none, 150),
+    (Allowance { max_bad: 1, in_any: 10 }, 60),
+    (Allowance { max_bad: 2, in_any: 5 }, 15),
+  )
+
+  var total = 0
+  for seed in 0..runs { total += follow(seed, 30, allowance, has_delay: true) }
   expect total > 20 * runs
 }
 
