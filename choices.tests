@@ -34,15 +34,16 @@ test "a reading has to be good under some choice, even if it's between two of th
 }
 
 test "a sighting with a delay narrows each choice by its own rates" {
-  // The rate is at least 20, unless the third reading is bad, when it may be as low as 10.
   var choices = try after(1, 5, [60])
   for value in [80, 110] {
     choices = try choices.stretch(1_000_000, 0, 1).split(between(value - 5, value + 5), anywhere)
   }
 
+  // Each pass raises the value to 97 plus half of the lowest rate that's left. If no reading is
+  // bad, that's 20, 22 and then 23. If the third is, it's 10, 18.5 and then 21.25.
   late = Sighting { low: 97, high: 100, delay: 500_000, acceleration: 0 }
   expect described(choices.split(late, anywhere))
-    == [".... 107 115", "...x 105 115", "..x. 102 115", ".x.. 107 115", "x... 107 115"]
+    == [".... 108.5 115", "...x 105 115", "..x. 107.625 115", ".x.. 107.625 115", "x... 108.5 115"]
 }
 
 test "the hull is around every choice" {

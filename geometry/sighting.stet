@@ -2,7 +2,7 @@
 //
 // Where a state can have come from depends on its rate, so a sighting leaves a slanted band of the
 // polygon. Whether that's empty is decided exactly, but the polygon is only clipped to a box around
-// it. That makes the value too wide by at most the delay times the spread of the rates.
+// what's left, and so forgets the slant.
 
 import ./climb { Climb, parts_per_step }
 import ./forecast { Quantity, worst_cases_before }
@@ -10,6 +10,11 @@ import ./grid { Amount, Coordinate, Corner, Ticks, extent, steps_per_unit, ticks
 import ./motion { Motion, obeys_over }
 import ./polygon { Acceleration, Polygon }
 import ./region { State, exactly }
+
+// The box depends on the polygon's rates, and clipping to it narrows those, so it pays to go again.
+// With one pass, sparse readings and an allowance left the value 60% too wide, and with three, 1%.
+// Any number would be safe.
+const passes = 3
 
 // The value was from `low` to `high`, `delay` ticks ago, and has kept to `acceleration` since.
 pub data Sighting { low: Amount, high: Amount, delay: Ticks, acceleration: Acceleration }
@@ -57,6 +62,30 @@ pub fn Sighting.clip(self, shape: Polygon) -> Polygon? {
 
   (value, negated_value) = worst_cases_before(shape, @acceleration, @delay)
   if value.is_below(@low, @delay) or negated_value.is_below(-@high, @delay) { return none }
+
+  var clipped = copy shape
+  for _ in 0..passes {
+    invariant clipped.is_within(extent, extent) and clipped.is_in_box_of(shape)
+    invariant every state: State {
+      if shape.holds(state) and @has(state) { clipped.holds(state) }
+    }
+
+    clipped = try @clip_to_box(clipped)
+  }
+
+  clipped
+}
+
+fn Sighting.clip_to_box(self, shape: Polygon) -> Polygon? {
+  require @delay > 0
+  proved require shape.is_within(extent, extent)
+  claim if result is some(clipped) {
+    clipped.is_within(extent, extent) and clipped.is_in_box_of(shape)
+  }
+
+  claim every state: State {
+    if shape.holds(state) and @has(state) { result is some(clipped) and clipped.holds(state) }
+  }
 
   top = @ceiling(shape.highest())
   bottom = @mirrored().ceiling(shape.mirrored_lowest()).mirrored()

@@ -27,6 +27,14 @@ test "it bounds a rate that was unknown" {
   expect seen(95, 105, second, 2).clip(shape) == box((115, 125), (9, 31))
 }
 
+test "it goes by the rates that are left once it has been clipped" {
+  // The value is 1000 times the rate, so a second ago it was 999 times. One pass would allow up to
+  // 999 + 100, and two 999 + 1.099.
+  leaning = try (try box((0, 0), (0, 100))).stretch(1000 * second, 0)
+  clipped = try seen(0, 999, second).clip(leaning)
+  expect 1000 * unit <= clipped.highest().value < 1000 * unit + unit / 1000
+}
+
 test "its limits are rounded outward" {
   clipped = try seen(0, 0, 3 * second).clip(try box((10, 10), (0, 9)))
   expect clipped.corners().map(corner => corner.rate) == [3_333_333, 3_333_334]

@@ -104,17 +104,20 @@ const max_error = 10_000
 // How many percent wider than the best each answer is.
 data Excess { value: F64, rate: F64, forecast: F64 }
 
-// Runs both, and measures them after each accepted reading, once the best rate has limits.
+// Runs both, and measures them after each accepted reading, once the best rate has limits. With a
+// longest delay, every other reading is that late, once each choice has had two good ones.
 fn excesses(bounds: Bounds, spacing: Spacing, readings: Int, seed: Int) -> List<Excess> {
   var rng = random.new(seed), time = 0s, value = 0.0, rate = 1000.0, push = 0.0
   first = Reading { time, value: 0 }
   var tracker = Tracker.new(bounds, first), model = Model.new(bounds, first)
   var is_bad: List<Bool> = [false], found = List<Excess>()
   worst_glitch = [0, 2, 10, 1000][seed % 4] * max_error
-  for _ in 1..readings {
-    gap = spacing.gap(edit rng)
+  for count in 1..readings {
+    is_late =
+      bounds.max_delay is not none and count >= model.allowance.max_bad + 2 and count % 2 == 1
+    gap = if is_late { 0s } else { spacing.gap(edit rng) }
     seconds = gap.float_seconds()
-    if rng.chance(0.4) {
+    if not is_late and rng.chance(0.4) {
       push = (2.0 * rng.float() - 1.0) * F64(bounds.max_acceleration)
     }
 
@@ -125,7 +128,13 @@ fn excesses(bounds: Bounds, spacing: Spacing, readings: Int, seed: Int) -> List<
     glitches = rng.chance(0.3) and keeps_to(model.allowance, is_bad + [true])
     reach = max_error - 1 + (if glitches { worst_glitch } else { 0 })
     noise = rng.below(2 * reach + 1) - reach
-    reading = Reading { time, value: (value.round().to_int() else panic("it's small")) + noise }
+    delay = if is_late { bounds.max_delay else 0s } else { 0s }
+    seen = value - (rate - push * delay.float_seconds() / 2.0) * delay.float_seconds()
+    reading = Reading {
+      time: time - delay,
+      value: (seen.round().to_int() else panic("it's small")) + noise,
+    }
+
     if not accepts(edit tracker, edit model, reading) { continue }
     is_bad.push(glitches)
 
@@ -168,4 +177,20 @@ test "that still holds once choices have been merged" {
   set_time_limit(120s)
   (in_any, readings) = each((3, 17), (10, 32))
   check_tightness(Allowance { max_bad: 1, in_any }, readings)
+}
+
+test "with readings that are up to 10 ms late, intervals are within 2% of the best" {
+  set_time_limit(120s)
+  (max_bad, in_any) = each((1, 3), (1, 10), (2, 5), (3, 7))
+  bounds = Bounds {
+    max_error,
+    max_acceleration: each(0, 10_000, 10_000_000),
+    allowance: Allowance { max_bad, in_any },
+    max_delay: each(1ms, 10ms),
+  }
+
+  var all = List<Excess>()
+  for seed in 0..8 { all += excesses(bounds, :even, 12, seed) }
+  expect mean(all, excess => excess.value).abs() < 2.0
+  expect mean(all, excess => excess.rate).abs() < 2.0
 }
