@@ -19,7 +19,7 @@ import ./geometry/grid { Ticks, extent }
 import ./geometry/motion { flat_out }
 import ./geometry/polygon { Polygon, Strides }
 import ./geometry/region { encloses, is_convex_outline }
-import ./geometry/sighting { Sighting, is_sighted }
+import ./geometry/sighting { Sighting, corners_reach, is_sighted }
 
 // The true value has to stay within this many units of 0, and its rate within this many per second.
 pub const largest = grid.largest
@@ -309,6 +309,7 @@ pub fn Tracker.add(edit self, reading: Reading) fails Contradiction | OutOfOrder
   // Nothing is simplified away while there's room for it.
   claim if succeeds
       and trusts_all
+      and is_in_order
       and (old self).polygon_with(reading, (old self).ticks_until(reading.time)) returns exact
       and exact.fits_in(max(@max_corners, 8)) {
     identical(@polygon, exact)
@@ -452,6 +453,10 @@ pub fn Tracker.corners(self) -> List<Corner> {
     if @follows(truth) { encloses(result, truth.at(@time.micros())) }
   }
 
+  claim every state: State {
+    if @polygon.holds(state) { encloses(result, state) }
+  }
+
   claim is_convex_outline(result) and result.size <= @max_corners
   claim never panics
   claim terminates
@@ -531,26 +536,47 @@ fn Tracker.split_at(self, reading: Reading, ticks: Ticks, choices: Choices) -> T
   contradiction = Contradiction { reading, expected }
   if_good = @sighting_after(reading, ticks, expected) else fail contradiction
   stretched = choices.stretch(ticks, @bounds.max_acceleration, strides_for(ticks, @bounds))
-  next = stretched.split(if_good, if_bad: expected.in_steps()) else fail contradiction
   prove every truth: Motion {
     every verdicts: List<Verdict> {
-      if @follows_under(truth, verdicts)
-          and @bounds.allows_bad_after(verdicts)
-          and truth.covers(reading.time.micros()) {
-        next.holds(verdicts + [:bad], truth.at(reading.time.micros()))
+      if @follows_under(truth, verdicts) and truth.covers(reading.time.micros()) {
+        stretched.holds(verdicts, truth.at(reading.time.micros()))
+          and expected.in_steps().has(truth.at(reading.time.micros()))
       }
     }
-  } by {
-    prove stretched.holds(verdicts, truth.at(reading.time.micros()))
-    prove expected.in_steps().has(truth.at(reading.time.micros()))
   }
 
-  @with_choices(next, reading.time) else fail contradiction
+  @with_split(stretched, if_good, expected.in_steps(), reading.time) else fail contradiction
 }
 
 // The tracker after a reading from before its time. An allowance counts it as the next reading.
 fn Tracker.with_late(self, reading: Reading) -> Tracker fails Contradiction | OutOfOrder {
   require reading.time < @time
+
+  spec is_timely = not reading.is_too_far_before(@time, @bounds)
+  claim (fails OutOfOrder) == not is_timely
+  claim every truth: Motion {
+    every verdicts: List<Verdict> {
+      if @follows_under(truth, verdicts) and reading.is_honest(truth, @bounds) and is_timely {
+        succeeds and result.follows_under(truth, verdicts + [:good])
+      }
+    }
+  }
+
+  claim every truth: Motion {
+    every verdicts: List<Verdict> {
+      if succeeds and @follows_under(truth, verdicts) and @bounds.allows_bad_after(verdicts) {
+        result.follows_under(truth, verdicts + [:bad])
+      }
+    }
+  }
+
+  claim if reading.is_beyond(@drives(@corners(), reading.time.micros()), @bounds) { fails }
+  claim if succeeds {
+    result.bounds == @bounds
+      and result.max_corners == @max_corners
+      and result.time == @time
+      and result.polygon.is_in_box_of(@polygon)
+  }
 
   delay = @time.micros() - reading.time.micros()
   if delay > (@bounds.max_delay else 0s).micros() {
@@ -560,27 +586,79 @@ fn Tracker.with_late(self, reading: Reading) -> Tracker fails Contradiction | Ou
   expected = @value_before(delay)
   contradiction = Contradiction { reading, expected }
   if_good = reading.as_sighting(expected, delay, @bounds) else fail contradiction
+  prove every truth: Motion {
+    if @follows(truth) and reading.is_honest(truth, @bounds) {
+      if_good.has(truth.at(@time.micros()))
+    }
+  } by {
+    is_sighted(if_good, truth, @time.micros())
+  }
 
   // Even with an allowance, this is what reports a reading that contradicts the polygon itself.
   var narrowed = if_good.clip(@polygon) else fail contradiction
+  proof corners_reach(if_good, @polygon, @corners())
   if @choices is some(choices) {
-    next = choices.split(if_good, if_bad: @value().in_steps()) else fail contradiction
-    return @with_choices(next, @time) else fail contradiction
+    if_bad = Values { low: -extent, high: extent }
+    return @with_split(choices, if_good, if_bad, @time) else fail contradiction
   }
 
   narrowed.simplify(max(@max_corners, least_room))
-  Tracker { ..self, polygon: narrowed }
+  Tracker { ..self, polygon: narrowed, choices: none }
 }
 
-// Draws the polygon around some choices, and simplifies them all. Returns none if there aren't any.
-fn Tracker.with_choices(self, take choices: Choices, time: Duration) -> Tracker? {
+// Splits the choices at some time, draws the polygon around them, and simplifies them all. Returns
+// none if no choice lets the reading be good.
+fn Tracker.with_split(
+  self,
+  choices: Choices,
+  if_good: Sighting,
+  if_bad: Values,
+  time: Duration,
+) -> Tracker? {
   proved require choices.allowance == @bounds.allowance
+  claim if result is some(next) {
+    next.bounds == @bounds and next.max_corners == @max_corners and next.time == time
+  }
 
-  var around = try choices.hull()
+  claim every state: State {
+    every verdicts: List<Verdict> {
+      if choices.holds(verdicts, state) and if_good.has(state) {
+        result is some(next) and next.holds_under(verdicts + [:good], state)
+      }
+    }
+  }
+
+  claim every state: State {
+    every verdicts: List<Verdict> {
+      if result is some(next)
+          and choices.holds(verdicts, state)
+          and if_bad.has(state)
+          and @bounds.allows_bad_after(verdicts) {
+        next.holds_under(verdicts + [:bad], state)
+      }
+    }
+  }
+
+  claim if result is some(next) and if_bad.has_all_of(if_good) {
+    next.polygon.values_are_within(if_bad.low, if_bad.high)
+  }
+
+  claim every margin: Int {
+    if result is some(next) and choices.has_rates_of(@polygon, margin) {
+      next.polygon.has_rates_of(@polygon, margin)
+    }
+  }
+
+  claim if result is some(next) and choices.is_in_box_of(@polygon) {
+    next.polygon.is_in_box_of(@polygon)
+  }
+
+  var split = try choices.split(if_good, if_bad)
+  var around = try split.hull()
   room = max(@max_corners, least_room)
-  choices.simplify(room)
+  split.simplify(room)
   around.simplify(room)
-  Tracker { ..self, time, polygon: around, choices }
+  Tracker { ..self, time, polygon: around, choices: split }
 }
 
 // What a reading that's in order says, or none if the polygon can't get to any of its values.

@@ -15,6 +15,11 @@ pub spec fn Tracker.follows_under(self, truth: Motion, verdicts: [Verdict]) -> B
     and if @choices is some(choices) { choices.holds(verdicts, truth.at(@time.micros())) }
 }
 
+// Whether a state is inside the polygon, and inside that of one of an allowance's choices.
+spec fn Tracker.holds_under(self, verdicts: [Verdict], state: State) -> Bool {
+  @polygon.holds(state) and @choices is some(choices) and choices.holds(verdicts, state)
+}
+
 // Whether there's an allowance, and it lets the reading after these verdicts be bad.
 pub spec fn Bounds.allows_bad_after(self, verdicts: [Verdict]) -> Bool {
   @allowance is some(stated) and stated.is_kept_by_latest(verdicts + [:bad])

@@ -4,12 +4,14 @@
 // polygon. Whether that's empty is decided exactly, but the polygon is only clipped to a box around
 // what's left, and so forgets the slant.
 
+part proofs/sighting
+
 import ./climb { Climb, parts_per_step }
 import ./forecast { Quantity, worst_cases_before }
 import ./grid { Amount, Coordinate, Corner, Ticks, extent, steps_per_unit, ticks_per_second }
-import ./motion { Motion, obeys_over }
+import ./motion { Motion, driven, flat_out, obeys_over }
 import ./polygon { Acceleration, Polygon }
-import ./region { State, exactly }
+import ./region { HalfPlane, State, encloses, exactly }
 
 // The box depends on the polygon's rates, and clipping to it narrows those, so it pays to go again.
 // With one pass, sparse readings and an allowance left the value 60% too wide, and with three, 1%.
@@ -32,6 +34,13 @@ pub spec fn Sighting.is_reached_from(self, state: State) -> Bool {
   coasted + swerve >= @low * steps_per_unit * parts_per_step * state.scale
 }
 
+// Whether a polygon has a corner that can have been high enough, and one that can have been low
+// enough.
+pub spec fn Sighting.touches(self, shape: Polygon) -> Bool {
+  @is_reached_from(exactly(shape.highest_before(@delay)))
+    and @mirrored().is_reached_from(exactly(shape.mirrored_lowest_before(@delay)))
+}
+
 pub fn Sighting.mirrored(self) -> Sighting { Sighting { ..self, low: -@high, high: -@low } }
 
 // Keeps the states that can have come from one of the values, and some that are near them. Returns
@@ -51,10 +60,7 @@ pub fn Sighting.clip(self, shape: Polygon) -> Polygon? {
   }
 
   // However little the polygon misses the values by, it's noticed.
-  claim if result is not none and @delay > 0 {
-    @is_reached_from(exactly(shape.highest_before(@delay)))
-      and @mirrored().is_reached_from(exactly(shape.mirrored_lowest_before(@delay)))
-  }
+  claim if result is not none and @delay > 0 { @touches(shape) }
 
   if @delay == 0 {
     return shape.clip_values(@low * steps_per_unit, @high * steps_per_unit)
@@ -157,20 +163,4 @@ fn Sighting.highest_rate(self, highest_value: Coordinate) -> Coordinate {
   }
 
   Int((average + change).clamp(-extent, extent))
-}
-
-// A motion that had one of the values then is in one of the sighting's states now.
-pub proof fn is_sighted(sighting: Sighting, motion: Motion, now: Int) {
-  require motion.obeys(sighting.acceleration),
-    motion.covers(now),
-    motion.covers(now - sighting.delay)
-
-  spec then = motion.at(now - sighting.delay)
-  claim if sighting.low * steps_per_unit * then.scale
-      <= then.value
-      <= sighting.high * steps_per_unit * then.scale {
-    sighting.has(motion.at(now))
-  }
-
-  obeys_over(motion, sighting.acceleration, now - sighting.delay, sighting.delay)
 }

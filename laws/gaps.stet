@@ -16,6 +16,8 @@ pub fn stay_alike(edit a: Tracker, edit b: Tracker, reading: Reading) {
 
   a.add(reading)
   b.add(reading)
+  prove if (old a).is_like(old b) and reading.time < old a.time { a.is_like(b) }
+  prove if (old a).is_like(old b) and reading.time >= old a.time { a.is_like(b) }
 }
 
 pub proof fn answer_alike(a: Tracker, b: Tracker, time: Duration, limit: Limit) {
