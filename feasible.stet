@@ -287,7 +287,7 @@ pub fn Tracker.add(edit self, reading: Reading) fails Contradiction | OutOfOrder
 
   // A late reading never moves the time, and never widens an answer.
   claim if succeeds { @time == max(old @time, reading.time) }
-  claim if not is_in_order { @polygon.is_in_box_of(old @polygon) }
+  claim if not is_in_order { @is_in_box_of(old self) }
 
   // The polygon stays small, and with no allowance, a reading that's in order is used in full.
   claim if succeeds { @corners().size <= @max_corners }

@@ -32,3 +32,26 @@ proof fn could_be_honest(reading: Reading, bounds: Bounds) {
   prove reading.misses(Interval { low: -largest, high: largest }, bounds)
     or (still.obeys(bounds.max_acceleration) and reading.is_honest(still, bounds))
 }
+
+// A forecast only depends on the polygon's box, and grows with it.
+internal proof fn forecasts_narrow(tracker: Tracker, wider: Tracker, time: Duration) {
+  require tracker.is_in_box_of(wider), time >= tracker.time
+  claim wider.value_at(time).low <= tracker.value_at(time).low
+    and tracker.value_at(time).high <= wider.value_at(time).high
+  claim wider.rate_at(time).low <= tracker.rate_at(time).low
+    and tracker.rate_at(time).high <= wider.rate_at(time).high
+
+  ticks = time.micros() - tracker.time.micros()
+  acceleration = tracker.bounds.max_acceleration
+  prove every quantity: Quantity {
+    worst_case(tracker.polygon, quantity, acceleration).exact_height(ticks)
+      <= worst_case(wider.polygon, quantity, acceleration).exact_height(ticks)
+  } by {
+    mul_monotonic(tracker.polygon.highest().rate, wider.polygon.highest().rate, ticks)
+    mul_monotonic(
+      tracker.polygon.mirrored_lowest().rate,
+      wider.polygon.mirrored_lowest().rate,
+      ticks,
+    )
+  }
+}

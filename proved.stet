@@ -6,6 +6,7 @@ import ./feasible {
 import ./geometry/region { encloses }
 import ./laws/answers
 import ./laws/course { Course, is_honest, obeys_the_bounds }
+import ./laws/delays
 import ./laws/gaps
 import ./laws/glitches
 import ./laws/instants
@@ -50,8 +51,8 @@ pub fn track(
   tracker
 }
 
-// If the longest gap holds too, no reading that comes in order is refused, and the tracker gets to
-// the latest of their times.
+// If the longest gap holds too, no reading that comes in order or within any longest delay is
+// refused, and the tracker gets to the latest of their times.
 pub fn track_in_order(
   bounds: Bounds,
   max_corners: CornerLimit,
@@ -80,7 +81,7 @@ pub fn track_in_order(
       if bounds_hold(bounds, truth, first, later) { tracker.follows_under(truth, verdicts) }
     }
 
-    if reading.time >= tracker.time {
+    if tracker.time.micros() - reading.time.micros() <= (bounds.max_delay else 0s).micros() {
       tracker.add(reading)
       spec verdicts += [:good]
     }

@@ -36,6 +36,11 @@ pub spec fn Tracker.is_like(self, other: Tracker) -> Bool {
     and identical(@choices, other.choices)
 }
 
+// Whether it has another tracker's time and bounds, and no value or rate beyond the other's.
+pub spec fn Tracker.is_in_box_of(self, other: Tracker) -> Bool {
+  @time == other.time and @bounds == other.bounds and @polygon.is_in_box_of(other.polygon)
+}
+
 // Whether a reading is within the largest error of the true value at its time.
 pub spec fn Reading.is_honest(self, truth: Motion, bounds: Bounds) -> Bool {
   truth.covers(@time.micros())

@@ -2,7 +2,9 @@
 // claims describe the answers in, so the guarantees stay proved even if one of those is watered
 // down.
 
-import /feasible { Amount, Corner, Contradiction, Interval, Reading, TooFarAhead, Tracker }
+import /feasible {
+  Amount, Corner, Contradiction, Interval, OutOfOrder, Reading, TooFarAhead, Tracker,
+}
 import /geometry/motion { flat_out }
 import /geometry/region { HalfPlane }
 import ./course { Course, is_sampled }
@@ -84,28 +86,35 @@ spec fn is_left_of(a: Corner, b: Corner, value: Int, rate: Int, scale: Int) -> B
   (b.value - a.value) * (rate - a.rate * scale) >= (b.rate - a.rate) * (value - a.value * scale)
 }
 
-// A reading is too far ahead just when it's more than the longest gap after the tracker's time.
-// One that's on time is a contradiction if no corner can get within the largest error of it, by
-// moving rate * t ± acceleration * t² / 2.
+// A reading is too far ahead just when it's more than the longest gap after the tracker's time, and
+// out of order just when it's more than the longest delay before it. Any other is a contradiction
+// if no corner can get within the largest error of it, by moving rate * t ± acceleration * t² / 2.
+// For a late one, t is negative.
 pub fn with_reading(tracker: Tracker, reading: Reading) -> Tracker {
   spec ticks = reading.time.micros() - tracker.time.micros()
   spec swerve = tracker.bounds.max_acceleration * ticks * ticks
   spec error = tracker.bounds.max_error
   spec is_too_far = tracker.bounds.max_gap is some(max_gap) and ticks > max_gap.micros()
-  claim (fails TooFarAhead) == is_too_far
-  claim if ticks >= 0 and not is_too_far and every corner in tracker.corners() {
+  spec is_too_old = if tracker.bounds.max_delay is some(max_delay) {
+    -ticks > max_delay.micros()
+  } else {
+    ticks < 0
+  }
+
+  claim (fails TooFarAhead) == is_too_far and (fails OutOfOrder) == is_too_old
+  claim if not is_too_old and not is_too_far and every corner in tracker.corners() {
     coasted(corner, ticks) + swerve < (reading.value - error) * parts
   } {
     fails Contradiction
   }
 
-  claim if ticks >= 0 and not is_too_far and every corner in tracker.corners() {
+  claim if not is_too_old and not is_too_far and every corner in tracker.corners() {
     coasted(corner, ticks) - swerve > (reading.value + error) * parts
   } {
     fails Contradiction
   }
 
-  proof if ticks >= 0 {
+  proof {
     drives_within(
       tracker.corners(),
       tracker.bounds.max_acceleration,
@@ -128,7 +137,7 @@ spec fn coasted(corner: Corner, ticks: Int) -> Int {
 }
 
 proof fn drives_within(corners: [Corner], acceleration: Int, ticks: Int, low: Int, high: Int) {
-  require acceleration >= 0, ticks >= 0
+  require acceleration >= 0
 
   spec (swerve, states) = (acceleration * ticks * ticks, flat_out(corners, acceleration, ticks))
   claim if every corner in corners { coasted(corner, ticks) + swerve < low * parts } {
