@@ -126,6 +126,18 @@ test "a late reading that fits no choice is refused, and isn't counted" {
   expect tracker == before
 }
 
+test "late readings find the rate, even if all of the others may be bad" {
+  bounds = Bounds { ..steady, allowance: Allowance { max_bad: 1, in_any: 3 } }
+  var tracker = tracker_of(bounds, [(0s, 100)])
+  for count in 1..=10 {
+    for delay in [0s, 5ms, 10ms] {
+      tracker.add(Reading { time: count * 1s - delay, value: 100 })
+    }
+  }
+
+  expect tracker.value() == between(94, 106) and tracker.rate() == between(-2, 2)
+}
+
 test "a delay that's too long for a Duration is longer than any longest delay" {
   end = (1 << 60) * 1us
   bounds = Bounds { max_error: 5, max_acceleration: each(0, largest), max_delay: end }
