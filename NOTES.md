@@ -1,6 +1,6 @@
 # Notes
 ## Open questions about the spec
-None.
+- Does an allowance's 5% cover late readings too? It's taken to leave out what a reading loses by being late, since the ticket says that one needn't narrow the answers as much as in order. Under a choice that calls the newest reading bad, the late one would have been in order, so the best intervals use it in full. README.md says how far the answers are from that.
 
 ## Rules that must always hold
 1. If my bounds hold, the true value and rate are always inside the polygon, however it has been rounded or simplified.

@@ -1,7 +1,7 @@
 # feasible
 Hard limits on a value and its rate, from timed readings whose error is bounded.
 
-A statistical filter says where a value probably is. A safety check needs to know where it can't be. You state the largest sensor error, the fastest change of rate and the longest gap between readings, and how many readings may be bad if your sensor glitches. Then you pass in readings. The package keeps a convex polygon around every value and rate that fits them, and answers from that.
+A statistical filter says where a value probably is. A safety check needs to know where it can't be. You state the largest sensor error, the fastest change of rate and the longest gap between readings, how many readings may be bad if your sensor glitches, and how late one may arrive. Then you pass in readings. The package keeps a convex polygon around every value and rate that fits them, and answers from that.
 
 Add it with `stet add DIR you/feasible`, where DIR is this folder. Then:
 
@@ -33,8 +33,8 @@ demo/main.stet is a longer example, which decides when a cart has to brake, and 
 |-|-|
 | `Tracker.new(bounds, first)` | Starts from one reading. An optional `max_corners`, 32 by default, limits the polygon's size. |
 | `add(reading)` | Takes a reading, or fails with `Contradiction`, `OutOfOrder` or `TooFarAhead` and changes nothing. |
-| `value()`, `rate()` | The intervals at `tracker.time`, which is that of the latest accepted reading. |
-| `value_at(time)`, `rate_at(time)` | The intervals at that time or a later one. An earlier one fails with `OutOfOrder`. |
+| `value()`, `rate()` | The intervals at `tracker.time`, which is the latest of the accepted readings' times. |
+| `value_at(time)`, `rate_at(time)` | The intervals at that time or a later one. An earlier one fails with `OutOfOrder`, even within `max_delay`. |
 | `earliest(limit)` | The first time, from `tracker.time` on, at which a limit could be reached, or none if it can't be. A limit is `:value_at_least(n)`, `:value_at_most(n)`, `:rate_at_least(n)` or `:rate_at_most(n)`. |
 | `corners()` | The polygon, counterclockwise, in millionths of a unit. |
 
@@ -44,10 +44,26 @@ With no allowance, a reading takes about 2 µs, or 10 µs when readings are spar
 - **Units.** Values are whole numbers in a unit that you choose, and rates are per second. Answers are rounded outward to whole units, so choose a small one.
 - **Range.** The true value has to stay within 10^12 units of 0 (`largest`), and its rate within 10^12 units per second. An interval that ends there knows nothing more on that side, as with the rate after one reading.
 - **Time** is a Duration since any fixed start, on a clock that doesn't jump. It's taken as exact, so add to `max_error` what the value can move within your timestamps' error.
-- **State `max_gap`,** the longest time from one accepted reading to the next, which is 0 or more. A reading that comes later than that fails with `TooFarAhead`, whatever its value is. It doesn't limit how far `value_at`, `rate_at` and `earliest` look ahead. You can leave it out, but then a time that's wrongly far ahead is accepted. After that, good readings fail with `OutOfOrder`, and `earliest` starts from the wrong time, so it looks as if there's plenty left. The longest gap has its limits:
+- **State `max_gap`,** the longest time from `tracker.time` to the next reading, which is 0 or more. A reading that comes later than that fails with `TooFarAhead`, whatever its value is. It doesn't limit how far `value_at`, `rate_at` and `earliest` look ahead. You can leave it out, but then a time that's wrongly far ahead is accepted. After that, good readings fail with `OutOfOrder`, unless they're within `max_delay` of it, and `earliest` starts from the wrong time, so it looks as if there's plenty left. The longest gap has its limits:
   - A wrong time that's within the gap, or on the first reading, isn't caught. So keep the gap short, and check outside timestamps against your own clock.
   - After a real silence that's longer than the gap, later readings are refused until you start a new tracker. Refused readings count as silence, so leave room for a few.
 - **A contradiction means that a bound was broken,** but not necessarily by that reading. With no allowance, a bad reading that happens to fit voids every guarantee: it's accepted, and good ones may then be refused. While an allowance holds, a contradiction is just a bad reading. If contradictions persist, fix the bounds and start a new tracker.
+
+## Readings that arrive late
+A reading from before `tracker.time` fails with `OutOfOrder`, unless you state `max_delay`, which is 0 or more:
+
+```stet
+// Two sensors share a bus, so a reading may be up to 10 ms older than one that came before it.
+bounds = Bounds { max_error: 20, max_acceleration: 500, max_gap: 2s, max_delay: 10ms }
+```
+
+A reading is *late* if it's before `tracker.time` by no more than that, even if it's from before the first reading. Anything earlier is still `OutOfOrder`, whatever its value is. Pass a late reading with the time that it was taken.
+
+- **It's accepted or called a contradiction, like any other.** A contradiction gives the reading as you passed it, and its `expected` is what the value can have been at that reading's time.
+- **It narrows the answers at `tracker.time`, which stays where it is.** Both `max_gap` and `max_delay` are still measured from there, and you still can't ask about an earlier time.
+- **It may narrow them less than if it had come in order,** since old readings aren't replayed. That hardly matters for a short delay. With the bounds above and two sensors at 20 readings a second, one of them always 5 ms late, the value is 0.4% wider than in order. It's 50% wider if the late readings are lost. They take about as long as any others.
+- **An allowance counts it in the order of arrival.**
+- **A time that's wrongly early, but within the delay, isn't caught.** So keep the delay short.
 
 ## Allowing for bad readings
 A reading is bad if it's more than `max_error` from the true value, by any amount. If your sensor glitches, import `Allowance` and say how often:
@@ -64,14 +80,14 @@ bounds = Bounds {
 
 `max_bad` is 1 to 3, and `in_any` is more than twice that, and at most 16. The first reading counts, and may be bad. A run that's shorter than `in_any` has at most `max_bad` bad readings too. Only accepted readings are counted, so a refused one neither uses up the allowance nor moves the count on.
 
-A *choice* is a way of calling some accepted readings bad that keeps to the allowance and leaves the rest consistent. The polygon is drawn around all of the choices, and a reading is accepted if one of them lets it be good. So a reading that's accepted may still be bad, and it moves the time on all the same.
+A *choice* is a way of calling some accepted readings bad that keeps to the allowance and leaves the rest consistent. The polygon is drawn around all of the choices, and a reading is accepted if one of them lets it be good. So a reading that's accepted may still be bad, and unless it's late, it moves the time on all the same.
 
 **To pick one,** look at your sensor's worst stretch, and not at its average. Make `max_bad` the most glitches that come close together, and `in_any` the longest window that never has more. A smaller `max_bad` saves much more width than a larger `in_any` does, so if you're unsure of the window, shorten it.
 
 - **Nothing is promised once the allowance is exceeded,** even after the bad readings have passed, and you may not be told. Glitches that come at random exceed any allowance in the end: if 1 reading in 100 is bad, about 1 glitch in 12 has another within the next nine readings.
-- **Good readings that are refused for their time bring the bad ones closer together,** since they aren't counted. Shorten `in_any` by as many as may be out of order or too far ahead in a window.
+- **Good readings that are refused for their time bring the bad ones closer together,** since they aren't counted. Shorten `in_any` by as many as may fail with `OutOfOrder` or `TooFarAhead` in a window. Late readings that are accepted do count, so judge the window by the order of arrival.
 
-**It costs width.** The answers may be the whole range until `max_bad` + 2 readings have come, so wait for those, as the demo does. After that, the latest `max_bad` readings may all be bad, so the value is about as wide as a forecast from before them. That matters most when readings are sparse. Only while the allowance has certainly been used up are they trusted in full.
+**It costs width.** The answers may be the whole range until `max_bad` + 2 readings have come, so wait for those, as the demo does. If some are late, it can take several more. After that, the latest `max_bad` readings may all be bad, so the value is about as wide as a forecast from before them. That matters most when readings are sparse. Only while the allowance has certainly been used up are they trusted in full.
 
 **It costs time,** since the tracker keeps up to 576 polygons, however long the run is. These are for the bounds above, with the width as a multiple of the value's with no allowance:
 
@@ -86,26 +102,29 @@ A *choice* is a way of calling some accepted readings bad that keeps to the allo
 ## What's proved
 "The bounds hold" means that the true motion keeps to `max_acceleration` and the range, and that each reading is within `max_error` of it, apart from the bad ones that an allowance permits. The motion can last any time, its values and rates can be any fractions, and its acceleration can change any number of times in a microsecond. laws/course.stet and laws/glitches.stet have the exact conditions.
 
-If the bounds hold, with no allowance or with one, and whichever readings are bad:
+If the bounds hold, with no allowance or with one, and whichever readings are bad or late:
 - The true value and rate are inside the polygon after any number of readings, through all the rounding and simplifying.
 - They are inside every interval, at the latest reading and at any later time.
 - No limit is reached, or even touched, before the time that `earliest` gives, or at all if it gives none. That includes the instants between whole microseconds.
 - No good reading is called a contradiction.
-- If the readings keep to `max_gap` too, or there is none, no good reading that comes in order is refused. The guarantees above don't depend on that.
+- If the readings keep to `max_gap` too, or there is none, no good reading that comes in order or within `max_delay` is refused. The guarantees above don't depend on that.
 
 Whatever the readings and the allowance are, the answers are the polygon's own:
 - `corners()` is a convex outline, listed counterclockwise, with at least one corner and at most `max_corners`.
 - `value()` and `rate()` run from the lowest corner to the highest, rounded outward by less than a unit. `value_at` and `rate_at` run as far as the corners can get by accelerating flat out, rounded in the same way and cut off at the range.
 - `earliest` is when the first corner could reach the limit, rounded down by less than a microsecond. It's none only if no corner can.
-- A reading that's in order and within any `max_gap` is reported as a contradiction if it's more than `max_error` above all that the corners can get to by its time, or below, by however little. A refused reading changes nothing.
+- A reading that's within any `max_gap`, and in order or late, is reported as a contradiction if it's more than `max_error` above all that the corners can get to by its time, or below, by however little. For a late one, that's all that they can have come from. A refused reading changes nothing.
 
 And also:
 - A reading fails with `TooFarAhead` just when it's more than `max_gap` after the latest accepted one, so none moves the tracker's time on by more than that.
+- A reading fails with `OutOfOrder` just when it's more than `max_delay` before the latest accepted one, or before it at all if there's no `max_delay`.
 - For the same accepted readings, the intervals, times and corners are the same with a `max_gap` as without one.
-- With an allowance, a reading that's on time is accepted if some choice lets it be good, and the answers hold under every choice.
+- If the readings come in order, the same ones are accepted with a `max_delay` as without one, and the intervals, times and corners are the same.
+- A late reading never moves the tracker's time, and widens no interval, at that time or a later one.
+- With an allowance, a reading that's within the longest gap and delay is accepted if some choice lets it be good, and the answers hold under every choice.
 - Leaving out a bad reading never breaks an allowance. So a sensor that keeps to one is covered, whichever of its bad readings are refused.
-- After a reading is accepted, `value()` is inside what `value_at` gave for its time, and `rate()` is at most a unit outside what `rate_at` gave. With no allowance, `value()` is also within `max_error` of the reading.
-- With no allowance, `add` simplifies nothing while each of the polygon's two sides fits in its half of `max_corners`.
+- After a reading that's in order is accepted, `value()` is inside what `value_at` gave for its time, and `rate()` is at most a unit outside what `rate_at` gave. With no allowance, `value()` is also within `max_error` of the reading.
+- With no allowance, a reading that's in order simplifies nothing while each of the polygon's two sides fits in its half of `max_corners`.
 - No call panics or overflows, and `new`, `add`, `earliest` and `corners` always finish. Building a `Bounds`, an `Allowance`, a limit or a `max_corners` that's outside its type's range does panic, in the caller.
 
 Where the proofs stop:
@@ -117,10 +136,11 @@ Where the proofs stop:
 - **That the polygon is tight.** The proofs would allow one that's much larger than the readings call for. With 32 corners, intervals average within 0.2% of a plain model's in the runs tried. Those have evenly spaced readings, errors from 2 to 10^8 units, accelerations from 0 to 10^12, and from 10,000 readings a second to one in 1000 s. The margin is larger, in proportion, when an interval is under a few thousand units wide, so that rounding its ends counts, or when the readings leave almost no room, as when an object is at its very limit. It's about 1% when readings come in bursts. Each reading may also add a millionth to the rate, which counts if `max_acceleration` times the gap in microseconds is under a few hundred. A smaller unit cures both kinds of rounding.
 - **That more corners are tighter.** That holds on average, from 8 corners to 256, and not at every reading. In one run of dense readings, intervals are 0.01% too wide with 32 corners, 0.1% with 16 and 3% with 8 or fewer. In a long run with no acceleration, 8 were 65% too wide.
 - **That an allowance's answers are tight,** and so that readings are trusted once it's used up. The best interval spans what a tracker with no allowance gives for each choice's good readings. With 32 corners, `value()` and `rate()` average within 0.5% of that in the runs tried, which have 12 to 40 readings, evenly spaced, uneven or in bursts. With 8 corners or fewer, they were up to 4.4% wider than the best with 32. Forecasts average up to about 5% wider with 3 bad readings allowed, and 2% with 1, since the polygon pairs one choice's highest value with another's highest rate. Over 20,000 readings, the value doesn't drift wider.
+- **That a late reading narrows the answers.** The proofs would allow one that's accepted and then ignored. It loses most when the acceleration can move the value by much more than `max_error` within the delay. With an allowance, a reading a second and every other one up to 10 ms late, `value()` and `rate()` average within 2% of the best in the runs tried, where lateness starts after the first `max_bad` + 2 readings. At 100 ms late and a violent acceleration, the value was up to 16% wider than the best.
 - **That there are at most 576 polygons.** It's proved that each has a limited number of corners, and that they're told apart by at most 15 readings.
 - **That `corners()` never lists a corner twice.**
 
 ## Where things are
-feasible.stet is the interface, and terms.stet defines the words in its claims. In geometry/, start with polygon.stet, and then side.stet. choices.stet keeps the polygons of an allowance's choices.
+feasible.stet is the interface, and terms.stet defines the words in its claims. In geometry/, start with polygon.stet, and then side.stet. sighting.stet there narrows a polygon by a reading, which may be late. choices.stet keeps the polygons of an allowance's choices.
 
 proved.stet and laws/ prove the main guarantees again in plain units, so that an edit to one of those words can't empty them unnoticed.
