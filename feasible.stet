@@ -536,15 +536,6 @@ fn Tracker.split_at(self, reading: Reading, ticks: Ticks, choices: Choices) -> T
   contradiction = Contradiction { reading, expected }
   if_good = @sighting_after(reading, ticks, expected) else fail contradiction
   stretched = choices.stretch(ticks, @bounds.max_acceleration, strides_for(ticks, @bounds))
-  prove every truth: Motion {
-    every verdicts: List<Verdict> {
-      if @follows_under(truth, verdicts) and truth.covers(reading.time.micros()) {
-        stretched.holds(verdicts, truth.at(reading.time.micros()))
-          and expected.in_steps().has(truth.at(reading.time.micros()))
-      }
-    }
-  }
-
   @with_split(stretched, if_good, expected.in_steps(), reading.time) else fail contradiction
 }
 

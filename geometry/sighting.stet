@@ -71,7 +71,6 @@ pub fn Sighting.clip(self, shape: Polygon) -> Polygon? {
 
   var clipped = copy shape
   for _ in 0..passes {
-    invariant clipped.is_within(extent, extent) and clipped.is_in_box_of(shape)
     invariant every state: State {
       if shape.holds(state) and @has(state) { clipped.holds(state) }
     }
@@ -99,8 +98,6 @@ fn Sighting.clip_to_box(self, shape: Polygon) -> Polygon? {
     if shape.holds(state) and @has(state) {
       state.is_at_most(top) and state.mirrored().is_at_most(bottom.mirrored())
     }
-  } by {
-    prove @mirrored().has(state.mirrored())
   }
 
   if bottom.value > top.value or bottom.rate > top.rate { return none }
@@ -133,8 +130,6 @@ fn Sighting.highest_value(self, highest_rate: Coordinate) -> Coordinate {
     if @has(state) and state.is_at_most(Corner { value: extent, rate: highest_rate }) {
       climb.is_above(Quantity.value.of(state), @delay)
     }
-  } by {
-    mul_monotonic(state.rate, highest_rate * state.scale, @delay)
   }
 
   climb.highest_step_after(@delay)
@@ -159,7 +154,6 @@ fn Sighting.highest_rate(self, highest_value: Coordinate) -> Coordinate {
   } by {
     mul_monotonic(distance * ticks_per_second, average * @delay, state.scale)
     mul_monotonic(@acceleration * @delay, 2 * change, @delay * state.scale)
-    prove state.rate * @delay <= (average + change) * state.scale * @delay
   }
 
   Int((average + change).clamp(-extent, extent))

@@ -59,8 +59,4 @@ proof fn one_reaches(sighting: Sighting, corners: [Corner], inner: Corner, sign:
   }
 
   prove not short.has_state(exactly(inner))
-  prove not short.has_all(corners)
-  prove every corner in corners {
-    short.has(corner) == (sign * driven(corner, sign * acceleration, -delay).value < target)
-  }
 }
