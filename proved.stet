@@ -40,6 +40,8 @@ pub fn track(
   var tracker = Tracker.new(bounds, first, max_corners)
   spec var verdicts: List<Verdict> = [:good]
   for reading in later {
+    // This only makes the proof quicker.
+    invariant tracker.bounds == bounds
     invariant every truth: Motion {
       if bounds_hold(bounds, truth, first, later) { tracker.follows_under(truth, verdicts) }
     }
