@@ -100,36 +100,40 @@ A *choice* is a way of calling some accepted readings bad that keeps to the allo
 | 3 in 7 | 3.5 | 45 | 0.8 ms | 8 ms |
 
 ## What's proved
-"The bounds hold" means that the true motion keeps to `max_acceleration` and the range, and that each reading is within `max_error` of it, apart from the bad ones that an allowance permits. The motion can last any time, its values and rates can be any fractions, and its acceleration can change any number of times in a microsecond. laws/course.stet and laws/glitches.stet have the exact conditions.
+"The bounds hold" means that the true motion keeps to `max_acceleration` and the range, and that each reading is within `max_error` of it, apart from the bad ones that an allowance permits. It's the *accepted* readings that have to keep to the allowance, in the order that they arrive. A sensor that keeps to it is covered if only its bad readings are refused, but may not be if good ones fail with `OutOfOrder` or `TooFarAhead`.
+
+The motion can last any time, its values and rates can be any fractions, and its acceleration can change any number of times in a microsecond. laws/course.stet and laws/glitches.stet have the exact conditions.
 
 If the bounds hold, with no allowance or with one, and whichever readings are bad or late:
 - The true value and rate are inside the polygon after any number of readings, through all the rounding and simplifying.
 - They are inside every interval, at the latest reading and at any later time.
 - No limit is reached, or even touched, before the time that `earliest` gives, or at all if it gives none. That includes the instants between whole microseconds.
 - No good reading is called a contradiction.
-- If the readings keep to `max_gap` too, or there is none, no good reading that comes in order or within `max_delay` is refused. The guarantees above don't depend on that.
+- So a good reading is only refused for its time, if it's more than `max_gap` after `tracker.time` or more than `max_delay` before it. A refused glitch doesn't move `tracker.time` on, so it can leave the next good reading too far ahead.
 
 Whatever the readings and the allowance are, the answers are the polygon's own:
 - `corners()` is a convex outline, listed counterclockwise, with at least one corner and at most `max_corners`.
 - `value()` and `rate()` run from the lowest corner to the highest, rounded outward by less than a unit. `value_at` and `rate_at` run as far as the corners can get by accelerating flat out, rounded in the same way and cut off at the range.
 - `earliest` is when the first corner could reach the limit, rounded down by less than a microsecond. It's none only if no corner can.
-- A reading that's within any `max_gap`, and in order or late, is reported as a contradiction if it's more than `max_error` above all that the corners can get to by its time, or below, by however little. For a late one, that's all that they can have come from. A refused reading changes nothing.
+- A reading that isn't refused for its time is a contradiction if it's more than `max_error` above, or below, every value that the corners could have at that time. That's so however little it misses by.
 
 And also:
-- A reading fails with `TooFarAhead` just when it's more than `max_gap` after the latest accepted one, so none moves the tracker's time on by more than that.
-- A reading fails with `OutOfOrder` just when it's more than `max_delay` before the latest accepted one, or before it at all if there's no `max_delay`.
+- A refused reading changes nothing.
+- A reading fails with `TooFarAhead` just when it's more than `max_gap` after `tracker.time`, so none moves that time on by more.
+- A reading fails with `OutOfOrder` just when it's more than `max_delay` before `tracker.time`, or before it at all if there's no `max_delay`.
 - For the same accepted readings, the intervals, times and corners are the same with a `max_gap` as without one.
 - If the readings come in order, the same ones are accepted with a `max_delay` as without one, and the intervals, times and corners are the same.
-- A late reading never moves the tracker's time, and widens no interval, at that time or a later one.
+- A late reading never moves `tracker.time`, and no interval or forecast is wider just after it than just before.
 - With an allowance, a reading that's within the longest gap and delay is accepted if some choice lets it be good, and the answers hold under every choice.
-- Leaving out a bad reading never breaks an allowance. So a sensor that keeps to one is covered, whichever of its bad readings are refused.
 - After a reading that's in order is accepted, `value()` is inside what `value_at` gave for its time, and `rate()` is at most a unit outside what `rate_at` gave. With no allowance, `value()` is also within `max_error` of the reading.
-- With no allowance, a reading that's in order simplifies nothing while each of the polygon's two sides fits in its half of `max_corners`.
+- With no allowance, a reading that's in order only has the polygon simplified if one of its two sides needs more than half of `max_corners`.
 - No call panics or overflows, and `new`, `add`, `earliest` and `corners` always finish. Building a `Bounds`, an `Allowance`, a limit or a `max_corners` that's outside its type's range does panic, in the caller.
 
 Where the proofs stop:
+- A reading is checked against the polygon, and not against each earlier reading. So two late readings that contradict each other may both be accepted.
+- Accepting a late reading isn't proved to be better in the long run than refusing it. With an allowance, if most readings are late, a new tracker's answers can be far wider than with no `max_delay`, for hundreds or thousands of readings.
 - Readings and intervals are at whole microseconds, as a Duration counts time, and nothing is said of times beyond the longest Duration.
-- They take the acceleration to be steady over each slice of a microsecond, however fine. That a smooth motion is the limit of such motions isn't proved.
+- The proofs take the acceleration to be steady over each slice of a microsecond, however fine. That a smooth motion is the limit of such motions isn't proved.
 - They suppose that memory doesn't run out.
 
 ## What's only tested
