@@ -39,3 +39,52 @@ All of it went through a separate program that imports the package.
 - Tightness with no allowance, against an independent model, over even, uneven and bursty readings. Intervals averaged within 0.2%.
 - Tightness with an allowance, against every choice tracked apart, over 540 runs of a dozen readings in order. No run averaged over 2% wider. In 400 more, judged at the last reading alone, the worst rate was 6% wider.
 - Runs of up to a million readings, and a `max_corners` of 10^9. None was slow.
+
+## 2027-01-09, a second review, at 047aa81
+Two small bugs were found. Both break rule 13 of NOTES.md, that an allowance's answers average within 5% of the best, when the object is at or near `max_acceleration`. The answers are safe, but too wide. As in that rule, "the best" spans what a tracker with no allowance, and the same `max_corners`, gives for each choice's good readings.
+
+In both, an object falls from rest, so it's at 4905 t² mm, and the acceleration is 9810. Every reading is in order, and is accepted.
+
+### Bug 1: with few corners and an allowance, a falling object's rate is up to 8 times too wide
+**Input.** An error of 5, 1 in 10 and a `max_corners` of 8. Two sensors read exactly, at each second from 0 to 5: 0, 0, 4905, 4905, 19620, 19620, 44145, 44145, 78480, 78480, 122625, 122625.
+
+**The right answer** averages within 5% of the best. The rule makes no exception for few corners, and the worst that README.md gives for 8 is 4.4%.
+
+**What it did.** Over the nine readings at which the rate has limits, its mean width is 14% more than the best's. The excess comes just after each pair, which is when a user would ask:
+
+| After both readings at | `rate()` | The best |
+|-|-|-|
+| 2 s | 12,245 to 19,631 | 18,696 to 19,626 |
+| 4 s | 34,920 to 39,246 | 38,416 to 39,243 |
+| 5 s | 45,340 to 49,056 | 48,239 to 49,053 |
+
+At 5 s it's 63% too wide with 16 corners, and 5% with 32. Of random runs of a dozen readings with 8 corners, 261 in 1200 averaged over 5% at the full acceleration, 86 in 631 at 95% of it, and none of 577 at half.
+
+### Bug 2: with the default corners, one small glitch can leave a falling object's value 300 times too wide
+**Input.** An error of 20 and 1 in 5. A reading comes at each second from 0 to 11: 2, 4893, 19633, 44134, 78489, 122687, 176598, 240343, 313932, 397293, 490500, 593498. Only the one at 5 s is bad, by 62.
+
+**The right answer** averages within 5% of the best. From 6 s to 9 s, every choice has used up the allowance, so README.md says that the readings are trusted in full.
+
+**What it did.** It didn't trust those from 7 s to 9 s. From 2 s to the end, the value's mean width is 44% more than the best's, and the rate's is 42% more.
+
+| Time | `value()` | The best |
+|-|-|-|
+| 7 s | 228,793 to 240,380 | 240,323 to 240,363 |
+| 8 s | 302,574 to 313,951 | 313,912 to 313,944 |
+| 9 s | 386,637 to 397,313 | 397,273 to 397,313 |
+
+It's rare. Of random runs with 32 corners, 10 in 1196 averaged over 5% at the full acceleration, and none of 1822 at 99% of it or less. With a `max_acceleration` of 9910, this input's mean widths are the best's.
+
+### More gaps that could hurt a user, for the owner to decide
+1. **With an allowance, mostly late readings widen a settled tracker too, for as long as they last.** README.md only warns about a new one, and the worst that it gives for 100 ms is 16%. Take an error of 20, an acceleration of 9810, 1 in 3 and a `max_delay` of 100 ms. A cart at 1000 mm/s is read exactly every 10 ms. From 3 s on, each reading is followed by two that are 95 ms late. At 10 s, and still at 300 s, the value is 950 wide. The best is at most 298, and with no `max_delay` it's 60. With an acceleration of 500 those are 108, 84 and 46, and 30 readings after a minute's silence it's 2436 wide, against 52 with no delay. At 5 ms late, a settled tracker loses almost nothing. This bears on the open question in NOTES.md, and on the first review's bug.
+2. **A time that's wrongly ahead makes `earliest` too late, even with an allowance.** With an error of 20, an acceleration of 500, 1 in 10 and a `max_gap` of 5 s, the cart is read exactly every 0.5 s. At 8 s, a wall at 10,000 is clear until 9.06 s. The next reading, 8500, is stamped 12.5 s and accepted. Now `earliest` gives 12.5 s and good readings are `OutOfOrder`, while the cart hits the wall at 10 s. A stamp that's an hour ahead does the same if there's no `max_gap`, or if it's on the first reading.
+3. **An allowance can be exceeded without any sign.** With the same error, acceleration and allowance, the cart reads 0, 500, 1000, 1500, 1850, 2150, 3000 and 3500, of which two are bad. None is refused. At 2.5 s the value is 2047 to 2371, and the truth is 2500. At 3.5 s it's 3513 to 3520.
+4. **Waiting for `max_bad` + 2 readings, as README.md advises, isn't enough if they share times.** In bug 1's input, the value and the rate are the whole range after the third. So is the best, so only the advice is at fault.
+
+### What was tried
+- Tightness with an allowance, against every choice tracked apart, in about 13,000 runs of 12 or 36 readings. They had accelerations up to the limit, errors at their very edge, bursts of up to 14 tied readings, glitches up to 10^9, and 8, 16 or 32 corners.
+- Errors like a real sensor's (coarse steps, opposite biases, a hum and a bell curve), over 30,000 readings, with no allowance and with 1 in 10. No reading was refused, and 32 corners were within 0.2% of 256.
+- Settled trackers with readings 5 to 495 ms late. With no allowance, accepting them never averaged wider than refusing them.
+- 1500 runs with the values negated and the times moved to today's Unix time. The answers were exact mirror images. The failures' texts keep their microseconds at such times.
+- A new project that adds the package by `stet add`, with the demo's claim and `must only panic explicitly`. `stet prove`, `stet release` and `stet prove deps` passed.
+- README.md's table of widths and times, which is about right, and its 576 polygons, which is the most for any allowance.
