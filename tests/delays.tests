@@ -147,3 +147,71 @@ test "a delay that's too long for a Duration is longer than any longest delay" {
   tracker.add(Reading { time: 0s, value: largest + 5 })
   expect tracker.value() == between(-5, 5)
 }
+
+// A cart rolls at 1000 mm/s, and is read exactly at these times, in milliseconds. This fails if a
+// reading is refused, or an answer leaves out the truth.
+fn cart_after(bounds: Bounds, times: [Int]) -> Tracker {
+  var tracker = Tracker.new(bounds, Reading { time: times[0] * 1ms, value: times[0] })
+  for millis in times[1..] {
+    tracker.add(Reading { time: millis * 1ms, value: millis })
+    expect tracker.value().low <= tracker.time.ms() <= tracker.value().high
+    expect tracker.rate().low <= 1000 <= tracker.rate().high
+  }
+
+  tracker
+}
+
+fn cart_bounds(max_acceleration: Int, max_delay: Delay, in_any: Int) -> Bounds {
+  Bounds { max_error: 20, max_acceleration, max_delay, allowance: Allowance { max_bad: 1, in_any } }
+}
+
+fn width(interval: Interval) -> Int { interval.high - interval.low }
+
+test "with an allowance, a new tracker settles quickly if two sensors in three are late" {
+  bounds = cart_bounds(500, 10ms, 3)
+  var times = List<Int>()
+  for now in 10..=500 by 10 { times += [now, now - 5, now - 5] }
+  expect width(cart_after(bounds, times[..9]).value()) <= 70
+  expect width(cart_after(bounds, times[..30]).value()) <= 52
+  expect cart_after(bounds, times[..60]).earliest(:value_at_least(10_000)) is some(time)
+    and time >= 4.3s
+  expect width(cart_after(bounds, times[..150]).rate()) <= 450
+}
+
+test "so does one whose late readings come in batches" {
+  bounds = cart_bounds(500, 20ms, 10)
+  var times = List<Int>()
+  for now in 20..=310 by 10 {
+    times.push(now)
+    for delay in reverse 10..20 { times.push(now - delay) }
+  }
+
+  expect width(cart_after(bounds, times[..33]).value()) <= 85
+  expect width(cart_after(bounds, times[..330]).value()) <= 50
+}
+
+test "a settled tracker stays usable if most of its readings become very late" {
+  set_time_limit(120s)
+  var times = List<Int>()
+  for now in 0..=10_000 by 10 {
+    times.push(now)
+    if now >= 3000 { times += [now - 95, now - 95] }
+  }
+
+  expect width(cart_after(cart_bounds(9810, 100ms, 3), times).value()) <= 700
+}
+
+test "a late reading that contradicts another is reported, and changes nothing" {
+  (max_acceleration, value) = each((0, 20), (0, 11), (500, 20))
+  var tracker = tracker_of(Bounds { ..steady, max_acceleration }, [(10ms, 0), (5ms, 0)])
+  before = copy tracker
+  expect tracker.add(Reading { time: 5ms, value }) fails Contradiction { .. }
+  expect tracker == before and tracker.corners() == before.corners()
+  tracker.add(Reading { time: 20ms, value: 0 })
+}
+
+test "two late readings that only just agree leave the rates that fit both" {
+  tracker = tracker_of(steady, [(10ms, 0), (5ms, 0), (5ms, 10)])
+  expect tracker.value() == between(-5, 5)
+  expect -2002 <= tracker.rate().low <= -2000 and 0 <= tracker.rate().high <= 2
+}
