@@ -12,6 +12,11 @@ pub spec fn exactly(corner: Corner) -> State {
 
 pub spec fn State.mirrored(self) -> State { State { ..self, value: -@value, rate: -@rate } }
 
+// The state whose value is this many steps higher, and whose rate is this many lower.
+pub spec fn State.nudged(self, steps: Int) -> State {
+  State { ..self, value: @value + steps * @scale, rate: @rate - steps * @scale }
+}
+
 // Whether neither the value nor the rate is above a corner's.
 pub spec fn State.is_at_most(self, corner: Corner) -> Bool {
   @value <= corner.value * @scale and @rate <= corner.rate * @scale

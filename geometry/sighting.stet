@@ -18,6 +18,9 @@ import ./region { HalfPlane, State, encloses, exactly }
 // Any number would be safe.
 const passes = 3
 
+// How many of the grid's steps a clipped polygon may stray beyond the band.
+const rounding = 3
+
 // The value was from `low` to `high`, `delay` ticks ago, and has kept to `acceleration` since.
 pub data Sighting { low: Amount, high: Amount, delay: Ticks, acceleration: Acceleration }
   where low <= high
@@ -32,6 +35,12 @@ pub spec fn Sighting.is_reached_from(self, state: State) -> Bool {
   coasted = 2 * (state.value * ticks_per_second - state.rate * @delay)
   swerve = @acceleration * @delay * @delay * state.scale
   coasted + swerve >= @low * steps_per_unit * parts_per_step * state.scale
+}
+
+// Whether a state is no further from one of those than rounding can put it, in value and in rate.
+pub spec fn Sighting.nearly_has(self, state: State) -> Bool {
+  @is_reached_from(state.nudged(rounding))
+    and @mirrored().is_reached_from(state.mirrored().nudged(rounding))
 }
 
 // Whether a polygon has a corner that can have been high enough, and one that can have been low
@@ -53,6 +62,10 @@ pub fn Sighting.clip(self, shape: Polygon) -> Polygon? {
 
   claim every state: State {
     if shape.holds(state) and @has(state) { result is some(clipped) and clipped.holds(state) }
+  }
+
+  claim every state: State {
+    if result is some(clipped) and clipped.holds(state) { @nearly_has(state) }
   }
 
   claim if result is some(clipped) and @delay == 0 {

@@ -4,55 +4,7 @@
 
 import feasible { Bounds, CornerLimit, Interval, Reading, Tracker, largest }
 import random
-
-// A value and a rate.
-type Point = (F64, F64)
-
-fn turn(a: Point, b: Point, c: Point) -> F64 {
-  (b.0 - a.0) * (c.1 - a.1) - (b.1 - a.1) * (c.0 - a.0)
-}
-
-fn half_hull(points: [Point]) -> List<Point> {
-  var hull = List<Point>()
-  for point in points {
-    while hull is [.., a, b] and turn(a, b, point) <= 0.0 { _ = hull.pop() }
-    hull.push(point)
-  }
-
-  hull.truncate(hull.size - 1)
-  hull
-}
-
-fn hull(points: [Point]) -> List<Point> {
-  sorted = points.sorted_by(point => point)
-  half_hull(sorted) + half_hull(sorted.reversed())
-}
-
-// Where the states get to by accelerating flat out, one way or the other, for a time.
-fn moved(shape: [Point], time: F64, hardest: F64) -> List<Point> {
-  var points = List<Point>()
-  for (value, rate) in shape {
-    for push in [-hardest, hardest] {
-      points.push((value + rate * time + push * time * time / 2.0, rate + push * time))
-    }
-  }
-
-  hull(points)
-}
-
-// The part of a shape where sign * value is at most sign * limit.
-fn cut(shape: [Point], sign: F64, limit: F64) -> List<Point> {
-  var kept = List<Point>()
-  for i, a in shape {
-    b = shape[(i + 1) % shape.size]
-    if sign * a.0 <= sign * limit { kept.push(a) }
-    if (a.0 - limit) * (b.0 - limit) < 0.0 {
-      kept.push((limit, a.1 + (b.1 - a.1) * (limit - a.0) / (b.0 - a.0)))
-    }
-  }
-
-  kept
-}
+import ./shapes { Point, moved, read_as }
 
 // Checks that the interval holds all of the amounts, and returns its width and theirs.
 fn widths(interval: Interval, amounts: [F64]) -> (F64, F64) {
@@ -97,7 +49,7 @@ fn excess(
 
     tracker.add(Reading { time, value: reading.to_int() else panic("it's small") })
     for _ in 0..model_steps { shape = moved(shape, seconds / F64(model_steps), hardest) }
-    shape = cut(cut(shape, 1.0, reading + error), -1.0, reading - error)
+    shape = read_as(shape, reading, error)
 
     // The first intervals are the widest, and would drown out the rest.
     if count > readings / 4 {
