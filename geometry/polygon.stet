@@ -13,6 +13,7 @@ import ./region {
   is_edge_of,
 }
 import ./side { Side }
+import ./slant { Slant }
 
 // In units per second, per second. That's also steps of the rate per tick.
 pub type Acceleration = Int where 0 <= it <= largest
@@ -53,6 +54,19 @@ pub fn Polygon.everything() -> Polygon {
   proof allows_all_in_range(widest)
   Polygon { ahead: widest, behind: widest }
 }
+
+// The smallest lens around some corners.
+pub fn Polygon.around(corners: [Corner]) -> Polygon {
+  require corners.size > 0
+
+  Polygon {
+    ahead: Side.around(corners),
+    behind: Side.around(corners.map(corner => corner.mirrored())),
+  }
+}
+
+// The same polygon, seen with both axes reversed.
+pub fn Polygon.mirrored(take self) -> Polygon { Polygon { ahead: @behind, behind: @ahead } }
 
 pub fn Polygon.highest(self) -> Corner {
   claim every state: State {
@@ -222,6 +236,15 @@ pub fn Polygon.clip_rates(self, low: Coordinate, high: Coordinate) -> Polygon? {
   }
 
   Polygon { ahead, behind }
+}
+
+// Keeps the states that aren't beyond a slanted line. Returns none if there aren't any.
+pub fn Polygon.clip_along(self, slant: Slant) -> Polygon? {
+  if slant.excess(@highest_before(slant.ticks)) <= 0 { return self }
+
+  // The line may cross either side, and cut off either extreme, so this starts from the outline.
+  kept = slant.cut(@corners())
+  if kept.is_empty() { none } else { Polygon.around(kept) }
 }
 
 // The smallest lens around two polygons. Its highest corner may take its value from one of them and

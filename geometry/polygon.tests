@@ -71,3 +71,55 @@ test "a hull bridges the gap between two polygons" {
 test "a hull is still a lens if the faster polygon is behind the slower" {
   expect points(box((0, 2), (5, 7)).hull(box((10, 12), (0, 2)))) == points(box((0, 12), (0, 7)))
 }
+
+// The states that had at most this value, some seconds ago.
+fn had_at_most(value: Int, seconds: Int) -> Slant {
+  Slant { through: Corner { value, rate: 0 }, ticks: seconds * second }
+}
+
+test "a slanted line can cut off a corner, either extreme, all or nothing" {
+  square = box((0, 10), (0, 10))
+  expect points(square.clip_along(had_at_most(6, 1)))
+    == [(0, 0), (6, 0), (10, 4), (10, 10), (0, 10)]
+  expect points(square.clip_along(had_at_most(-6, 1))) == [(0, 6), (4, 10), (0, 10)]
+  expect points(square.clip_along(had_at_most(-10, 1))) == [(0, 10)]
+  expect square.clip_along(had_at_most(-11, 1)) is none
+  expect square.clip_along(had_at_most(10, 1)) == square
+}
+
+test "where a slanted line crosses an edge is rounded outward" {
+  expect points(box((0, 10), (0, 10)).clip_along(had_at_most(-4, 3)))
+    == [(0, 1), (10, 4), (10, 10), (0, 10)]
+  expect points(box((0, 0), (0, 10)).clip_along(had_at_most(-4, 3))) == [(0, 1), (0, 10)]
+}
+
+type Small = Int where -6 <= it <= 6
+
+fn Polygon.has_point(self, point: Corner) -> Bool {
+  corners = @corners()
+  @mirrored_lowest().mirrored().value <= point.value <= @highest().value
+    and @mirrored_lowest().mirrored().rate <= point.rate <= @highest().rate
+    and every i, corner in corners {
+      not grid.turns_left(corners[(i + 1) % corners.size], corner, point)
+    }
+}
+
+test "clipping along a line keeps each point that's not beyond it, and adds at most a step" (
+  first: (Small, Small),
+  rest: List<(Small, Small)>,
+  through: (Small, Small),
+  quarters: Small,
+) {
+  shape = Polygon.around(([first] + rest).map(((value, rate)) => Corner { value, rate }))
+  ticks = quarters.abs() * second / 4
+  slant = Slant { through: Corner { value: through.0, rate: through.1 }, ticks }
+  clipped = shape.clip_along(slant)
+  for value in -6..=6 {
+    for rate in -6..=6 {
+      point = Corner { value, rate }
+      is_kept = clipped is some(part) and part.has_point(point)
+      if shape.has_point(point) and slant.excess(point) <= 0 { expect is_kept }
+      if is_kept { expect slant.excess(point) <= second + ticks }
+    }
+  }
+}

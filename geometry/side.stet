@@ -128,7 +128,13 @@ pub fn Side.hull(self, other: Side) -> Side {
     if @allows(state) or other.allows(state) { result.allows(state) }
   }
 
-  var corners = @corners + other.corners
+  Side.around(@corners + other.corners)
+}
+
+// The tightest side that allows some corners, which may be in any order.
+pub fn Side.around(take corners: List<Corner>) -> Side {
+  require corners.size > 0
+
   corners.sort_by_int(corner => corner.value)
   var hull = Side.new(corners[0])
   hull.corners.reserve(corners.size)
