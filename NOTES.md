@@ -1,6 +1,6 @@
 # Notes
 ## Open questions about the spec
-- Does an allowance's 5% cover late readings too? It's taken to leave out what a reading loses by being late, since the ticket says that one needn't narrow the answers as much as in order. Under a choice that calls the newest reading bad, the late one would have been in order, so the best intervals use it in full. README.md says how far the answers are from that.
+None.
 
 ## Rules that must always hold
 1. If my bounds hold, the true value and rate are always inside the polygon, however it has been rounded or simplified.
@@ -8,17 +8,18 @@
 3. If my bounds hold, a limit is never reached before the moment that I'm given, and never at all if I'm given none.
 4. If my bounds hold, none of my good readings is called a contradiction. If the longest gap is among them, none that comes in order, or within any longest delay, is refused at all. With no allowance, every reading has to be good.
 5. A reading that contradicts the polygon is reported, however little it misses by, and changes nothing.
-6. The answers are tight enough to use: they are the polygon's own, rounded outward, and it is close to what the readings really allow. A late reading needn't narrow it as much as if it had come in order.
+6. The answers are tight enough to use: they are the polygon's own, rounded outward, and it is close to what the readings really allow. Old readings needn't be replayed, so a late one needn't narrow it as much as if it had come in order.
 7. No reading, gap or length of run crashes the tracker or makes it grow without limit.
 8. If I state a longest gap, no reading ever moves the tracker's time on by more than that, and one that's refused for it changes nothing.
 9. For the same accepted readings, my intervals, times and corners are the same with a longest gap as without one.
 10. If my bounds hold, an allowance among them, rules 1 to 4 hold whichever readings are bad, and by however much. The allowance is at most k bad readings in any n accepted ones in a row, counting the first, and in any shorter run.
 11. With an allowance, a reading is accepted if some choice lets it be good, and the answers hold under every choice. A choice calls some accepted readings bad, keeps to the allowance, and leaves the rest consistent.
 12. A refused reading neither uses up the allowance nor moves its count on.
-13. With an allowance, the value and the rate at the latest reading average within 5% of the span of what each choice's good readings give, over runs of a dozen readings, apart from rounding and from what a reading loses by being late. Long runs don't drift wider, and 1 in 10 keeps up with 1000 readings a second.
+13. With an allowance, the value and the rate at the latest reading average within 5% of the span of what each choice's good readings give, over runs of a dozen readings, apart from rounding and from what a late reading loses by not being replayed. Long runs don't drift wider, and 1 in 10 keeps up with 1000 readings a second, late or not.
 14. A reading is late if it's before the tracker's time by no more than the longest delay, even if it's before the first reading. It's accepted or called a contradiction like any other, so rules 1 to 5 cover it, and an allowance counts it in the order of arrival. Anything earlier is out of order, whatever its value is.
 15. A late reading never moves the tracker's time, and one that's refused changes nothing. The longest gap and the longest delay are both measured from that time.
 16. If all of my readings come in order, my answers are the same with a longest delay as without one.
+17. An accepted late reading leaves no state that couldn't have come from within `max_error` of it in the time since, apart from the thin margin and the choices that call it bad.
 
 ## Other rules that a user would notice
 - Values and rates are taken to stay within ±10^12 of the user's units, which is what 64-bit corners can hold. That counts as one of the stated bounds.

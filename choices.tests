@@ -39,11 +39,11 @@ test "a sighting with a delay narrows each choice by its own rates" {
     choices = try choices.stretch(1_000_000, 0, 1).split(between(value - 5, value + 5), anywhere)
   }
 
-  // Each pass raises the value to 97 plus half of the lowest rate that's left. If no reading is
-  // bad, that's 20, 22 and then 23. If the third is, it's 10, 18.5 and then 21.25.
+  // The value is at least 97 plus half of the rate. The first reading makes it at most 65 plus
+  // twice the rate, and the second at most 85 plus the rate, so they leave 107.67 and 109 or more.
   late = Sighting { low: 97, high: 100, delay: 500_000, acceleration: 0 }
   expect described(choices.split(late, anywhere))
-    == [".... 108.5 115", "...x 105 115", "..x. 107.625 115", ".x.. 107.625 115", "x... 108.5 115"]
+    == [".... 109 115", "...x 105 115", "..x. 109 115", ".x.. 107.666666 115", "x... 109 115"]
 }
 
 test "the hull is around every choice" {

@@ -41,19 +41,6 @@ pub fn Climb.highest_after(self, ticks: Ticks) -> Amount {
   Int(units.clamp(-largest, largest))
 }
 
-// The same, in the grid's steps.
-pub fn Climb.highest_step_after(self, ticks: Ticks) -> Coordinate {
-  claim every quantity: Fraction {
-    if @is_above(quantity, ticks) { quantity.steps <= result * quantity.scale }
-  }
-
-  claim result == max(-extent, min(@exact_height(ticks).ceil_div(parts_per_step), extent))
-
-  height = @height(ticks) else return extent
-  steps = -(-height).floor_div(parts_per_step)
-  Int(steps.clamp(-extent, extent))
-}
-
 // Whether the climb is below a limit after this long, by however little.
 pub fn Climb.is_below(self, limit: Amount, ticks: Ticks) -> Bool {
   claim result == (@exact_height(ticks) < limit * parts_per_unit)

@@ -218,26 +218,6 @@ pub fn Polygon.clip_values(self, low: Coordinate, high: Coordinate) -> Polygon? 
   Polygon { ahead, behind }
 }
 
-// Keeps the states whose rate is in a range. Returns none if there aren't any.
-pub fn Polygon.clip_rates(self, low: Coordinate, high: Coordinate) -> Polygon? {
-  require low <= high
-  claim if result is some(clipped) { clipped.is_in_box_of(self) }
-  claim every state: State {
-    if @holds(state) and low * state.scale <= state.rate <= high * state.scale {
-      result is some(clipped) and clipped.holds(state)
-    }
-  }
-
-  ahead = try @ahead.clip_rates(low, high)
-  behind = try @behind.clip_rates(-high, -low)
-  proof {
-    meets_at_rate(@ahead, @behind, ahead, behind, low, high)
-    meets_at_rate(@behind, @ahead, behind, ahead, -high, -low)
-  }
-
-  Polygon { ahead, behind }
-}
-
 // Keeps the states that aren't beyond a slanted line. Returns none if there aren't any.
 pub fn Polygon.clip_along(self, slant: Slant) -> Polygon? {
   if slant.excess(@highest_before(slant.ticks)) <= 0 { return self }

@@ -35,13 +35,6 @@ test "clipping the values narrows the rates too" {
   expect leaning.clip_values(31, 40) is none and leaning.clip_values(-5, -1) is none
 }
 
-test "clipping the rates narrows the values too" {
-  leaning = box((0, 0), (0, 10)).stretch(3 * second, 0) else panic("it's in range")
-  expect points(leaning.clip_rates(2, 5)) == [(6, 2), (15, 5)]
-  expect leaning.clip_rates(0, 10) == leaning
-  expect leaning.clip_rates(11, 20) is none and leaning.clip_rates(-5, -1) is none
-}
-
 test "the corner that had the highest value depends on how long ago" {
   // Its corners are (2, 1), (12, 1), (16, 3) and (6, 3).
   leaning = box((0, 10), (1, 3)).stretch(2 * second, 0) else panic("it's in range")

@@ -35,7 +35,8 @@ pub fn moved(shape: [Point], time: F64, hardest: F64) -> List<Point> {
   hull(points)
 }
 
-// The states that were within `reach` of a reading `delay` seconds ago, if they've kept their rates.
+// The states that were within `reach` of a reading `delay` seconds ago, if they've kept their
+// rates.
 pub fn read_as(shape: [Point], reading: F64, reach: F64, delay: F64 = 0.0) -> List<Point> {
   not_too_high = cut(shape, ((value, rate)) => value - rate * delay - (reading + reach))
   cut(not_too_high, ((value, rate)) => (reading - reach) - (value - rate * delay))
