@@ -113,3 +113,27 @@ test "an accepted reading moves the time on and starts the gap afresh, even if i
   expect tracker.add(Reading { time: 49ms, value: 49 }) fails OutOfOrder { latest: 50ms, .. }
   tracker.add(Reading { time: 100ms, value: 100 })
 }
+
+fn falling(in_any: Int) -> Bounds {
+  Bounds { max_error: 5, max_acceleration: 9810, allowance: Allowance { max_bad: 1, in_any } }
+}
+
+// Two sensors read a falling object exactly, at each second from 0 to 5.
+fn paired_reading(at: Int) -> Reading {
+  seconds = at / 2
+  Reading { time: seconds * 1s, value: 4905 * seconds * seconds }
+}
+
+test "with few corners, a falling object's rate is still within 5% of the best" {
+  max_corners = each(4, 8, 16, 32)
+  var tracker = Tracker.new(falling(10), paired_reading(0), max_corners), widths = List<Int>()
+  for at in 1..12 {
+    tracker.add(paired_reading(at))
+    expect tracker.corners().size <= max_corners
+    widths.push(tracker.rate().high - tracker.rate().low)
+  }
+
+  // The best averages 11,575.
+  expect widths.last_items(9).sum() <= 9 * 12_150
+  expect tracker.rate().low <= 49_050 <= tracker.rate().high and widths[10] <= 900
+}
