@@ -1,7 +1,9 @@
 // Compares a tracker that has an allowance with a plain model, which keeps every choice apart, and
 // gives each one's good readings to a tracker that has none.
 
-import feasible { Allowance, Bounds, Contradiction, Interval, Reading, Tracker, largest }
+import feasible {
+  Allowance, Bounds, Contradiction, CornerLimit, Interval, Reading, Tracker, largest,
+}
 import random { Rng }
 
 // It has no tracker until it has called a reading good.
@@ -193,4 +195,38 @@ test "with readings that are up to 10 ms late, intervals are within 2% of the be
   for seed in 0..8 { all += excesses(bounds, :even, 12, seed) }
   expect mean(all, excess => excess.value).abs() < 2.0
   expect mean(all, excess => excess.rate).abs() < 2.0
+}
+
+// How many percent wider than the best the value or the rate is, whichever is worse, over a dozen
+// good readings of an object that falls flat out. Some share a time.
+fn excess_in_a_fall(allowance: Allowance, max_corners: CornerLimit, seed: Int) -> F64 {
+  var rng = random.new(seed), tenths = 0
+  bounds = Bounds { max_error: 5 + rng.below(50), max_acceleration: 9800, allowance }
+  first = Reading { time: 0s, value: 0 }
+  var tracker = Tracker.new(bounds, first, max_corners), model = Model.new(bounds, first)
+  var values = (0, 0), rates = (0, 0)
+  for _ in 1..12 {
+    tenths += [0, 0, 5, 10][rng.below(4)]
+    time = tenths * 100ms
+    noise = rng.below(7) - 3
+    expect accepts(edit tracker, edit model, Reading { time, value: 49 * tenths * tenths + noise })
+    expect tracker.corners().size <= max_corners
+
+    (best_value, best_rate) =
+      (model.best(own => own.value_at(time)), model.best(own => own.rate_at(time)))
+    if width(best_rate) >= largest { continue }
+    values = (values.0 + width(tracker.value()), values.1 + width(best_value))
+    rates = (rates.0 + width(tracker.rate()), rates.1 + width(best_rate))
+  }
+
+  100.0 * (max(F64(values.0) / F64(values.1), F64(rates.0) / F64(rates.1)) - 1.0)
+}
+
+fn width(interval: Interval) -> Int { interval.high - interval.low }
+
+test "at any limit on corners, each run at the full acceleration is within 5% of the best" {
+  set_time_limit(120s)
+  (max_bad, in_any) = each((1, 3), (1, 10), (2, 5))
+  max_corners = each(4, 7, 8, 12, 16, 24, 32, 64)
+  expect excess_in_a_fall(Allowance { max_bad, in_any }, max_corners, each(0..12)) < 5.0
 }
