@@ -36,6 +36,11 @@ const max_strides = 16
 // keeps losing the slant that ties the rate to the value, and so forgets the earlier readings.
 const least_room = 8
 
+// Each of an allowance's choices has room for this many. One that calls a reading bad has a long,
+// curved polygon, and near the full acceleration the next reading only keeps its tip, so a margin
+// that's thin beside the whole can be most of what's left.
+const least_choice_room = 32
+
 pub type Amount = grid.Amount
 pub type Magnitude = Int where 0 <= it <= largest
 pub type Gap = Duration where it >= 0s
@@ -141,7 +146,7 @@ pub type Tracker {
   claim @polygon.is_within(extent, extent)
   // It never grows without limit, whichever method changes it.
   claim @polygon.corner_count() <= max(@max_corners, 8)
-  claim if @choices is some(choices) { choices.has_corners_within(max(@max_corners, 8)) }
+  claim if @choices is some(choices) { choices.has_corners_within(max(@max_corners, 32)) }
   claim @choices?.allowance == @bounds.allowance
   claim if @choices is some(choices) { choices.is_in_box_of(@polygon) }
 
@@ -646,9 +651,8 @@ fn Tracker.with_split(
 
   var split = try choices.split(if_good, if_bad)
   var around = try split.hull()
-  room = max(@max_corners, least_room)
-  split.simplify(room)
-  around.simplify(room)
+  split.simplify(max(@max_corners, least_choice_room))
+  around.simplify(max(@max_corners, least_room))
   Tracker { ..self, time, polygon: around, choices: split }
 }
 
