@@ -37,6 +37,9 @@ pub spec fn Polygon.holds(self, state: State) -> Bool {
   @ahead.allows(state) and @behind.allows(state.mirrored())
 }
 
+// Whether it's all in a half-plane that only shuts out high values and low rates.
+pub spec fn Polygon.is_behind(self, plane: HalfPlane) -> Bool { @ahead.is_behind(plane) }
+
 // Whether the corners' values and rates are no further than this from 0.
 pub spec fn Polygon.is_within(self, values: Int, rates: Int) -> Bool {
   @ahead.is_within(-values, values, -rates, rates)
@@ -58,11 +61,27 @@ pub fn Polygon.everything() -> Polygon {
 // The smallest lens around some corners.
 pub fn Polygon.around(corners: [Corner]) -> Polygon {
   require corners.size > 0
-
-  Polygon {
-    ahead: Side.around(corners),
-    behind: Side.around(corners.map(corner => corner.mirrored())),
+  claim every state: State {
+    if encloses(corners, state) { result.holds(state) }
   }
+
+  claim every other: Polygon {
+    if every corner in corners { other.has_in_box(corner) } { result.is_in_box_of(other) }
+  }
+
+  claim every plane: HalfPlane {
+    if plane.is_outward() and plane.has_all(corners) { result.is_behind(plane) }
+  }
+
+  claim every plane: HalfPlane {
+    if plane.is_outward() and every corner in corners { plane.has(corner.mirrored()) } {
+      result.mirrored().is_behind(plane)
+    }
+  }
+
+  mirrored = corners.map(corner => corner.mirrored())
+  proof mirroring_encloses(corners, mirrored)
+  Polygon { ahead: Side.around(corners), behind: Side.around(mirrored) }
 }
 
 // The same polygon, seen with both axes reversed.
@@ -143,6 +162,7 @@ pub fn Polygon.corners(self) -> List<Corner> {
     if @holds(state) { encloses(result, state) }
   }
 
+  claim every corner in result { @holds(exactly(corner)) }
   claim result.size <= @corner_count()
   claim @is_spanned_by(result)
   claim is_convex_outline(result)
@@ -151,7 +171,7 @@ pub fn Polygon.corners(self) -> List<Corner> {
   behind = @behind.corners.map(corner => corner.mirrored())
   prove every corner in @ahead.corners { @has_in_box(corner) }
   prove every corner in behind { @has_in_box(corner) }
-  var corners = [@mirrored_lowest().mirrored()] + @ahead.corners + [@highest()] + behind
+  var corners = [@mirrored_lowest().mirrored()] + copy @ahead.corners + [@highest()] + behind
   spec all = corners
   prove lists_corners(all, self)
   prove every corner in all { @has_in_box(corner) }
@@ -169,6 +189,7 @@ pub fn Polygon.corners(self) -> List<Corner> {
     proof closing_keeps_outline(distinct)
   }
 
+  proof holds_its_corners(self)
   proof corners_enclose(self, corners)
   corners
 }
@@ -220,10 +241,43 @@ pub fn Polygon.clip_values(self, low: Coordinate, high: Coordinate) -> Polygon? 
 
 // Keeps the states that aren't beyond a slanted line. Returns none if there aren't any.
 pub fn Polygon.clip_along(self, slant: Slant) -> Polygon? {
+  claim if result is some(clipped) {
+    clipped.is_in_box_of(self)
+      and if @is_within(extent, extent) { clipped.is_within(extent, extent) }
+  }
+
+  claim every state: State {
+    if @holds(state) and slant.plane(0).has_state(state) {
+      result is some(clipped) and clipped.holds(state)
+    }
+  }
+
+  // Rounding leaves it at most a step beyond the line, and takes it no more than a step further the
+  // other way.
+  claim if result is some(clipped) { clipped.is_behind(slant.plane(1)) }
+  claim every other: Slant {
+    if result is some(clipped)
+        and other.ticks == slant.ticks
+        and @mirrored().is_behind(other.plane(1)) {
+      clipped.mirrored().is_behind(other.plane(2))
+    }
+  }
+
   if slant.excess(@highest_before(slant.ticks)) <= 0 { return self }
 
   // The line may cross either side, and cut off either extreme, so this starts from the outline.
-  kept = slant.cut(@corners())
+  corners = @corners()
+  kept = slant.cut(corners)
+  prove every other: Slant {
+    if other.ticks == slant.ticks and @mirrored().is_behind(other.plane(1)) {
+      every point in kept { other.plane(2).has(point.mirrored()) }
+    }
+  } by {
+    prove every corner in corners { other.plane(1).has(corner.mirrored()) } by {
+      prove other.plane(1).has_state(exactly(corner).mirrored())
+    }
+  }
+
   if kept.is_empty() { none } else { Polygon.around(kept) }
 }
 

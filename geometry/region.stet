@@ -83,6 +83,12 @@ pub spec fn HalfPlane.has_state(self, state: State) -> Bool {
 // Whether it only shuts out high values and low rates, as a side does.
 internal spec fn HalfPlane.is_outward(self) -> Bool { @value_weight >= 0 and @rate_weight <= 0 }
 
+// All that's to the left of the line from a to b.
+internal spec fn left_of(a: Corner, b: Corner) -> HalfPlane {
+  (run, rise) = (b.value - a.value, b.rate - a.rate)
+  HalfPlane { value_weight: rise, rate_weight: -run, limit: rise * a.value - run * a.rate }
+}
+
 // Whether a state is in the convex polygon with these corners: no line separates it from them.
 pub spec fn encloses(corners: [Corner], state: State) -> Bool {
   every plane: HalfPlane {

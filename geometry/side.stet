@@ -12,7 +12,7 @@
 part simplify, proofs/side, proofs/simplify
 
 import ./grid { Coordinate, Corner, Edge, Ticks, bend, extent, ticks_per_second, turns_left }
-import ./region { HalfPlane, Move, State, between, has_lower_state }
+import ./region { HalfPlane, Move, State, between, has_lower_state, left_of }
 
 pub type Side { pub readonly corners: List<Corner> } where corners.size > 0
   claim is_convex_chain(@corners)
@@ -39,7 +39,7 @@ pub spec fn Side.allows(self, state: State) -> Bool {
 }
 
 // Whether all that the side allows is in this half-plane.
-spec fn Side.is_behind(self, plane: HalfPlane) -> Bool {
+pub spec fn Side.is_behind(self, plane: HalfPlane) -> Bool {
   plane.is_outward() and plane.has_all(@corners)
 }
 
@@ -87,7 +87,7 @@ fn Side.include(edit self, corner: Corner) {
   claim @last() == corner or (@last() == (old self).last() and @last().value == corner.value)
   claim @corners.size <= old @corners.size + 1
   claim every plane: HalfPlane {
-    if @is_behind(plane) { plane.has(corner) and (old self).is_behind(plane) }
+    @is_behind(plane) == (plane.has(corner) and (old self).is_behind(plane))
   }
 
   if corner.value == @last().value and corner.rate >= @last().rate { return }
@@ -134,6 +134,14 @@ pub fn Side.hull(self, other: Side) -> Side {
 // The tightest side that allows some corners, which may be in any order.
 pub fn Side.around(take corners: List<Corner>) -> Side {
   require corners.size > 0
+  claim (old corners).has(result.first()) and (old corners).has(result.last())
+  claim every corner in old corners {
+    result.first().rate <= corner.rate and corner.value <= result.last().value
+  }
+
+  claim every plane: HalfPlane {
+    result.is_behind(plane) == (plane.is_outward() and plane.has_all(old corners))
+  }
 
   corners.sort_by_int(corner => corner.value)
   var hull = Side.new(corners[0])
@@ -143,7 +151,7 @@ pub fn Side.around(take corners: List<Corner>) -> Side {
     invariant corners.has(hull.first()) and corners.has(hull.last())
     invariant every done in corners[..at] { hull.first().rate <= done.rate }
     invariant every plane: HalfPlane {
-      if hull.is_behind(plane) { plane.has_all(corners[..at]) }
+      hull.is_behind(plane) == (plane.is_outward() and plane.has_all(corners[..max(at, 1)]))
     }
 
     hull.include(corner)

@@ -9,7 +9,7 @@ part proofs/sighting
 import ./climb { parts_per_step }
 import ./forecast { worst_cases_before }
 import ./grid { Amount, Corner, Ticks, extent, steps_per_unit, ticks_per_second }
-import ./motion { Motion, driven, flat_out, obeys_over }
+import ./motion { Motion, driven, flat_out, is_in_range, obeys_over }
 import ./polygon { Acceleration, Polygon }
 import ./region { HalfPlane, State, encloses, exactly }
 import ./slant { Slant }
@@ -78,14 +78,48 @@ pub fn Sighting.clip(self, shape: Polygon) -> Polygon? {
   (value, negated_value) = worst_cases_before(shape, @acceleration, @delay)
   if value.is_below(@low, @delay) or negated_value.is_below(-@high, @delay) { return none }
 
-  not_too_high = try shape.clip_along(@ceiling())
-  (try not_too_high.mirrored().clip_along(@mirrored().ceiling())).mirrored()
+  (top, bottom) = (@ceiling(), @mirrored().ceiling())
+  prove every state: State {
+    if shape.holds(state) and @has(state) {
+      top.plane(0).has_state(state) and bottom.plane(0).has_state(state.mirrored())
+    }
+  } by {
+    stays_in_range(shape, state)
+  }
+
+  not_too_high = try shape.clip_along(top)
+  clipped = (try not_too_high.mirrored().clip_along(bottom)).mirrored()
+  prove clipped.is_behind(top.plane(2)) and clipped.mirrored().is_behind(bottom.plane(2))
+  clipped
 }
 
 // The band's edge, beyond which a state can only have come from above `high`. A state's rate is
 // at most acceleration * delay / 2 below its average since then.
 fn Sighting.ceiling(self) -> Slant {
+  claim result.ticks == @delay
+  claim every state: State {
+    if is_in_range(state) and @mirrored().is_reached_from(state.mirrored()) {
+      result.plane(0).has_state(state)
+    }
+  }
+
+  claim every state: State {
+    if result.plane(2).has_state(state) {
+      @mirrored().is_reached_from(state.mirrored().nudged(rounding))
+    }
+  }
+
   // It takes seconds to change by twice the extent, and by then the line is clear of every polygon.
   change = Int(min((i128(@acceleration) * @delay + 1) / 2, 2 * extent))
-  Slant { through: Corner { value: @high * steps_per_unit, rate: -change }, ticks: @delay }
+  ceiling = Slant {
+    through: Corner { value: @high * steps_per_unit, rate: -change },
+    ticks: @delay,
+  }
+
+  proof {
+    is_clear_of_band(self, ceiling, change)
+    is_close_to_band(self, ceiling, change)
+  }
+
+  ceiling
 }

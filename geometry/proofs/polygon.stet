@@ -85,6 +85,23 @@ spec fn mirror_of(plane: HalfPlane) -> HalfPlane {
   HalfPlane { ..plane, value_weight: -plane.value_weight, rate_weight: -plane.rate_weight }
 }
 
+proof fn mirroring_encloses(corners: [Corner], mirrored: [Corner]) {
+  require mirrored == corners.map(corner => corner.mirrored())
+  claim every state: State {
+    if encloses(corners, state) { encloses(mirrored, state.mirrored()) }
+  } by {
+    prove every plane: HalfPlane {
+      if plane.has_all(mirrored) { plane.has_state(state.mirrored()) }
+    } by {
+      prove every at, corner in corners { mirror_of(plane).has(corner) } by {
+        prove plane.has(mirrored[at])
+      }
+
+      prove mirror_of(plane).has_state(state)
+    }
+  }
+}
+
 // Whichever way a half-plane faces, one of the two sides or the two extremes keeps the state in it.
 proof fn corners_enclose(shape: Polygon, corners: [Corner]) {
   require lists_corners(corners, shape)

@@ -165,12 +165,6 @@ proof fn is_outside_edge(side: Side, at: Int, corner: Corner) {
   prove every other in side.corners { left_of(a, b).has(other) }
 }
 
-// All that's to the left of the line from a to b.
-spec fn left_of(a: Corner, b: Corner) -> HalfPlane {
-  (run, rise) = (b.value - a.value, b.rate - a.rate)
-  HalfPlane { value_weight: rise, rate_weight: -run, limit: rise * a.value - run * a.rate }
-}
-
 spec fn has_between(plane: HalfPlane, corners: [Corner], low: Int, high: Int) -> Bool {
   every corner in corners {
     if low < corner.value < high { plane.has(corner) }

@@ -18,6 +18,62 @@ pub proof fn is_sighted(sighting: Sighting, motion: Motion, now: Int) {
   obeys_over(motion, sighting.acceleration, now - sighting.delay, sighting.delay)
 }
 
+proof fn stays_in_range(shape: Polygon, state: State) {
+  require shape.is_within(extent, extent), shape.holds(state)
+  claim is_in_range(state) and is_in_range(state.mirrored())
+
+  (highest, lowest) = (shape.highest(), shape.mirrored_lowest())
+  mul_monotonic(highest.value, extent, state.scale)
+  mul_monotonic(highest.rate, extent, state.scale)
+  mul_monotonic(lowest.value, extent, state.scale)
+  mul_monotonic(lowest.rate, extent, state.scale)
+}
+
+spec fn is_ceiling(sighting: Sighting, slant: Slant, change: Int) -> Bool {
+  slant.ticks == sighting.delay
+    and slant.through.value == sighting.high * steps_per_unit
+    and slant.through.rate == -change
+}
+
+proof fn is_clear_of_band(sighting: Sighting, slant: Slant, change: Int) {
+  require is_ceiling(sighting, slant, change)
+  require 2 * change >= sighting.acceleration * sighting.delay
+    or (change == 2 * extent and sighting.delay >= 2 * ticks_per_second)
+  claim every state: State {
+    if is_in_range(state) and sighting.mirrored().is_reached_from(state.mirrored()) {
+      slant.plane(0).has_state(state)
+    }
+  } by {
+    if 2 * change >= sighting.acceleration * sighting.delay {
+      mul_monotonic(
+        sighting.acceleration * sighting.delay,
+        2 * change,
+        sighting.delay * state.scale,
+      )
+    } else {
+      mul_monotonic(-state.rate, extent * state.scale, sighting.delay)
+      mul_monotonic(2 * ticks_per_second, sighting.delay, state.scale)
+      mul_monotonic(-extent, sighting.high * steps_per_unit, state.scale)
+    }
+  }
+}
+
+proof fn is_close_to_band(sighting: Sighting, slant: Slant, change: Int) {
+  require is_ceiling(sighting, slant, change)
+  require 2 * change <= sighting.acceleration * sighting.delay + 1
+  claim every state: State {
+    if slant.plane(2).has_state(state) {
+      sighting.mirrored().is_reached_from(state.mirrored().nudged(rounding))
+    }
+  } by {
+    mul_monotonic(
+      2 * change,
+      sighting.acceleration * sighting.delay + 1,
+      sighting.delay * state.scale,
+    )
+  }
+}
+
 // If a sighting touches a polygon, then corners that are around the polygon can reach it too.
 pub proof fn corners_reach(sighting: Sighting, shape: Polygon, corners: [Corner]) {
   require sighting.touches(shape),
