@@ -9,7 +9,7 @@ import ./geometry/grid { Coordinate, Ticks, extent, steps_per_unit }
 import ./geometry/motion { Motion }
 import ./geometry/polygon { Acceleration, CornerLimit, Polygon, Strides }
 import ./geometry/region { State }
-import ./geometry/sighting { Sighting }
+import ./geometry/sighting { Sighting, is_confined }
 
 // Choices are told apart by at least this many readings, which makes a run of a dozen lose nothing.
 // A shared polygon also holds the states between its choices, and if a short window's choices were
@@ -60,6 +60,13 @@ internal spec fn Choices.has_rates_of(self, other: Polygon, margin: Int) -> Bool
 
 internal spec fn Choices.is_in_box_of(self, other: Polygon) -> Bool {
   every _, shape in @polygons { shape.is_in_box_of(other) }
+}
+
+// Whether each choice that calls the latest reading good is inside a sighting's band.
+internal spec fn Choices.good_ones_fit(self, sighting: Sighting) -> Bool {
+  every verdicts, shape in @polygons {
+    if verdicts.last() == :good { sighting.confines(shape) }
+  }
 }
 
 internal spec fn Choices.has_corners_within(self, max_corners: Int) -> Bool {
@@ -152,6 +159,7 @@ internal fn Choices.split(self, if_good: Sighting, if_bad: Values) -> Choices? {
     }
   }
 
+  claim if result is some(next) and if_good.delay > 0 { next.good_ones_fit(if_good) }
   claim if result is some(next) and if_bad.has_all_of(if_good) { next.values_are_within(if_bad) }
   claim every other: Polygon {
     if result is some(next) and @is_in_box_of(other) { next.is_in_box_of(other) }
@@ -185,6 +193,7 @@ internal fn Choices.split(self, if_good: Sighting, if_bad: Values) -> Choices? {
       }
     }
 
+    invariant if if_good.delay > 0 { next.good_ones_fit(if_good) }
     invariant if if_bad.has_all_of(if_good) { next.values_are_within(if_bad) }
     invariant every other: Polygon {
       if @is_in_box_of(other) { next.is_in_box_of(other) }
@@ -265,6 +274,13 @@ fn Choices.include(edit self, verdicts: [Verdict], shape: Polygon) {
     if (old self).is_in_box_of(other) and shape.is_in_box_of(other) { @is_in_box_of(other) }
   }
 
+  claim every sighting: Sighting {
+    if (old self).good_ones_fit(sighting)
+        and (verdicts.last() == :bad or sighting.confines(shape)) {
+      @good_ones_fit(sighting)
+    }
+  }
+
   key = copy verdicts.last_items(max(@allowance.in_any - 1, least_memory))
   @polygons[key] = if @polygons.get(key) is some(other) { other.hull(shape) } else { shape }
 }
@@ -280,6 +296,12 @@ internal fn Choices.simplify(edit self, max_corners: CornerLimit) {
 
   claim every other: Polygon {
     if (old self).is_in_box_of(other) { @is_in_box_of(other) }
+  }
+
+  claim every sighting: Sighting {
+    if max_corners == Int.max_value() and (old self).good_ones_fit(sighting) {
+      @good_ones_fit(sighting)
+    }
   }
 
   for _, edit shape in @polygons { shape.simplify(max_corners) }
@@ -353,4 +375,18 @@ proof fn key_is_enough(allowance: Allowance, verdicts: [Verdict]) {
   claim allowance.is_kept_by_latest(key + [:bad]) == allowance.is_kept_by_latest(verdicts + [:bad])
   claim key_of(allowance, key + [:good]) == key_of(allowance, verdicts + [:good])
   claim key_of(allowance, key + [:bad]) == key_of(allowance, verdicts + [:bad])
+}
+
+internal proof fn good_choice_fits(
+  choices: Choices,
+  sighting: Sighting,
+  verdicts: [Verdict],
+  state: State,
+) {
+  require choices.good_ones_fit(sighting), choices.holds(verdicts + [:good], state)
+  claim sighting.nearly_has(state)
+
+  key = key_of(choices.allowance, verdicts + [:good])
+  prove key.last() == :good
+  if choices.polygons.get(key) is some(shape) { is_confined(sighting, shape, state) }
 }

@@ -10,7 +10,7 @@ must not panic
 part terms, lemmas
 
 import ./allowance
-import ./choices { Choices, Values }
+import ./choices { Choices, Values, good_choice_fits }
 import ./geometry/climb { Fraction, parts_per_step, reaches_first }
 import ./geometry/forecast {
   Quantity, is_worst, is_worst_corner, was_worst, worst_case, worst_cases_before,
@@ -294,6 +294,19 @@ pub fn Tracker.add(edit self, reading: Reading) fails Contradiction | OutOfOrder
   claim if succeeds { @time == max(old @time, reading.time) }
   claim if not is_in_order { @is_in_box_of(old self) }
 
+  // It leaves only the states that could have given it, under each choice that calls it good, apart
+  // from rounding and simplifying. With this many corners, nothing is ever simplified.
+  claim every state: State {
+    every verdicts: List<Verdict> {
+      if succeeds
+          and not is_in_order
+          and @max_corners == Int.max_value()
+          and @trusts_in(verdicts, state) {
+        reading.nearly_fits(state, @time, @bounds)
+      }
+    }
+  }
+
   // The polygon stays small, and with no allowance, a reading that's in order is used in full.
   claim if succeeds { @corners().size <= @max_corners }
   claim if succeeds and trusts_all and is_in_order {
@@ -566,6 +579,14 @@ fn Tracker.with_late(self, reading: Reading) -> Tracker fails Contradiction | Ou
     }
   }
 
+  claim every state: State {
+    every verdicts: List<Verdict> {
+      if succeeds and @max_corners == Int.max_value() and result.trusts_in(verdicts, state) {
+        reading.nearly_fits(state, @time, @bounds)
+      }
+    }
+  }
+
   claim if reading.is_beyond(@drives(@corners(), reading.time.micros()), @bounds) { fails }
   claim if succeeds {
     result.bounds == @bounds
@@ -588,6 +609,12 @@ fn Tracker.with_late(self, reading: Reading) -> Tracker fails Contradiction | Ou
     }
   } by {
     is_sighted(if_good, truth, @time.micros())
+  }
+
+  prove every state: State {
+    if if_good.nearly_has(state) { reading.nearly_fits(state, @time, @bounds) }
+  } by {
+    fits_its_reading(if_good, reading, state, @time, @bounds)
   }
 
   // Even with an allowance, this is what reports a reading that contradicts the polygon itself.
@@ -635,6 +662,17 @@ fn Tracker.with_split(
     }
   }
 
+  claim every state: State {
+    every verdicts: List<Verdict> {
+      if result is some(next)
+          and if_good.delay > 0
+          and @max_corners == Int.max_value()
+          and next.trusts_in(verdicts, state) {
+        if_good.nearly_has(state)
+      }
+    }
+  }
+
   claim if result is some(next) and if_bad.has_all_of(if_good) {
     next.polygon.values_are_within(if_bad.low, if_bad.high)
   }
@@ -653,6 +691,16 @@ fn Tracker.with_split(
   var around = try split.hull()
   split.simplify(max(@max_corners, least_choice_room))
   around.simplify(max(@max_corners, least_room))
+  prove every state: State {
+    every verdicts: List<Verdict> {
+      if split.good_ones_fit(if_good) and split.holds(verdicts + [:good], state) {
+        if_good.nearly_has(state)
+      }
+    }
+  } by {
+    good_choice_fits(split, if_good, verdicts, state)
+  }
+
   Tracker { ..self, time, polygon: around, choices: split }
 }
 

@@ -33,6 +33,24 @@ proof fn could_be_honest(reading: Reading, bounds: Bounds) {
     or (still.obeys(bounds.max_acceleration) and reading.is_honest(still, bounds))
 }
 
+proof fn fits_its_reading(
+  sighting: Sighting,
+  reading: Reading,
+  state: State,
+  time: Duration,
+  bounds: Bounds,
+) {
+  require sighting.nearly_has(state)
+  require sighting.delay == time.micros() - reading.time.micros(),
+    sighting.acceleration == bounds.max_acceleration
+  require reading.value - bounds.max_error <= sighting.low,
+    sighting.high <= reading.value + bounds.max_error
+  claim reading.nearly_fits(state, time, bounds)
+
+  mul_monotonic(reading.value - bounds.max_error, sighting.low, state.scale)
+  mul_monotonic(sighting.high, reading.value + bounds.max_error, state.scale)
+}
+
 // A forecast only depends on the polygon's box, and grows with it.
 internal proof fn forecasts_narrow(tracker: Tracker, wider: Tracker, time: Duration) {
   require tracker.is_in_box_of(wider), time >= tracker.time

@@ -20,6 +20,16 @@ spec fn Tracker.holds_under(self, verdicts: [Verdict], state: State) -> Bool {
   @polygon.holds(state) and @choices is some(choices) and choices.holds(verdicts, state)
 }
 
+// Whether a state is inside the polygon, or with an allowance, inside that of a choice that gives
+// the readings these verdicts and calls one more good.
+pub spec fn Tracker.trusts_in(self, verdicts: [Verdict], state: State) -> Bool {
+  if @choices is some(choices) {
+    choices.holds(verdicts + [:good], state)
+  } else {
+    @polygon.holds(state)
+  }
+}
+
 // Whether there's an allowance, and it lets the reading after these verdicts be bad.
 pub spec fn Bounds.allows_bad_after(self, verdicts: [Verdict]) -> Bool {
   @allowance is some(stated) and stated.is_kept_by_latest(verdicts + [:bad])
@@ -50,6 +60,21 @@ pub spec fn Reading.is_honest(self, truth: Motion, bounds: Bounds) -> Bool {
       @value - bounds.max_error,
       @value + bounds.max_error,
     )
+}
+
+// Whether a state at a later time can have come from within the largest error of a reading, if its
+// value and its rate are moved by up to 3 of the grid's steps.
+pub spec fn Reading.nearly_fits(self, state: State, time: Duration, bounds: Bounds) -> Bool {
+  delay = time.micros() - @time.micros()
+  unit = steps_per_unit * parts_per_step
+  coasted = state.value * parts_per_step - 2 * state.rate * delay
+  swerve = bounds.max_acceleration * delay * delay
+  rounding = 3 * (parts_per_step + 2 * delay)
+  motion.is_near(
+    coasted,
+    @value * unit * state.scale,
+    (bounds.max_error * unit + swerve + rounding) * state.scale,
+  )
 }
 
 // Whether there's a longest gap, and a reading is more than that after a time.

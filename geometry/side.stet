@@ -128,6 +128,10 @@ pub fn Side.hull(self, other: Side) -> Side {
     if @allows(state) or other.allows(state) { result.allows(state) }
   }
 
+  claim every plane: HalfPlane {
+    if @is_behind(plane) and other.is_behind(plane) { result.is_behind(plane) }
+  }
+
   Side.around(@corners + other.corners)
 }
 

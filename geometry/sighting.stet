@@ -39,6 +39,13 @@ pub spec fn Sighting.nearly_has(self, state: State) -> Bool {
     and @mirrored().is_reached_from(state.mirrored().nudged(rounding))
 }
 
+// Whether a polygon is between the band's edges, apart from rounding. A hull of such polygons is
+// too.
+pub spec fn Sighting.confines(self, shape: Polygon) -> Bool {
+  shape.is_behind(@ceiling().plane(2))
+    and shape.mirrored().is_behind(@mirrored().ceiling().plane(2))
+}
+
 // Whether a polygon has a corner that can have been high enough, and one that can have been low
 // enough.
 pub spec fn Sighting.touches(self, shape: Polygon) -> Bool {
@@ -64,6 +71,7 @@ pub fn Sighting.clip(self, shape: Polygon) -> Polygon? {
     if result is some(clipped) and clipped.holds(state) { @nearly_has(state) }
   }
 
+  claim if result is some(clipped) and @delay > 0 { @confines(clipped) }
   claim if result is some(clipped) and @delay == 0 {
     clipped.values_are_within(@low * steps_per_unit, @high * steps_per_unit)
   }
@@ -89,7 +97,7 @@ pub fn Sighting.clip(self, shape: Polygon) -> Polygon? {
 
   not_too_high = try shape.clip_along(top)
   clipped = (try not_too_high.mirrored().clip_along(bottom)).mirrored()
-  prove clipped.is_behind(top.plane(2)) and clipped.mirrored().is_behind(bottom.plane(2))
+  prove @confines(clipped)
   clipped
 }
 

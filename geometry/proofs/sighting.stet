@@ -18,6 +18,11 @@ pub proof fn is_sighted(sighting: Sighting, motion: Motion, now: Int) {
   obeys_over(motion, sighting.acceleration, now - sighting.delay, sighting.delay)
 }
 
+pub proof fn is_confined(sighting: Sighting, shape: Polygon, state: State) {
+  require sighting.confines(shape), shape.holds(state)
+  claim sighting.nearly_has(state)
+}
+
 proof fn stays_in_range(shape: Polygon, state: State) {
   require shape.is_within(extent, extent), shape.holds(state)
   claim is_in_range(state) and is_in_range(state.mirrored())
