@@ -190,15 +190,35 @@ test "so does one whose late readings come in batches" {
   expect width(cart_after(bounds, times[..330]).value()) <= 50
 }
 
-test "a settled tracker stays usable if most of its readings become very late" {
-  set_time_limit(120s)
+// The value's width after a reading every 10 ms for 10 s. From 3 s on, some late ones follow each.
+fn settled_width(in_any: Int, delay: Int, late_ones: Int) -> Int {
   var times = List<Int>()
   for now in 0..=10_000 by 10 {
     times.push(now)
-    if now >= 3000 { times += [now - 95, now - 95] }
+    if now >= 3000 { times += List.filled(late_ones, now - delay) }
   }
 
-  expect width(cart_after(cart_bounds(9810, 100ms, 3), times).value()) <= 700
+  width(cart_after(cart_bounds(9810, 100ms, in_any), times).value())
+}
+
+test "a settled tracker stays usable if most of its readings become very late" {
+  set_time_limit(120s)
+  expect settled_width(3, 95, 2) <= 700
+}
+
+test "late readings only cost width if the allowance can cover all of the others" {
+  set_time_limit(120s)
+  (in_any, delay, late_ones, expected) = each(
+    (3, 95, 0, 60),
+    (3, 95, 1, 60),
+    (3, 95, 2, 608),
+    (3, 20, 2, 90),
+    (3, 5, 2, 50),
+    (10, 95, 8, 60),
+    (10, 95, 9, 608),
+  )
+
+  expect settled_width(in_any, delay, late_ones) == expected
 }
 
 test "a late reading that contradicts another is reported, and changes nothing" {

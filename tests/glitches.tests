@@ -137,3 +137,27 @@ test "with few corners, a falling object's rate is still within 5% of the best" 
   expect widths.last_items(9).sum() <= 9 * 12_150
   expect tracker.rate().low <= 49_050 <= tracker.rate().high and widths[10] <= 900
 }
+
+// It falls from rest, and is read every half second. Only the 19,612 is bad.
+fn after_a_near_miss(max_corners: Int, max_acceleration: Int = 9810) -> Tracker {
+  values = [0, 1223, 4904, 11_035, 19_612, 30_660, 44_148, 60_084]
+  bounds = Bounds { ..falling(5), max_acceleration }
+  var tracker = Tracker.new(bounds, Reading { time: 0s, value: 0 }, max_corners)
+  for at in 1..values.size {
+    tracker.add(Reading { time: at * 500ms, value: values[at] })
+    expect 4 * tracker.value().low <= 4905 * at * at <= 4 * tracker.value().high
+    expect tracker.rate().low <= 4905 * at <= tracker.rate().high
+  }
+
+  tracker
+}
+
+test "a choice that only fails by the thin margin may be kept, and more corners rule it out" {
+  expect is_about(after_a_near_miss(each(64, 256)).value(), 60_079, 60_089)
+  value = after_a_near_miss(32).value()
+  expect 57_400 <= value.low and value.high <= 60_091
+}
+
+test "stating a higher acceleration only makes that choice a real one" {
+  expect after_a_near_miss(256, 9910).value().low < 57_400
+}
