@@ -24,7 +24,7 @@ None.
 ## Other rules that a user would notice
 - Values and rates are taken to stay within ±10^12 of the user's units, which is what 64-bit corners can hold. That counts as one of the stated bounds.
 - The feasible states make a curved shape, so the polygon around them also holds a thin margin of states that aren't feasible. A contradiction that falls in that margin goes unnoticed.
-- A late reading contradicts the polygon if none of its states could have come from a value within `max_error` of the reading, in the time since. Earlier readings only count through the polygon.
+- A late reading contradicts the polygon if none of its states could have come from a value within `max_error` of the reading, in the time since. Earlier readings only count through the polygon, so two late ones may disagree by what `max_acceleration` can do in the delay.
 - A gap of exactly `max_gap` is allowed, and a `max_gap` of 0 only allows readings at the first one's time.
 - Readings may share a time, and each narrows the polygon further.
 - A reading exactly `max_error` from a possible value is accepted, and touching a limit counts as reaching it.

@@ -60,9 +60,9 @@ bounds = Bounds { max_error: 20, max_acceleration: 500, max_gap: 2s, max_delay: 
 A reading is *late* if it's before `tracker.time` by no more than that, even if it's from before the first reading. Anything earlier is still `OutOfOrder`, whatever its value is. Pass a late reading with the time that it was taken.
 
 - **It's accepted or called a contradiction, like any other.** A contradiction gives the reading as you passed it, and its `expected` is what the value can have been at that reading's time.
-- **It narrows the answers at `tracker.time`, which stays where it is.** Both `max_gap` and `max_delay` are still measured from there, and you still can't ask about an earlier time.
-- **It may narrow them less than if it had come in order,** since old readings aren't replayed. That hardly matters for a short delay. With the bounds above and two sensors at 20 readings a second, one of them always 5 ms late, the value is 0.4% wider than in order. It's 50% wider if the late readings are lost. They take about as long as any others.
-- **An allowance counts it in the order of arrival.**
+- **It narrows the answers at `tracker.time`, which stays where it is.** It rules out every value and rate that couldn't have come from within `max_error` of it in the time since, apart from the polygon's thin margin. With an allowance, that's under each choice that calls it good. Both `max_gap` and `max_delay` are still measured from there, and you still can't ask about an earlier time.
+- **It may narrow them less than if it had come in order,** since old readings aren't replayed. That hardly matters for a short delay. With the bounds above and two sensors at 20 readings a second, one of them always 5 ms late, the value is under 0.1% wider than in order. It's 50% wider if the late readings are lost. They take about as long as any others.
+- **An allowance counts it in the order of arrival,** which can cost width, as the next section says.
 - **A time that's wrongly early, but within the delay, isn't caught.** So keep the delay short.
 
 ## Allowing for bad readings
@@ -88,6 +88,19 @@ A *choice* is a way of calling some accepted readings bad that keeps to the allo
 - **Good readings that are refused for their time bring the bad ones closer together,** since they aren't counted. Shorten `in_any` by as many as may fail with `OutOfOrder` or `TooFarAhead` in a window. Late readings that are accepted do count, so judge the window by the order of arrival.
 
 **It costs width.** The answers may be the whole range until `max_bad` + 2 readings have come, so wait for those, as the demo does. If some are late, it can take several more. After that, the latest `max_bad` readings may all be bad, so the value is about as wide as a forecast from before them. That matters most when readings are sparse. Only while the allowance has certainly been used up are they trusted in full.
+
+**Mostly late readings can leave it wider than refusing them would.** They move the count on, so more of the others may be bad. It's worst when no more than `max_bad` of any `in_any` arrive in order, since all of those may then be bad, and the value is only a forecast from the late ones. For as long as that lasts, it's about 2 × `max_error` + the rate's width × delay + `max_acceleration` × delay² wide. Here the error is 20, the acceleration is 9810, and a reading comes in order every 10 ms:
+
+| After each come | The value's width with 1 in 3 | With 1 in 10 |
+|-|-|-|
+| No late readings, or they're refused | 60 | 60 |
+| One that's 95 ms late | 60 | 60 |
+| Two that are 5 ms late | 50 | 50 |
+| Two that are 20 ms late | 90 | 60 |
+| Two that are 95 ms late | 608 | 60 |
+| Nine that are 95 ms late | 608 | 608 |
+
+So state the longest `in_any` that your sensors really keep to, or a `max_delay` that refuses the oldest readings. If you refuse them, shorten `in_any` as above.
 
 **It costs time,** since the tracker keeps up to 576 polygons, however long the run is. These are for the bounds above, with the width as a multiple of the value's with no allowance:
 
@@ -123,6 +136,7 @@ And also:
 - A reading fails with `OutOfOrder` just when it's more than `max_delay` before `tracker.time`, or before it at all if there's no `max_delay`.
 - For the same accepted readings, the intervals, times and corners are the same with a `max_gap` as without one.
 - If the readings come in order, the same ones are accepted with a `max_delay` as without one, and the intervals, times and corners are the same.
+- An accepted late reading leaves only the states that can have come from within `max_error` of it, under each choice that calls it good, give or take 3 millionths of a unit in the value and in the rate. That's if `max_corners` is the largest Int, so that nothing is simplified. How much simplifying gives back is only tested.
 - A late reading never moves `tracker.time`, and no interval or forecast is wider just after it than just before.
 - With an allowance, a reading that's within the longest gap and delay is accepted if some choice lets it be good, and the answers hold under every choice.
 - After a reading that's in order is accepted, `value()` is inside what `value_at` gave for its time, and `rate()` is at most a unit outside what `rate_at` gave. With no allowance, `value()` is also within `max_error` of the reading.
@@ -130,8 +144,8 @@ And also:
 - No call panics or overflows, and `new`, `add`, `earliest` and `corners` always finish. Building a `Bounds`, an `Allowance`, a limit or a `max_corners` that's outside its type's range does panic, in the caller.
 
 Where the proofs stop:
-- A reading is checked against the polygon, and not against each earlier reading. So two late readings that contradict each other may both be accepted.
-- Accepting a late reading isn't proved to be better in the long run than refusing it. With an allowance, if most readings are late, a new tracker's answers can be far wider than with no `max_delay`, for hundreds or thousands of readings.
+- A reading is checked against the polygon, and not against each earlier reading. The polygon only knows where an earlier late one lets the value be now. So two late readings for the same time may both be accepted if they're too far apart by no more than `max_acceleration` × delay², plus the thin margin.
+- Accepting a late reading isn't proved to be better in the long run than refusing it. With an allowance, it can be worse, as the table above shows.
 - Readings and intervals are at whole microseconds, as a Duration counts time, and nothing is said of times beyond the longest Duration.
 - The proofs take the acceleration to be steady over each slice of a microsecond, however fine. That a smooth motion is the limit of such motions isn't proved.
 - They suppose that memory doesn't run out.
@@ -140,11 +154,12 @@ Where the proofs stop:
 - **That the polygon is tight.** The proofs would allow one that's much larger than the readings call for. With 32 corners, intervals average within 0.2% of a plain model's in the runs tried. Those have evenly spaced readings, errors from 2 to 10^8 units, accelerations from 0 to 10^12, and from 10,000 readings a second to one in 1000 s. The margin is larger, in proportion, when an interval is under a few thousand units wide, so that rounding its ends counts, or when the readings leave almost no room, as when an object is at its very limit. It's about 1% when readings come in bursts. Each reading may also add a millionth to the rate, which counts if `max_acceleration` times the gap in microseconds is under a few hundred. A smaller unit cures both kinds of rounding.
 - **That more corners are tighter.** That holds on average, from 8 corners to 256, and not at every reading. In one run of dense readings, intervals are 0.01% too wide with 32 corners, 0.1% with 16 and 3% with 8 or fewer. In a long run with no acceleration, 8 were 65% too wide.
 - **That an allowance's answers are tight,** and so that readings are trusted once it's used up. The best interval spans what a tracker with no allowance gives for each choice's good readings. With 32 corners, `value()` and `rate()` average within 0.5% of that in the runs tried, which have 12 to 40 readings, evenly spaced, uneven or in bursts. With 8 corners or fewer, they were up to 4.4% wider than the best with 32. Forecasts average up to about 5% wider with 3 bad readings allowed, and 2% with 1, since the polygon pairs one choice's highest value with another's highest rate. Over 20,000 readings, the value doesn't drift wider.
-- **That a late reading narrows the answers.** The proofs would allow one that's accepted and then ignored. It loses most when the acceleration can move the value by much more than `max_error` within the delay. With an allowance, a reading a second and every other one up to 10 ms late, `value()` and `rate()` average within 2% of the best in the runs tried, where lateness starts after the first `max_bad` + 2 readings. At 100 ms late and a violent acceleration, the value was up to 16% wider than the best.
+- **That simplifying keeps what a late reading ruled out.** In the runs tried, it let in states that miss the reading by up to 1% more than the error and the acceleration allow with 32 corners, 4% with 16 and 26% with 8. With 32, `value()` and `rate()` average within 0.5% of a plain model's that never simplifies, however many readings are late, with an allowance or without.
+- **What a late reading loses by not being replayed.** It loses most when the acceleration can move the value by much more than `max_error` within the delay. With an allowance, a reading a second and every other one up to 10 ms late, `value()` and `rate()` average within 2% of the best in the runs tried, where lateness starts after the first `max_bad` + 2 readings. At 100 ms late and a violent acceleration, they were up to 13% wider than the best.
 - **That there are at most 576 polygons.** It's proved that each has a limited number of corners, and that they're told apart by at most 15 readings.
 - **That `corners()` never lists a corner twice.**
 
 ## Where things are
-feasible.stet is the interface, and terms.stet defines the words in its claims. In geometry/, start with polygon.stet, and then side.stet. sighting.stet there narrows a polygon by a reading, which may be late. choices.stet keeps the polygons of an allowance's choices.
+feasible.stet is the interface, and terms.stet defines the words in its claims. In geometry/, start with polygon.stet, and then side.stet. sighting.stet there narrows a polygon by a reading, and slant.stet does the cutting for one that's late. choices.stet keeps the polygons of an allowance's choices.
 
 proved.stet and laws/ prove the main guarantees again in plain units, so that an edit to one of those words can't empty them unnoticed.

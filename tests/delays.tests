@@ -214,6 +214,12 @@ test "late readings only cost width if the allowance can cover all of the others
     (3, 95, 2, 608),
     (3, 20, 2, 90),
     (3, 5, 2, 50),
+    (3, 95, 9, 608),
+    (10, 95, 0, 60),
+    (10, 95, 1, 60),
+    (10, 5, 2, 50),
+    (10, 20, 2, 60),
+    (10, 95, 2, 60),
     (10, 95, 8, 60),
     (10, 95, 9, 608),
   )
