@@ -15,7 +15,7 @@ None.
 10. If my bounds hold, an allowance among them, rules 1 to 4 hold whichever readings are bad, and by however much. The allowance is at most k bad readings in any n accepted ones in a row, counting the first, and in any shorter run.
 11. With an allowance, a reading is accepted if some choice lets it be good, and the answers hold under every choice. A choice calls some accepted readings bad, keeps to the allowance, and leaves the rest consistent.
 12. A refused reading neither uses up the allowance nor moves its count on.
-13. With an allowance, the value and the rate at the latest reading average within 5% of the span of what each choice's good readings give, over runs of a dozen readings, at any limit on corners and up to the full acceleration, apart from rounding and from what a late reading loses by not being replayed. Long runs don't drift wider, and 1 in 10 keeps up with 1000 readings a second, late or not.
+13. With an allowance, the value and the rate at the latest reading average within 5% of the span of what each choice's good readings give, over runs of a dozen readings, at any limit on corners and up to the full acceleration, apart from rounding, what a late reading loses by not being replayed, and the cost of a choice that's kept because it only fails by the thin margin. Long runs don't drift wider, and 1 in 10 keeps up with 1000 readings a second, late or not.
 14. A reading is late if it's before the tracker's time by no more than the longest delay, even if it's before the first reading. It's accepted or called a contradiction like any other, so rules 1 to 5 cover it, and an allowance counts it in the order of arrival. Anything earlier is out of order, whatever its value is.
 15. A late reading never moves the tracker's time, and one that's refused changes nothing. The longest gap and the longest delay are both measured from that time.
 16. If all of my readings come in order, my answers are the same with a longest delay as without one.

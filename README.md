@@ -89,6 +89,12 @@ A *choice* is a way of calling some accepted readings bad that keeps to the allo
 
 **It costs width.** The answers may be the whole range until `max_bad` + 2 readings have come, so wait for those, as the demo does. If some are late, it can take several more. After that, the latest `max_bad` readings may all be bad, so the value is about as wide as a forecast from before them. That matters most when readings are sparse. Only while the allowance has certainly been used up are they trusted in full.
 
+**A choice that only fails by the polygon's thin margin may be kept,** since no polygon can tell every near miss from a fit. The answers are still safe, but readings may then go untrusted though every real choice has used up the allowance.
+
+- **It shows at the very limit of acceleration,** as in free fall. There, a few runs of a dozen readings in 1000 averaged over 5% wider than the best, and up to 44%. At 99% of `max_acceleration` or less, none did.
+- **It can make the answers as wide as if the allowance hadn't been used up,** for several readings. That's hundreds or thousands of times the best if readings are sparse. With an error of 5, an acceleration of 9810, 1 in 5 and two readings a second, one small glitch left a falling object's value at 57,440 to 60,089, where the best is 60,079 to 60,089.
+- **More corners help,** by making the margin thinner. That example gives the best with 64, and no run with 256 was over 5%. More frequent readings make it cost less. Stating a higher `max_acceleration` doesn't help, since that only makes the choice a real one.
+
 **Mostly late readings can leave it wider than refusing them would.** They move the count on, so more of the others may be bad. It's worst when no more than `max_bad` of any `in_any` arrive in order, since all of those may then be bad, and the value is only a forecast from the late ones. For as long as that lasts, it's about 2 × `max_error` + the rate's width × delay + `max_acceleration` × delay² wide. Here the error is 20, the acceleration is 9810, and a reading comes in order every 10 ms:
 
 | After each come | The value's width with 1 in 3 | With 1 in 10 |
@@ -102,7 +108,7 @@ A *choice* is a way of calling some accepted readings bad that keeps to the allo
 
 So state the longest `in_any` that your sensors really keep to, or a `max_delay` that refuses the oldest readings. If you refuse them, shorten `in_any` as above.
 
-**It costs time,** since the tracker keeps up to 576 polygons, however long the run is. These are for the bounds above, with the width as a multiple of the value's with no allowance:
+**It costs time,** since the tracker keeps up to 576 polygons, however long the run is. Each has room for 32 corners even if `max_corners` is less, so a smaller limit only shortens `corners()`, and saves no time. These are for the bounds above, with the width as a multiple of the value's with no allowance:
 
 | Allowance | Width at 20 readings a second | Width at 2 a second | Time for a reading | If they're sparse |
 |-|-|-|-|-|
@@ -152,8 +158,8 @@ Where the proofs stop:
 
 ## What's only tested
 - **That the polygon is tight.** The proofs would allow one that's much larger than the readings call for. With 32 corners, intervals average within 0.2% of a plain model's in the runs tried. Those have evenly spaced readings, errors from 2 to 10^8 units, accelerations from 0 to 10^12, and from 10,000 readings a second to one in 1000 s. The margin is larger, in proportion, when an interval is under a few thousand units wide, so that rounding its ends counts, or when the readings leave almost no room, as when an object is at its very limit. It's about 1% when readings come in bursts. Each reading may also add a millionth to the rate, which counts if `max_acceleration` times the gap in microseconds is under a few hundred. A smaller unit cures both kinds of rounding.
-- **That more corners are tighter.** That holds on average, from 8 corners to 256, and not at every reading. In one run of dense readings, intervals are 0.01% too wide with 32 corners, 0.1% with 16 and 3% with 8 or fewer. In a long run with no acceleration, 8 were 65% too wide.
-- **That an allowance's answers are tight,** and so that readings are trusted once it's used up. The best interval spans what a tracker with no allowance gives for each choice's good readings. With 32 corners, `value()` and `rate()` average within 0.5% of that in the runs tried, which have 12 to 40 readings, evenly spaced, uneven or in bursts. With 8 corners or fewer, they were up to 4.4% wider than the best with 32. Forecasts average up to about 5% wider with 3 bad readings allowed, and 2% with 1, since the polygon pairs one choice's highest value with another's highest rate. Over 20,000 readings, the value doesn't drift wider.
+- **That more corners are tighter.** With no allowance, that holds on average, from 8 corners to 256, and not at every reading. In one run of dense readings, intervals are 0.01% too wide with 32 corners, 0.1% with 16 and 3% with 8 or fewer. In a long run with no acceleration, 8 were 65% too wide.
+- **That an allowance's answers are tight,** and so that readings are trusted once it's used up. The best interval spans what a tracker with no allowance gives for each choice's good readings. Over a dozen readings, `value()` and `rate()` are meant to average within 5% of that, at any `max_corners` and up to the full acceleration. That leaves out rounding, what a late reading loses by not being replayed, and the cost of a choice that only fails by the thin margin. They average within 0.5% over the runs tried, which have 12 to 40 readings, evenly spaced, uneven or in bursts. At the full acceleration, the worst single run with no such choice was 2% over. Forecasts average up to about 5% wider with 3 bad readings allowed, and 2% with 1, since the polygon pairs one choice's highest value with another's highest rate. Over 20,000 readings, the value doesn't drift wider.
 - **That simplifying keeps what a late reading ruled out.** In the runs tried, it let in states that miss the reading by up to 1% more than the error and the acceleration allow with 32 corners, 4% with 16 and 26% with 8. With 32, `value()` and `rate()` average within 0.5% of a plain model's that never simplifies, however many readings are late, with an allowance or without.
 - **What a late reading loses by not being replayed.** It loses most when the acceleration can move the value by much more than `max_error` within the delay. With an allowance, a reading a second and every other one up to 10 ms late, `value()` and `rate()` average within 2% of the best in the runs tried, where lateness starts after the first `max_bad` + 2 readings. At 100 ms late and a violent acceleration, they were up to 13% wider than the best.
 - **That there are at most 576 polygons.** It's proved that each has a limited number of corners, and that they're told apart by at most 15 readings.
