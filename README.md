@@ -87,7 +87,19 @@ A *choice* is a way of calling some accepted readings bad that keeps to the allo
 - **Nothing is promised once the allowance is exceeded,** even after the bad readings have passed, and you may not be told. Glitches that come at random exceed any allowance in the end: if 1 reading in 100 is bad, about 1 glitch in 12 has another within the next nine readings.
 - **Good readings that are refused for their time bring the bad ones closer together,** since they aren't counted. Shorten `in_any` by as many as may fail with `OutOfOrder` or `TooFarAhead` in a window. Late readings that are accepted do count, so judge the window by the order of arrival.
 
-**It costs width.** The answers may be the whole range until `max_bad` + 2 readings have come, so wait for those, as the demo does. If some are late, it can take several more. After that, the latest `max_bad` readings may all be bad, so the value is about as wide as a forecast from before them. That matters most when readings are sparse. Only while the allowance has certainly been used up are they trusted in full.
+**Tell from its answers when a new tracker is ready,** and not by counting. It takes at least `max_bad` + 2 readings, and more if some share a time. Until then the answers are safe, but as wide as the whole range or nearly so. It's ready once `value()` and `rate()` are both as narrow as you need, whether readings are tied, late or neither:
+
+```stet
+// Choose the widths that your own check can work with.
+fn is_ready(tracker: Tracker) -> Bool {
+  (value, rate) = (tracker.value(), tracker.rate())
+  value.high - value.low <= 100 and rate.high - rate.low <= 10_000
+}
+```
+
+An interval that ends at `largest` or its negative isn't ready, but one that stops short of those may still be billions wide. If you only use `earliest`, wait until it leaves you the time that you need, as the demo does.
+
+**It costs width.** The latest `max_bad` readings may all be bad, so the value is about as wide as a forecast from before them. That matters most when readings are sparse. Only while the allowance has certainly been used up are they trusted in full.
 
 **A choice that only fails by the polygon's thin margin may be kept,** since no polygon can tell every near miss from a fit. The answers are still safe, but readings may then go untrusted though every real choice has used up the allowance.
 

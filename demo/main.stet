@@ -52,7 +52,7 @@ fn main() {
       )
     }
 
-    // With one reading in doubt it takes three to know anything, so the cart starts at rest.
+    // A new tracker can't yet say that the wall is clear, so the cart waits at rest until it does.
     if can_roll_on(tracker, now) {
       if not is_rolling { Console.print("Go!") }
       is_rolling = true
