@@ -387,6 +387,5 @@ internal proof fn good_choice_fits(
   claim sighting.nearly_has(state)
 
   key = key_of(choices.allowance, verdicts + [:good])
-  prove key.last() == :good
   if choices.polygons.get(key) is some(shape) { is_confined(sighting, shape, state) }
 }

@@ -46,9 +46,6 @@ proof fn fits_its_reading(
   require reading.value - bounds.max_error <= sighting.low,
     sighting.high <= reading.value + bounds.max_error
   claim reading.nearly_fits(state, time, bounds)
-
-  mul_monotonic(reading.value - bounds.max_error, sighting.low, state.scale)
-  mul_monotonic(sighting.high, reading.value + bounds.max_error, state.scale)
 }
 
 // A forecast only depends on the polygon's box, and grows with it.

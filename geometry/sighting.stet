@@ -124,10 +124,6 @@ fn Sighting.ceiling(self) -> Slant {
     ticks: @delay,
   }
 
-  proof {
-    is_clear_of_band(self, ceiling, change)
-    is_close_to_band(self, ceiling, change)
-  }
-
+  proof is_clear_of_band(self, ceiling, change)
   ceiling
 }

@@ -39,7 +39,6 @@ pub fn Slant.cut(self, outline: [Corner]) -> List<Corner> {
 
   var kept = List<Corner>()
   for at, to in outline {
-    invariant every point in kept { @leaves(outline, point) }
     invariant every plane: HalfPlane {
       if plane.has_all(kept) {
         every done in 0..at { @has_cut_edge(plane, before(outline, done), outline[done]) }
@@ -101,7 +100,6 @@ fn Slant.crossing(self, inside: Corner, outside: Corner) -> [Corner; 4] {
   ]
 
   spec exact = @exact_crossing(inside, outside)
-  proof crossing_is_on_line(self, inside, outside)
   prove every point in cell { @is_near_crossing(point, inside, outside) } by {
     is_near_line(self, exact, point)
   }

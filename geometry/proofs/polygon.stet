@@ -93,11 +93,7 @@ proof fn mirroring_encloses(corners: [Corner], mirrored: [Corner]) {
     prove every plane: HalfPlane {
       if plane.has_all(mirrored) { plane.has_state(state.mirrored()) }
     } by {
-      prove every at, corner in corners { mirror_of(plane).has(corner) } by {
-        prove plane.has(mirrored[at])
-      }
-
-      prove mirror_of(plane).has_state(state)
+      prove every at, corner in corners { mirror_of(plane).has(corner) }
     }
   }
 }

@@ -30,18 +30,15 @@ proof fn stays_in_range(shape: Polygon, state: State) {
   (highest, lowest) = (shape.highest(), shape.mirrored_lowest())
   mul_monotonic(highest.value, extent, state.scale)
   mul_monotonic(highest.rate, extent, state.scale)
+
+  // The lowest corner does the same for the other end of the range.
   mul_monotonic(lowest.value, extent, state.scale)
   mul_monotonic(lowest.rate, extent, state.scale)
 }
 
-spec fn is_ceiling(sighting: Sighting, slant: Slant, change: Int) -> Bool {
-  slant.ticks == sighting.delay
-    and slant.through.value == sighting.high * steps_per_unit
-    and slant.through.rate == -change
-}
-
 proof fn is_clear_of_band(sighting: Sighting, slant: Slant, change: Int) {
-  require is_ceiling(sighting, slant, change)
+  require slant.ticks == sighting.delay
+  require slant.through.value == sighting.high * steps_per_unit, slant.through.rate == -change
   require 2 * change >= sighting.acceleration * sighting.delay
     or (change == 2 * extent and sighting.delay >= 2 * ticks_per_second)
   claim every state: State {
@@ -55,27 +52,7 @@ proof fn is_clear_of_band(sighting: Sighting, slant: Slant, change: Int) {
         2 * change,
         sighting.delay * state.scale,
       )
-    } else {
-      mul_monotonic(-state.rate, extent * state.scale, sighting.delay)
-      mul_monotonic(2 * ticks_per_second, sighting.delay, state.scale)
-      mul_monotonic(-extent, sighting.high * steps_per_unit, state.scale)
     }
-  }
-}
-
-proof fn is_close_to_band(sighting: Sighting, slant: Slant, change: Int) {
-  require is_ceiling(sighting, slant, change)
-  require 2 * change <= sighting.acceleration * sighting.delay + 1
-  claim every state: State {
-    if slant.plane(2).has_state(state) {
-      sighting.mirrored().is_reached_from(state.mirrored().nudged(rounding))
-    }
-  } by {
-    mul_monotonic(
-      2 * change,
-      sighting.acceleration * sighting.delay + 1,
-      sighting.delay * state.scale,
-    )
   }
 }
 

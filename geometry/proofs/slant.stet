@@ -42,13 +42,6 @@ proof fn is_near_line(slant: Slant, exact: State, point: Corner) {
 
   spec step = ticks_per_second + slant.ticks
   claim -step <= slant.excess(point) <= step
-
-  (run, rise) = (point.value * exact.scale - exact.value, point.rate * exact.scale - exact.rate)
-  prove slant.excess(point) * exact.scale == run * ticks_per_second - rise * slant.ticks
-  mul_monotonic(rise, exact.scale, slant.ticks)
-  mul_monotonic(-exact.scale, rise, slant.ticks)
-  scaling_keeps_order(slant.excess(point), step, exact.scale)
-  scaling_keeps_order(slant.excess(point), -step, exact.scale)
 }
 
 proof fn cell_encloses(plane: HalfPlane, low: Corner, high: Corner, state: State) {
@@ -61,8 +54,6 @@ proof fn cell_encloses(plane: HalfPlane, low: Corner, high: Corner, state: State
 
   value = if plane.value_weight >= 0 { high.value } else { low.value }
   rate = if plane.rate_weight >= 0 { high.rate } else { low.rate }
-  prove plane.value_weight * state.value <= plane.value_weight * value * state.scale
-  prove plane.rate_weight * state.rate <= plane.rate_weight * rate * state.scale
   mul_monotonic(plane.weigh(value, rate), plane.limit, state.scale)
 }
 
@@ -111,7 +102,6 @@ proof fn cut_edges_enclose(slant: Slant, outline: [Corner], plane: HalfPlane, st
       (c, d) = (before(outline, entry), outline[entry])
       edge_encloses(outline, a, b, state)
       edge_encloses(outline, c, d, state)
-      prove bend(a, b, corner) >= 0 and bend(c, d, corner) >= 0
       one_end_is_inside(slant, plane, state, corner, a, b, c, d)
     }
   }
@@ -135,8 +125,6 @@ spec fn turning_point(slant: Slant, outline: [Corner], from: Int, to: Int) -> In
 proof fn edge_encloses(outline: [Corner], from: Corner, to: Corner, state: State) {
   require is_edge_of(outline, from, to), encloses(outline, state)
   claim left_of(from, to).has_state(state)
-
-  prove every corner in outline { left_of(from, to).has(corner) }
 }
 
 // The outline leaves from a to b, and comes back from c to d. The way from the state to a corner
@@ -161,11 +149,12 @@ proof fn one_end_is_inside(
   line = slant.plane(0)
   (near, far) = (slant.excess(corner), -overshoot(line, state))
   meeting = blend(state, near, corner, far)
-  blend_overshoots(line, state, near, corner, far)
   blend_overshoots(plane, state, near, corner, far)
   blend_overshoots(left_of(a, b), state, near, corner, far)
   blend_overshoots(left_of(c, d), state, near, corner, far)
   prove left_of(a, b).has(corner) and left_of(c, d).has(corner)
+
+  // The weights were chosen to put it on the line.
   prove overshoot(line, meeting) == 0
 
   // Which way the line leads out of the half-plane decides which crossing keeps the meeting in it.
@@ -229,6 +218,8 @@ proof fn is_inside_along(
     or (tilt(line, edge) < 0 and tilt(line, plane) <= 0)
   claim plane.has_state(state)
 
+  // Each half-plane weighs the way from the crossing to the state by how much further out that
+  // leads.
   run = state.value * crossing.scale - crossing.value * state.scale
   rise = state.rate * crossing.scale - crossing.rate * state.scale
   prove line.weigh(run, rise)
