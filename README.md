@@ -154,7 +154,7 @@ And also:
 - A reading fails with `OutOfOrder` just when it's more than `max_delay` before `tracker.time`, or before it at all if there's no `max_delay`.
 - For the same accepted readings, the intervals, times and corners are the same with a `max_gap` as without one.
 - If the readings come in order, the same ones are accepted with a `max_delay` as without one, and the intervals, times and corners are the same.
-- An accepted late reading leaves only the states that can have come from within `max_error` of it, under each choice that calls it good, give or take 3 millionths of a unit in the value and in the rate. That's if `max_corners` is the largest Int, so that nothing is simplified. How much simplifying gives back is only tested.
+- An accepted late reading leaves only the states that can have come from within `max_error` of it, under each choice that calls it good, give or take 3 millionths of a unit in the value and in the rate. That's if `max_corners` is the largest Int, so that nothing is simplified. How much simplifying gives back is only tested, and so is how closely the polygon fits around an allowance's choices.
 - A late reading never moves `tracker.time`, and no interval or forecast is wider just after it than just before.
 - With an allowance, a reading that's within the longest gap and delay is accepted if some choice lets it be good, and the answers hold under every choice.
 - After a reading that's in order is accepted, `value()` is inside what `value_at` gave for its time, and `rate()` is at most a unit outside what `rate_at` gave. With no allowance, `value()` is also within `max_error` of the reading.
