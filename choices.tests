@@ -3,13 +3,13 @@ import ./geometry/grid { largest }
 const unit = steps_per_unit
 const anywhere = Values { low: -extent, high: extent }
 
-fn between(low: Int, high: Int) -> Sighting { Sighting { low, high, delay: 0, acceleration: 0 } }
+fn seen(low: Int, high: Int) -> Sighting { Sighting { low, high, delay: 0, acceleration: 0 } }
 
 // The choices after readings at one time, with a largest error of 5.
 fn after(max_bad: Int, in_any: Int, readings: [Int]) -> Choices? {
   var choices = Choices.new(Allowance { max_bad, in_any })
   for value in readings {
-    choices = try choices.split(between(value - 5, value + 5), anywhere)
+    choices = try choices.split(seen(value - 5, value + 5), anywhere)
   }
 
   choices
@@ -36,7 +36,7 @@ test "a reading has to be good under some choice, even if it's between two of th
 test "a sighting with a delay narrows each choice by its own rates" {
   var choices = try after(1, 5, [60])
   for value in [80, 110] {
-    choices = try choices.stretch(1_000_000, 0, 1).split(between(value - 5, value + 5), anywhere)
+    choices = try choices.stretch(1_000_000, 0, 1).split(seen(value - 5, value + 5), anywhere)
   }
 
   // The value is at least 97 plus half of the rate. The first reading makes it at most 65 plus
@@ -58,8 +58,8 @@ test "choices that end alike share a polygon, so there are never more than 576" 
 
 test "a choice that has to leave the extent is dropped" {
   start = Choices.new(Allowance { max_bad: 1, in_any: 3 })
-  first = try start.split(between(0, 0), anywhere)
-  second = try first.stretch(1_000_000, 0, 1).split(between(largest, largest), anywhere)
+  first = try start.split(seen(0, 0), anywhere)
+  second = try first.stretch(1_000_000, 0, 1).split(seen(largest, largest), anywhere)
   expect second.polygons.has([:good, :good])
   expect not second.stretch(1, 0, 1).polygons.has([:good, :good])
 }

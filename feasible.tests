@@ -1,45 +1,39 @@
-fn tracker_of(
-  max_error: Int,
-  max_acceleration: Int,
-  readings: [(Duration, Int)],
-  max_gap: Gap? = none,
-) -> Tracker {
-  all = readings.map(((time, value)) => Reading { time, value })
-  var tracker = Tracker.new(Bounds { max_error, max_acceleration, max_gap }, all[0])
-  for reading in all[1..] { tracker.add(reading) }
-  tracker
+// Worked examples of a tracker with no allowance, whose readings come in order.
+
+import ./tests/helpers/trackers { between, tracker_of }
+
+fn plain(max_error: Int, max_acceleration: Int, max_gap: Gap? = none) -> Bounds {
+  Bounds { max_error, max_acceleration, max_gap }
 }
 
-fn between(low: Int, high: Int) -> Interval { Interval { low, high } }
-
 test "one reading bounds the value, and says nothing about the rate" {
-  tracker = tracker_of(5, 2, [(0s, 100)])
+  tracker = tracker_of(plain(5, 2), [(0s, 100)])
   expect tracker.value() == between(95, 105)
   expect tracker.rate() == between(-largest, largest)
 }
 
 test "two readings bound the rate, and so the future" {
   // The average rate is 20 ± 10, and the last rate can be another 2 / 2 from that.
-  tracker = tracker_of(5, 2, [(0s, 100), (1s, 120)])
+  tracker = tracker_of(plain(5, 2), [(0s, 100), (1s, 120)])
   expect tracker.value() == between(115, 125) and tracker.rate() == between(9, 31)
   expect tracker.value_at(3s) == between(115 + 18 - 4, 125 + 62 + 4)
   expect tracker.rate_at(3s) == between(5, 35)
 }
 
 test "intervals are rounded outward to whole units" {
-  tracker = tracker_of(0, 0, [(0s, 0), (3s, -10)])
+  tracker = tracker_of(plain(0, 0), [(0s, 0), (3s, -10)])
   expect tracker.rate() == between(-4, -3) and tracker.value_at(4s) == between(-14, -13)
 }
 
 test "readings at the same time narrow each other, down to a single value" {
-  var tracker = tracker_of(5, 2, [(-7s, 100), (-7s, 104)])
+  var tracker = tracker_of(plain(5, 2), [(-7s, 100), (-7s, 104)])
   expect tracker.value() == between(99, 105)
   tracker.add(Reading { time: -7s, value: 110 })
   expect tracker.value() == between(105, 105)
 }
 
 test "a contradiction is reported and set aside" {
-  var tracker = tracker_of(5, 2, [(0s, 100), (1s, 120)])
+  var tracker = tracker_of(plain(5, 2), [(0s, 100), (1s, 120)])
   before = copy tracker
   reading = Reading { time: 3s, value: each(123, 197, Int.min_value(), Int.max_value()) }
   expect tracker.add(reading) fails Contradiction { reading, expected: between(129, 191) }
@@ -50,26 +44,26 @@ test "a contradiction is reported and set aside" {
 }
 
 test "a reading that only just fits is accepted" {
-  expect tracker_of(5, 2, [(0s, 100), (1s, 120), (3s, 124)]).value() == between(129, 129)
-  expect tracker_of(5, 2, [(0s, 100), (1s, 120), (3s, 196)]).value() == between(191, 191)
+  expect tracker_of(plain(5, 2), [(0s, 100), (1s, 120), (3s, 124)]).value() == between(129, 129)
+  expect tracker_of(plain(5, 2), [(0s, 100), (1s, 120), (3s, 196)]).value() == between(191, 191)
 }
 
 test "a reading that fits the rounded interval, but not the polygon, is a contradiction" {
-  var tracker = tracker_of(0, 0, [(0s, 0), (3s, 10)])
+  var tracker = tracker_of(plain(0, 0), [(0s, 0), (3s, 10)])
   expect tracker.add(Reading { time: 4s, value: each(13, 14) }) fails Contradiction { .. }
 }
 
 test "a reading that no corner can quite get to is a contradiction" {
   // The rate is within 0.5 of 0, so in t seconds the value can move by (t + t²) / 2. Here that's
   // 5_000_049_997.9, and the strides round it up by more than the missing tenth.
-  var tracker = tracker_of(0, 1, [(-1s, 0), (0s, 0)])
+  var tracker = tracker_of(plain(0, 1), [(-1s, 0), (0s, 0)])
   (time, sign) = (100_000s - 21us, each(-1, 1))
   expect tracker.add(Reading { time, value: sign * 5_000_049_998 }) fails Contradiction { .. }
   tracker.add(Reading { time, value: sign * 5_000_049_997 })
 }
 
 test "a time before the latest reading is refused" {
-  var tracker = tracker_of(5, 2, [(0s, 100), (1s, 120)])
+  var tracker = tracker_of(plain(5, 2), [(0s, 100), (1s, 120)])
   before = copy tracker
   time = 1s - 1us
   expect tracker.add(Reading { time, value: 120 }) fails OutOfOrder { time, latest: 1s }
@@ -79,13 +73,13 @@ test "a time before the latest reading is refused" {
 }
 
 test "with no longest gap, a time that's far ahead is accepted, and the right ones are refused" {
-  var tracker = tracker_of(5, 2, [(0s, 100), (1s, 120), (2000s, 140)])
+  var tracker = tracker_of(plain(5, 2), [(0s, 100), (1s, 120), (2000s, 140)])
   expect tracker.add(Reading { time: 3s, value: 160 }) fails OutOfOrder { time: 3s, latest: 2000s }
 }
 
 // It rolls at about 1000 mm/s, toward a wall at 10,000 mm.
 fn cart(max_gap: Gap?) -> Tracker {
-  tracker_of(20, 500, [(0s, 12), (500ms, 490), (1s, 1018), (1.5s, 1485)], max_gap)
+  tracker_of(plain(20, 500, max_gap), [(0s, 12), (500ms, 490), (1s, 1018), (1.5s, 1485)])
 }
 
 test "with a longest gap, a wrong time doesn't hide the wall" {
@@ -107,7 +101,7 @@ test "with no longest gap, a wrong time hides the wall" {
 }
 
 test "exactly the longest gap is allowed, and forecasts look beyond it" {
-  var tracker = tracker_of(5, 2, [(0s, 100)], 1s)
+  var tracker = tracker_of(plain(5, 2, max_gap: 1s), [(0s, 100)])
   expect tracker.add(Reading { time: 1s + 1us, value: 120 }) fails TooFarAhead { .. }
   tracker.add(Reading { time: 1s, value: 120 })
   expect tracker.rate() == between(9, 31) and tracker.earliest(:value_at_least(191)) == 3s
@@ -115,7 +109,7 @@ test "exactly the longest gap is allowed, and forecasts look beyond it" {
 }
 
 test "a reading is too far ahead whatever its value is, and no refusal shortens the gap" {
-  var tracker = tracker_of(5, 2, [(0s, 100), (1s, 120)], 1s)
+  var tracker = tracker_of(plain(5, 2, max_gap: 1s), [(0s, 100), (1s, 120)])
   before = copy tracker
   expect tracker.add(Reading { time: 2s, value: 900 }) fails Contradiction { .. }
   expect tracker.add(Reading { time: 2.5s, value: 900 }) fails TooFarAhead { latest: 1s, .. }
@@ -125,26 +119,26 @@ test "a reading is too far ahead whatever its value is, and no refusal shortens 
 }
 
 test "a longest gap of 0 only allows readings at the same time" {
-  var tracker = tracker_of(5, 2, [(0s, 100), (0s, 104)], 0s)
+  var tracker = tracker_of(plain(5, 2, max_gap: 0s), [(0s, 100), (0s, 104)])
   expect tracker.value() == between(99, 105)
   expect tracker.add(Reading { time: 1us, value: 104 }) fails TooFarAhead { .. }
 }
 
 test "a gap that's too long for a Duration is longer than any longest gap" {
   end = (1 << 60) * 1us
-  var tracker = tracker_of(5, 0, [(-end, 0)], end)
+  var tracker = tracker_of(plain(5, 0, max_gap: end), [(-end, 0)])
   expect tracker.add(Reading { time: end, value: 0 }) fails TooFarAhead { .. }
   tracker.add(Reading { time: 0s, value: 0 })
 }
 
 test "a first reading can be beyond the largest value by its error, and no further" {
-  expect tracker_of(5, 2, [(0s, largest + 5)]).value() == between(largest, largest)
-  expect tracker_of(5, 2, [(0s, -largest - 6)]) fails Contradiction { .. }
+  expect tracker_of(plain(5, 2), [(0s, largest + 5)]).value() == between(largest, largest)
+  expect tracker_of(plain(5, 2), [(0s, -largest - 6)]) fails Contradiction { .. }
 }
 
 test "after the longest possible gap, tracking starts again" {
   end = (1 << 60) * 1us
-  var tracker = tracker_of(5, 2, [(-end, 100), (-end + 1s, 120)])
+  var tracker = tracker_of(plain(5, 2), [(-end, 100), (-end + 1s, 120)])
   expect tracker.value_at(end) == between(-largest, largest)
   tracker.add(Reading { time: end - 1s, value: -500 })
   tracker.add(Reading { time: end, value: -480 })
@@ -167,7 +161,7 @@ test "refusals explain themselves" {
 
 test "a report doesn't call the rounded ends possible" {
   // The value can only be from 5 to 25.
-  var tracker = tracker_of(0, 2, [(0s, 0), (3s, 9)])
+  var tracker = tracker_of(plain(0, 2), [(0s, 0), (3s, 9)])
   reading = Reading { time: 5s, value: 4 }
   contradiction = Contradiction { reading, expected: between(4, 26) }
   expect tracker.add(reading) fails Contradiction { reading, expected: between(4, 26) }
@@ -190,7 +184,7 @@ test "the polygon never has more corners than it's allowed" {
 }
 
 test "the default and the ranges are those that the README gives" {
-  expect tracker_of(5, 2, [(0s, 100)]).max_corners == 32
+  expect tracker_of(plain(5, 2), [(0s, 100)]).max_corners == 32
   expect largest == 10.pow(12) and steps_per_unit == 10.pow(6)
   expect [-1, 0, largest, largest + 1].map(n => Magnitude.of(n) is not none)
     == [false, true, true, false]
@@ -201,7 +195,7 @@ test "the default and the ranges are those that the README gives" {
 
 test "the earliest moment for each kind of limit" {
   // The value is 115 to 125, and the rate 9 to 31.
-  tracker = tracker_of(5, 2, [(0s, 100), (1s, 120)])
+  tracker = tracker_of(plain(5, 2), [(0s, 100), (1s, 120)])
   expect tracker.earliest(:value_at_least(191)) == 3s
   expect tracker.earliest(:value_at_most(105)) == 11s
   expect tracker.earliest(:rate_at_least(36)) == 3.5s
@@ -209,32 +203,32 @@ test "the earliest moment for each kind of limit" {
 }
 
 test "a limit that may already have been reached gives the latest reading's time" {
-  tracker = tracker_of(5, 2, [(0s, 100), (1s, 120)])
+  tracker = tracker_of(plain(5, 2), [(0s, 100), (1s, 120)])
   limit: Limit =
     each(:value_at_least(125), :value_at_most(115), :rate_at_least(0), :rate_at_most(9))
   expect tracker.earliest(limit) == 1s
 }
 
 test "at a steady rate, some limits are never reached" {
-  tracker = tracker_of(5, 0, [(0s, 100), (1s, 120)])
+  tracker = tracker_of(plain(5, 0), [(0s, 100), (1s, 120)])
   expect tracker.earliest(:value_at_most(114)) is none
   expect tracker.earliest(:rate_at_least(31)) is none
   expect tracker.earliest(:value_at_least(155)) == 2s
 }
 
 test "after one reading, a limit could be reached at once" {
-  expect tracker_of(5, 2, [(4s, 100)]).earliest(:value_at_least(1000)) == 4s
+  expect tracker_of(plain(5, 2), [(4s, 100)]).earliest(:value_at_least(1000)) == 4s
 }
 
 test "the earliest moment can be further off than the longest Duration" {
   start = -last_tick * 1us
-  tracker = tracker_of(0, 0, [(start, -largest), (start + 1s, 1 - largest)])
+  tracker = tracker_of(plain(0, 0), [(start, -largest), (start + 1s, 1 - largest)])
   expect tracker.earliest(:value_at_least(largest)) == (2 * largest * 1_000_000 - last_tick) * 1us
 }
 
 test "an object that has been accelerating flat out can't also have slowed down" {
   // Only a rate of 2000 * t fits these. The margin is what the rate can change by in one stride.
-  rate = tracker_of(0, 2000, [(0s, 0), (1s, 1000), (2s, 4000)]).rate()
+  rate = tracker_of(plain(0, 2000), [(0s, 0), (1s, 1000), (2s, 4000)]).rate()
   expect rate == between(4000 - 2000 / max_strides, 4000)
 }
 

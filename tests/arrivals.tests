@@ -1,17 +1,7 @@
 // Gives readings at any times, with any values, to a tracker that has a longest delay.
 
-import feasible { Amount, Bounds, Delay, Gap, Limit, OutOfOrder, Reading, Tracker }
-
-fn outcome(edit tracker: Tracker, reading: Reading) -> Text {
-  tracker.add(reading) catch problem { return "{problem}" }
-  "accepted"
-}
-
-// A value that's likely to be accepted.
-fn middle(tracker: Tracker, time: Duration) -> Int {
-  expected = tracker.value_at(max(time, tracker.time))
-  (expected.low + expected.high) / 2
-}
+import feasible { Amount, Bounds, Delay, Gap, OutOfOrder, Reading, Tracker }
+import ./helpers/trackers { likely_value, limits_at, outcome }
 
 test "if the readings come in order, a longest delay changes nothing" (
   bounds: Bounds,
@@ -24,7 +14,7 @@ test "if the readings come in order, a longest delay changes nothing" (
   var model = Tracker.new(Bounds { ..bounds, max_delay: none }, first)
   for (gap, amount) in steps {
     time = model.time + gap
-    for value in [amount, middle(model, time)] {
+    for value in [amount, likely_value(model, time)] {
       expect outcome(edit tracker, Reading { time, value })
         == outcome(edit model, Reading { time, value })
       expect tracker.time == model.time and tracker.corners() == model.corners()
@@ -56,7 +46,7 @@ test "a late reading never moves the time or brings a limit closer, and a refusa
   var tracker = Tracker.new(Bounds { ..bounds, max_delay }, Reading { time: 0s, value: 0 })
   for (timing, amount) in steps {
     time = tracker.time - timing.delay(max_delay)
-    for value in [amount, middle(tracker, time)] {
+    for value in [amount, likely_value(tracker, time)] {
       before = copy tracker
       report = outcome(edit tracker, Reading { time, value })
       is_too_early = before.time.micros() - time.micros() > max_delay.micros()
@@ -65,13 +55,7 @@ test "a late reading never moves the time or brings a limit closer, and a refusa
       if time >= before.time { continue }
 
       expect tracker.time == before.time
-      limits: List<Limit> = [
-        :value_at_least(amount),
-        :value_at_most(amount),
-        :rate_at_least(amount),
-        :rate_at_most(amount),
-      ]
-      for limit in limits {
+      for limit in limits_at(amount) {
         if tracker.earliest(limit) is some(now) {
           expect before.earliest(limit) is some(earlier) and earlier <= now
         }

@@ -5,6 +5,7 @@ import feasible {
   Allowance, Bounds, Contradiction, CornerLimit, Interval, Reading, Tracker, largest,
 }
 import random { Rng }
+import ./helpers/trackers { percent_wider, width }
 
 // It has no tracker until it has called a reading good.
 data Choice { is_bad: List<Bool>, tracker: Tracker? }
@@ -86,11 +87,6 @@ test "a dozen readings at one time give just what their choices do" (
   }
 }
 
-// How many percent wider an interval is than the best.
-fn percent_wider(ours: Interval, best: Interval) -> F64 {
-  100.0 * (F64(ours.high - ours.low) / F64(max(best.high - best.low, 1)) - 1.0)
-}
-
 type Spacing = even | uneven | bursts
 
 fn Spacing.gap(self, edit rng: Rng) -> Duration {
@@ -105,6 +101,10 @@ const max_error = 10_000
 
 // How many percent wider than the best each answer is.
 data Excess { value: F64, rate: F64, forecast: F64 }
+
+fn excess_over(ours: Interval, best: Interval) -> F64 {
+  percent_wider(F64(width(ours)), F64(max(width(best), 1)))
+}
 
 // Runs both, and measures them after each accepted reading, once the best rate has limits. With a
 // longest delay, every other reading is that late, once each choice has had two good ones.
@@ -141,12 +141,12 @@ fn excesses(bounds: Bounds, spacing: Spacing, readings: Int, seed: Int) -> List<
     is_bad.push(glitches)
 
     best_rate = model.best(own => own.rate_at(time))
-    if best_rate.high - best_rate.low >= largest { continue }
+    if width(best_rate) >= largest { continue }
     later = time + 3s
     found.push(Excess {
-      value: percent_wider(tracker.value(), model.best(own => own.value_at(time))),
-      rate: percent_wider(tracker.rate(), best_rate),
-      forecast: percent_wider(tracker.value_at(later), model.best(own => own.value_at(later))),
+      value: excess_over(tracker.value(), model.best(own => own.value_at(time))),
+      rate: excess_over(tracker.rate(), best_rate),
+      forecast: excess_over(tracker.value_at(later), model.best(own => own.value_at(later))),
     })
   }
 
@@ -219,10 +219,8 @@ fn excess_in_a_fall(allowance: Allowance, max_corners: CornerLimit, seed: Int) -
     rates = (rates.0 + width(tracker.rate()), rates.1 + width(best_rate))
   }
 
-  100.0 * (max(F64(values.0) / F64(values.1), F64(rates.0) / F64(rates.1)) - 1.0)
+  max(percent_wider(F64(values.0), F64(values.1)), percent_wider(F64(rates.0), F64(rates.1)))
 }
-
-fn width(interval: Interval) -> Int { interval.high - interval.low }
 
 test "at any limit on corners, each run at the full acceleration is within 5% of the best" {
   set_time_limit(120s)

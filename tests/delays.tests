@@ -1,23 +1,14 @@
 // Worked examples of a longest delay.
 
 import feasible {
-  Allowance, Bounds, Contradiction, Delay, Interval, OutOfOrder, Reading, TooFarAhead, Tracker,
-  largest,
+  Allowance, Bounds, Contradiction, Delay, OutOfOrder, Reading, TooFarAhead, Tracker, largest,
 }
+import ./helpers/trackers { between, tracker_of, width }
 
 const steady = Bounds { max_error: 5, max_acceleration: 0, max_delay: 10ms }
 
-fn tracker_of(bounds: Bounds, readings: [(Duration, Int)]) -> Tracker {
-  all = readings.map(((time, value)) => Reading { time, value })
-  var tracker = Tracker.new(bounds, all[0])
-  for reading in all[1..] { tracker.add(reading) }
-  tracker
-}
-
 // Its value is 95 to 105.
 fn at_100s(bounds: Bounds = steady) -> Tracker { tracker_of(bounds, [(0s, 80), (100s, 100)]) }
-
-fn between(low: Int, high: Int) -> Interval { Interval { low, high } }
 
 test "a late reading narrows the value, and leaves the time where it is" {
   var tracker = at_100s()
@@ -164,8 +155,6 @@ fn cart_after(bounds: Bounds, times: [Int]) -> Tracker {
 fn cart_bounds(max_acceleration: Int, max_delay: Delay, in_any: Int) -> Bounds {
   Bounds { max_error: 20, max_acceleration, max_delay, allowance: Allowance { max_bad: 1, in_any } }
 }
-
-fn width(interval: Interval) -> Int { interval.high - interval.low }
 
 test "with an allowance, a new tracker settles quickly if two sensors in three are late" {
   bounds = cart_bounds(500, 10ms, 3)

@@ -2,8 +2,9 @@
 // readings that are too far ahead.
 
 import feasible {
-  Amount, Bounds, Contradiction, Gap, Limit, Magnitude, OutOfOrder, Reading, TooFarAhead, Tracker,
+  Amount, Bounds, Contradiction, Gap, Magnitude, OutOfOrder, Reading, TooFarAhead, Tracker,
 }
+import ./helpers/trackers { likely_value, limits_at, outcome }
 
 // When a reading comes, counting from the latest one that was accepted.
 type Timing = after(Duration) | within_the_gap(Size) | at_the_gap | just_past_the_gap
@@ -17,11 +18,6 @@ fn Timing.gap(self, max_gap: Gap) -> Duration {
   }
 }
 
-fn outcome(edit tracker: Tracker, reading: Reading) -> Text {
-  tracker.add(reading) catch problem { return "{problem}" }
-  "accepted"
-}
-
 fn check_same_answers(tracker: Tracker, model: Tracker, ahead: Duration, amount: Amount) {
   expect tracker.time == model.time and tracker.corners() == model.corners()
   expect tracker.value() == model.value() and tracker.rate() == model.rate()
@@ -29,14 +25,7 @@ fn check_same_answers(tracker: Tracker, model: Tracker, ahead: Duration, amount:
   time = model.time + ahead
   expect tracker.value_at(time) == model.value_at(time)
   expect tracker.rate_at(time) == model.rate_at(time)
-
-  limits: List<Limit> = [
-    :value_at_least(amount),
-    :value_at_most(amount),
-    :rate_at_least(amount),
-    :rate_at_most(amount),
-  ]
-  expect limits.all(limit => tracker.earliest(limit) == model.earliest(limit))
+  expect limits_at(amount).all(limit => tracker.earliest(limit) == model.earliest(limit))
 }
 
 test "a longest gap refuses the readings that are beyond it, and changes nothing else" (
@@ -51,8 +40,7 @@ test "a longest gap refuses the readings that are beyond it, and changes nothing
   var model = Tracker.new(Bounds { max_error, max_acceleration }, first)
   for (timing, amount) in steps {
     time = model.time + timing.gap(max_gap)
-    expected = model.value_at(max(time, model.time))
-    for value in [amount, (expected.low + expected.high) / 2] {
+    for value in [amount, likely_value(model, time)] {
       reading = Reading { time, value }
       if time.micros() - model.time.micros() > max_gap.micros() {
         before = copy tracker

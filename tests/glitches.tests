@@ -3,6 +3,7 @@
 import feasible {
   Allowance, Bounds, Contradiction, Interval, OutOfOrder, Reading, TooFarAhead, Tracker, largest,
 }
+import ./helpers/trackers { between, spaced, tracker_of, width }
 
 const cart = Bounds {
   max_error: 20,
@@ -14,20 +15,13 @@ fn steady(max_bad: Int, in_any: Int) -> Bounds {
   Bounds { max_error: 5, max_acceleration: 0, allowance: Allowance { max_bad, in_any } }
 }
 
-// Takes readings that are evenly spaced from 0 s, and fails if one is refused.
-fn tracker_of(bounds: Bounds, gap: Duration, values: [Int]) -> Tracker {
-  var tracker = Tracker.new(bounds, Reading { time: 0s, value: values[0] })
-  for at in 1..values.size { tracker.add(Reading { time: at * gap, value: values[at] }) }
-  tracker
-}
-
 // An end may be up to 2 units wider than the best, and never narrower.
 fn is_about(interval: Interval, low: Int, high: Int) -> Bool {
   low - 2 <= interval.low <= low and high <= interval.high <= high + 2
 }
 
 test "a glitch that fits doesn't hide the truth, or get the next reading refused" {
-  var tracker = tracker_of(cart, 500ms, [0, 500, 1000, 1500, 1850])
+  var tracker = tracker_of(cart, spaced(500ms, [0, 500, 1000, 1500, 1850]))
   expect is_about(tracker.value(), 1815, 2185)
   tracker.add(Reading { time: 2.5s, value: 2500 })
   expect is_about(tracker.value(), 2047, 2520)
@@ -36,26 +30,27 @@ test "a glitch that fits doesn't hide the truth, or get the next reading refused
 }
 
 test "with no allowance, the reading after that glitch is a contradiction" {
-  var tracker = tracker_of(Bounds { ..cart, allowance: none }, 500ms, [0, 500, 1000, 1500, 1850])
-  expect tracker.value() == Interval { low: 1830, high: 1870 }
+  var tracker =
+    tracker_of(Bounds { ..cart, allowance: none }, spaced(500ms, [0, 500, 1000, 1500, 1850]))
+  expect tracker.value() == between(1830, 1870)
   expect tracker.add(Reading { time: 2.5s, value: 2500 }) fails Contradiction { .. }
 }
 
 test "once the allowance has certainly been used up, readings are trusted until it comes back" {
-  var tracker = tracker_of(cart, 50ms, [0, 3050, 100, 150])
+  var tracker = tracker_of(cart, spaced(50ms, [0, 3050, 100, 150]))
   expect is_about(tracker.value(), 130, 170) and is_about(tracker.rate(), 695, 1305)
 
   // The bad one was reading 1, so reading 11 is the next that may be bad.
   for at in 4..=11 {
     tracker.add(Reading { time: at * 50ms, value: at * 50 })
-    expect (tracker.value() == Interval { low: at * 50 - 20, high: at * 50 + 20 }) == (at < 11)
+    expect (tracker.value() == between(at * 50 - 20, at * 50 + 20)) == (at < 11)
   }
 }
 
 test "the first reading may be bad, and one that contradicts the polygon changes nothing" {
-  expect tracker_of(steady(1, 5), 1s, [100]).value() == Interval { low: -largest, high: largest }
+  expect tracker_of(steady(1, 5), spaced(1s, [100])).value() == between(-largest, largest)
 
-  var tracker = tracker_of(steady(1, 5), 1s, [100, 110, 120])
+  var tracker = tracker_of(steady(1, 5), spaced(1s, [100, 110, 120]))
   expect is_about(tracker.value(), 105, 135) and is_about(tracker.rate(), 0, 20)
   expect tracker.earliest(:value_at_least(155)) is some(time) and 3s - 1ms <= time <= 3s
 
@@ -69,12 +64,12 @@ test "the first reading may be bad, and one that contradicts the polygon changes
 }
 
 test "a first reading that's out of range is still a contradiction" {
-  expect tracker_of(steady(1, 5), 1s, [largest + 5]) succeeds
-  expect tracker_of(steady(1, 5), 1s, [-largest - 6]) fails Contradiction { .. }
+  expect tracker_of(steady(1, 5), spaced(1s, [largest + 5])) succeeds
+  expect tracker_of(steady(1, 5), spaced(1s, [-largest - 6])) fails Contradiction { .. }
 }
 
 test "a reading is accepted if some choice lets it be good" {
-  var tracker = tracker_of(steady(1, 3), 0s, [100, 104])
+  var tracker = tracker_of(steady(1, 3), spaced(0s, [100, 104]))
   expect is_about(tracker.value(), 95, 109)
   expect tracker.add(Reading { time: 0s, value: 200 }) fails Contradiction { .. }
   tracker.add(Reading { time: 0s, value: 112 })
@@ -83,12 +78,12 @@ test "a reading is accepted if some choice lets it be good" {
 
 test "two readings may both be bad only if they're a whole window apart" {
   values = [100, 100, 108, 92, 100, 108]
-  expect is_about(tracker_of(steady(1, 3), 0s, values).value(), 95, 105)
-  expect is_about(tracker_of(steady(1, 4), 0s, values).value(), 103, 105)
+  expect is_about(tracker_of(steady(1, 3), spaced(0s, values)).value(), 95, 105)
+  expect is_about(tracker_of(steady(1, 4), spaced(0s, values)).value(), 103, 105)
 }
 
 test "a refused reading neither uses up the allowance nor moves the count on" {
-  var tracker = tracker_of(Bounds { ..steady(1, 4), max_gap: 1s }, 0s, [100, 100, 108, 92])
+  var tracker = tracker_of(Bounds { ..steady(1, 4), max_gap: 1s }, spaced(0s, [100, 100, 108, 92]))
   before = copy tracker
   expect tracker.add(Reading { time: 0s, value: 900 }) fails Contradiction { .. }
   expect tracker.add(Reading { time: -1s, value: 100 }) fails OutOfOrder { .. }
@@ -101,15 +96,15 @@ test "a refused reading neither uses up the allowance nor moves the count on" {
 
 test "two bad readings may come in a row" {
   values = [100, 110, 120, 130, 155, 175, 160, 170]
-  expect is_about(tracker_of(steady(2, 8), 1s, values[..4]).value(), 105, 155)
-  expect is_about(tracker_of(steady(2, 8), 1s, values[..6]).value(), 138, 179)
+  expect is_about(tracker_of(steady(2, 8), spaced(1s, values[..4])).value(), 105, 155)
+  expect is_about(tracker_of(steady(2, 8), spaced(1s, values[..6])).value(), 138, 179)
 
-  tracker = tracker_of(steady(2, 8), 1s, values)
+  tracker = tracker_of(steady(2, 8), spaced(1s, values))
   expect is_about(tracker.value(), 165, 175) and is_about(tracker.rate(), 8, 12)
 }
 
 test "an accepted reading moves the time on and starts the gap afresh, even if it's bad" {
-  var tracker = tracker_of(Bounds { ..cart, max_gap: 50ms }, 50ms, [0, 3050])
+  var tracker = tracker_of(Bounds { ..cart, max_gap: 50ms }, spaced(50ms, [0, 3050]))
   expect tracker.add(Reading { time: 49ms, value: 49 }) fails OutOfOrder { latest: 50ms, .. }
   tracker.add(Reading { time: 100ms, value: 100 })
 }
@@ -130,7 +125,7 @@ test "with few corners, a falling object's rate is still within 5% of the best" 
   for at in 1..12 {
     tracker.add(paired_reading(at))
     expect tracker.corners().size <= max_corners
-    widths.push(tracker.rate().high - tracker.rate().low)
+    widths.push(width(tracker.rate()))
   }
 
   // The best averages 11,575.

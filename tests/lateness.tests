@@ -1,8 +1,9 @@
 // Compares a tracker that gets late readings with a plain model of the rule for them: under each
 // choice that calls one good, only the states that can have come from within its error are left.
 
-import feasible { Allowance, Bounds, Contradiction, Interval, Reading, Tracker, steps_per_unit }
+import feasible { Allowance, Bounds, Contradiction, Reading, Tracker, steps_per_unit }
 import random
+import ./helpers/trackers { has_room, percent_wider, width }
 import ./shapes { Point, moved, read_as }
 
 const max_error = 10_000
@@ -18,11 +19,6 @@ data Model { bounds: Bounds, time: Duration, choices: List<Choice> }
 fn Model.new(bounds: Bounds) -> Model {
   shape: List<Point> = [(-far, -far), (far, -far), (far, far), (-far, far)]
   Model { bounds, time: 0s, choices: [Choice { is_bad: [], shape }] }
-}
-
-fn has_room(allowance: Allowance?, is_bad: [Bool]) -> Bool {
-  allowance is some(stated)
-    and (is_bad + [true]).last_items(stated.in_any).count(bad => bad) <= stated.max_bad
 }
 
 // How far from a reading a state can have been, `delay` seconds ago, if it had kept its rate.
@@ -66,10 +62,6 @@ fn Model.width(self, part: fn(Point) -> F64) -> F64 {
   high - low
 }
 
-fn percent_wider(ours: Interval, models: F64) -> F64 {
-  100.0 * (F64(ours.high - ours.low) / models - 1.0)
-}
-
 // Whether every corner can have come from within a reading's error, give or take 1%.
 fn leaves_only_what_fits(tracker: Tracker, reading: Reading) -> Bool {
   delay = (tracker.time - reading.time).float_seconds()
@@ -105,7 +97,8 @@ fn excesses(bounds: Bounds, gap: Duration, late_share: F64, seed: Int) -> List<F
     model.add(reading)
     (values, rates) = (model.width(point => point.0), model.width(point => point.1))
     if rates < far / 2.0 {
-      found += [percent_wider(tracker.value(), values), percent_wider(tracker.rate(), rates)]
+      found.push(percent_wider(F64(width(tracker.value())), values))
+      found.push(percent_wider(F64(width(tracker.rate())), rates))
     }
   }
 

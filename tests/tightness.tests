@@ -4,6 +4,7 @@
 
 import feasible { Bounds, CornerLimit, Interval, Reading, Tracker, largest }
 import random
+import ./helpers/trackers { percent_wider, width }
 import ./shapes { Point, moved, read_as }
 
 // Checks that the interval holds all of the amounts, and returns its width and theirs.
@@ -13,7 +14,7 @@ fn widths(interval: Interval, amounts: [F64]) -> (F64, F64) {
 
   // The allowance is for the model's floats.
   expect F64(interval.low) <= low + 0.001 and high - 0.001 <= F64(interval.high)
-  (F64(interval.high - interval.low), high - low)
+  (F64(width(interval)), high - low)
 }
 
 const even = Bounds { max_error: 100_000, max_acceleration: 100_000 }
@@ -58,16 +59,16 @@ fn excess(
     }
   }
 
-  max(percent_wider(values), percent_wider(rates))
+  max(total_excess(values), total_excess(rates))
 }
 
-fn percent_wider(pairs: [(F64, F64)]) -> F64 {
+fn total_excess(pairs: [(F64, F64)]) -> F64 {
   var ours = 0.0, models = 0.0
   for (our_width, model_width) in pairs {
     (ours, models) = (ours + our_width, models + model_width)
   }
 
-  100.0 * (ours / models - 1.0)
+  percent_wider(ours, models)
 }
 
 test "intervals are within 0.2% of the tightest, from 1000 readings a second to one in 100 s" {
@@ -162,6 +163,6 @@ test "at any corner limit, all the readings are at least half as good as the bes
     best = min(best, rate_width_from_two(bounds, count * gap))
 
     // Each end is also rounded outward.
-    expect F64(tracker.rate().high - tracker.rate().low) <= 2.0 * best + 2.0
+    expect F64(width(tracker.rate())) <= 2.0 * best + 2.0
   }
 }

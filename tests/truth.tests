@@ -6,6 +6,7 @@ import feasible {
   Allowance, Bounds, Contradiction, Corner, Interval, Limit, OutOfOrder, Reading, Tracker, largest,
 }
 import random { Rng }
+import ./helpers/trackers { has_room }
 
 const million = 1_000_000
 
@@ -145,9 +146,7 @@ fn Truth.glitch(self, max_error: Int, expected: Interval, edit rng: Rng) -> Read
 
 // Whether the next reading is to be bad, which it often is if the allowance has room.
 fn glitches(allowance: Allowance?, was_bad: [Bool], edit rng: Rng) -> Bool {
-  allowance is some(stated)
-    and (was_bad + [true]).last_items(stated.in_any).count(bad => bad) <= stated.max_bad
-    and rng.chance(0.6)
+  has_room(allowance, was_bad) and rng.chance(0.6)
 }
 
 fn is_accepted(edit tracker: Tracker, reading: Reading) -> Bool {
