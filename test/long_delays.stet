@@ -1,7 +1,8 @@
 // Follows a cart through long runs with two range finders in a real build, and checks what the late
 // one's readings are worth, and the speed.
-import feasible { Allowance, Bounds, Interval, Reading, Tracker }
+import feasible { Allowance, Bounds, Reading, Tracker }
 import random
+import ./checks { check, has }
 
 // The cart rolls at a steady 1000 mm/s. Each range finder reads it 20 times a second, and one's
 // readings are 5 ms before the other's.
@@ -9,14 +10,6 @@ const plain = Bounds { max_error: 20, max_acceleration: 500, max_delay: 10ms }
 
 // What becomes of the earlier reading of each pair.
 type Arrival = in_order | late | lost
-
-data Broken { what: Text }
-
-fn check(holds: Bool, what: Str) {
-  if not holds { fail Broken { what } }
-}
-
-fn has(interval: Interval, amount: Int) -> Bool { interval.low <= amount <= interval.high }
 
 fn read(millis: Int, edit rng: random.Rng) -> Reading {
   Reading { time: millis * 1ms, value: millis + rng.below(41) - 20 }

@@ -1,19 +1,12 @@
 // Follows a cart through long runs with an allowance in a real build, and checks the answers, their
 // width and the speed.
-import feasible { Allowance, Bounds, Contradiction, CornerLimit, Interval, Reading, Tracker }
+import feasible { Allowance, Bounds, Contradiction, CornerLimit, Reading, Tracker }
 import random
+import ./checks { check, has }
 
 // The cart rolls at a steady 1000 mm/s, and is read 20 times a second.
 const plain = Bounds { max_error: 20, max_acceleration: 500 }
 const one_in_ten = Bounds { ..plain, allowance: Allowance { max_bad: 1, in_any: 10 } }
-
-data Broken { what: Text }
-
-fn check(holds: Bool, what: Str) {
-  if not holds { fail Broken { what } }
-}
-
-fn has(interval: Interval, amount: Int) -> Bool { interval.low <= amount <= interval.high }
 
 // The width of the value's interval after each reading, and the time that a reading took.
 data Run { widths: List<Int>, each: Duration }
