@@ -4,15 +4,15 @@
 
 import feasible { Bounds, CornerLimit, Interval, Reading, Tracker, largest }
 import random
+import ./helpers/float_polygons { Point, moved, read_as }
 import ./helpers/trackers { percent_wider, width }
-import ./shapes { Point, moved, read_as }
 
 // Checks that the interval holds all of the amounts, and returns its width and theirs.
 fn widths(interval: Interval, amounts: [F64]) -> (F64, F64) {
   sorted = amounts.sorted_by(amount => amount)
   (low, high) = (sorted[0], sorted[sorted.size - 1])
 
-  // The allowance is for the model's floats.
+  // The 0.001 covers the rounding in the model's floats.
   expect F64(interval.low) <= low + 0.001 and high - 0.001 <= F64(interval.high)
   (F64(width(interval)), high - low)
 }

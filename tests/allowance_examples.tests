@@ -1,4 +1,5 @@
-// Worked examples of an allowance. Each answer here is the best one, rounded outward.
+// Worked examples of an allowance. Most answers here are the best ones, rounded outward. Those for
+// a falling object can be wider, since they show what the polygon's thin margin costs.
 
 import feasible {
   Allowance, Bounds, Contradiction, Interval, OutOfOrder, Reading, TooFarAhead, Tracker, largest,

@@ -1,4 +1,4 @@
-// Worked examples of a longest delay.
+// Worked examples of late readings, and of the longest delay that lets them in.
 
 import feasible {
   Allowance, Bounds, Contradiction, Delay, OutOfOrder, Reading, TooFarAhead, Tracker, largest,

@@ -3,8 +3,8 @@
 
 import feasible { Allowance, Bounds, Contradiction, Reading, Tracker, steps_per_unit }
 import random
+import ./helpers/float_polygons { Point, moved, read_as }
 import ./helpers/trackers { has_room, percent_wider, width }
-import ./shapes { Point, moved, read_as }
 
 const max_error = 10_000
 
