@@ -1,6 +1,6 @@
 // Worked examples of a tracker with no allowance, whose readings come in order.
 
-import ./tests/helpers/trackers { between, tracker_of }
+import ./tests/helpers/trackers { between, corners_at, tracker_of }
 
 fn plain(max_error: Int, max_acceleration: Int, max_gap: Gap? = none) -> Bounds {
   Bounds { max_error, max_acceleration, max_gap }
@@ -18,6 +18,21 @@ test "two readings bound the rate, and so the future" {
   expect tracker.value() == between(115, 125) and tracker.rate() == between(9, 31)
   expect tracker.value_at(3s) == between(115 + 18 - 4, 125 + 62 + 4)
   expect tracker.rate_at(3s) == between(5, 35)
+}
+
+test "the corners run counterclockwise from the lowest" {
+  expect tracker_of(plain(5, 0), [(0s, 100), (1s, 120)]).corners()
+    == corners_at([(115, 10), (125, 20), (125, 30), (115, 20)])
+}
+
+test "with no error and a steady rate, the polygon is a line and then a point" {
+  var tracker = tracker_of(plain(0, 0), [(0s, 100)])
+  expect tracker.corners() == corners_at([(100, -largest), (100, largest)])
+  tracker.add(Reading { time: 2s, value: 120 })
+  expect tracker.corners() == corners_at([(120, 10)])
+  expect tracker.value_at(10s) == between(200, 200)
+  expect tracker.earliest(:value_at_least(205)) == 10.5s
+  expect tracker.earliest(:value_at_most(119)) is none
 }
 
 test "intervals are rounded outward to whole units" {

@@ -4,7 +4,7 @@
 import feasible {
   Allowance, Bounds, Contradiction, Interval, OutOfOrder, Reading, TooFarAhead, Tracker, largest,
 }
-import ./helpers/trackers { between, spaced, tracker_of, width }
+import ./helpers/trackers { between, corners_at, spaced, tracker_of, width }
 
 const cart = Bounds {
   max_error: 20,
@@ -102,6 +102,26 @@ test "two bad readings may come in a row" {
 
   tracker = tracker_of(steady(2, 8), spaced(1s, values))
   expect is_about(tracker.value(), 165, 175) and is_about(tracker.rate(), 8, 12)
+}
+
+test "three bad readings may come first, until the good ones outnumber them" {
+  var tracker = tracker_of(steady(3, 7), spaced(0s, [500, 600, 700]))
+  expect tracker.value() == between(-largest, largest)
+  for expected in [between(95, 705), between(95, 105), between(95, 105)] {
+    tracker.add(Reading { time: 0s, value: 100 })
+    expect tracker.value() == expected
+  }
+
+  expect tracker.add(Reading { time: 0s, value: 500 }) fails Contradiction { .. }
+  tracker.add(Reading { time: 0s, value: 104 })
+  expect tracker.value() == between(99, 105)
+}
+
+test "with the fewest corners, the polygon is a box around every choice" {
+  var tracker = Tracker.new(steady(1, 5), Reading { time: 0s, value: 100 }, 4)
+  tracker.add(Reading { time: 1s, value: 110 })
+  tracker.add(Reading { time: 2s, value: 120 })
+  expect tracker.corners() == corners_at([(105, 0), (135, 0), (135, 20), (105, 20)])
 }
 
 test "an accepted reading moves the time on and starts the gap afresh, even if it's bad" {

@@ -3,7 +3,7 @@
 import feasible {
   Allowance, Bounds, Contradiction, Delay, OutOfOrder, Reading, TooFarAhead, Tracker, largest,
 }
-import ./helpers/trackers { between, tracker_of, width }
+import ./helpers/trackers { between, corners_at, outcome, tracker_of, width }
 
 const steady = Bounds { max_error: 5, max_acceleration: 0, max_delay: 10ms }
 
@@ -58,6 +58,24 @@ test "the longest gap is still measured from the tracker's time" {
   tracker.add(Reading { time: 200s, value: 120 })
 }
 
+test "the longest delay may be longer than the longest gap" {
+  var tracker = tracker_of(Bounds { ..steady, max_delay: 5s, max_gap: 1s }, [(10s, 200), (5s, 100)])
+  expect tracker.rate() == between(18, 22)
+  expect tracker.add(Reading { time: 11.000001s, value: 220 }) fails TooFarAhead { .. }
+  tracker.add(Reading { time: 11s, value: 220 })
+  expect tracker.add(Reading { time: 5.999999s, value: 120 }) fails OutOfOrder { .. }
+  tracker.add(Reading { time: 6s, value: 120 })
+  expect tracker.value() == between(215, 225) and tracker.time == 11s
+}
+
+test "with an allowance, late readings give forecasts too, even if all is negative" {
+  bounds = Bounds { ..steady, max_delay: 2s, allowance: Allowance { max_bad: 1, in_any: 3 } }
+  tracker = tracker_of(bounds, [(-1s, -100), (-3s, -60), (-2s, -80)])
+  expect tracker.value_at(-1s) == between(-115, -85) and tracker.rate() == between(-30, -10)
+  expect tracker.earliest(:value_at_most(-200)) == 1.833333s
+  expect tracker.earliest(:rate_at_least(0)) is none
+}
+
 test "with an allowance, a late reading can vouch for the one before it" {
   bounds = Bounds { ..steady, allowance: Allowance { max_bad: 1, in_any: 5 } }
   var tracker = tracker_of(bounds, [(0s, 60), (100s, 80), (200s, 110)])
@@ -78,6 +96,21 @@ test "a reading from before the first is late too, and bounds the rate" {
   tracker.add(Reading { time: 0s, value: 100 })
   expect tracker.value() == between(115, 125) and tracker.rate() == between(9, 31)
   expect tracker.time == 1s
+}
+
+test "at a steady rate, two readings leave the same corners in either order" {
+  bounds = Bounds { ..steady, max_delay: 1s }
+  readings: List<(Duration, Int)> = each([(0s, 100), (1s, 120)], [(1s, 120), (0s, 100)])
+  expect tracker_of(bounds, readings).corners()
+    == corners_at([(115, 10), (125, 20), (125, 30), (115, 20)])
+}
+
+test "a late reading that only just fits leaves one corner" {
+  var tracker = tracker_of(Bounds { ..steady, max_delay: 1s }, [(0s, 100), (1s, 120)])
+  expect outcome(edit tracker, Reading { time: 500ms, value: 121 })
+    == "the reading 121 at 500ms is too far from every possible value (rounded outward, they span 105 to 115)"
+  tracker.add(Reading { time: 500ms, value: 120 })
+  expect tracker.corners() == corners_at([(125, 20)])
 }
 
 test "a late reading is judged by what the value was at its own time" {

@@ -1,6 +1,8 @@
 // Helpers that the tests of a whole tracker share.
 
-import feasible { Allowance, Amount, Bounds, Interval, Limit, Reading, Tracker }
+import feasible {
+  Allowance, Amount, Bounds, Corner, Interval, Limit, Reading, Tracker, steps_per_unit,
+}
 
 // Takes each time and value in turn, and fails if one is refused.
 pub fn tracker_of(bounds: Bounds, readings: [(Duration, Int)]) -> Tracker {
@@ -28,6 +30,13 @@ pub fn likely_value(tracker: Tracker, time: Duration) -> Int {
 }
 
 pub fn between(low: Int, high: Int) -> Interval { Interval { low, high } }
+
+// Corners, from their values and rates in whole units.
+pub fn corners_at(points: [(Int, Int)]) -> List<Corner> {
+  points.map(((value, rate)) => {
+    Corner { value: value * steps_per_unit, rate: rate * steps_per_unit }
+  })
+}
 
 pub fn width(interval: Interval) -> Int { interval.high - interval.low }
 
