@@ -5,7 +5,7 @@
 // same allowance left, so they can share one polygon around them all.
 
 import ./allowance { Allowance, Verdict, latest }
-import ./geometry/grid { Coordinate, Ticks, extent, steps_per_unit }
+import ./geometry/grid { Ticks, extent }
 import ./geometry/motion { Motion }
 import ./geometry/polygon { Acceleration, CornerLimit, Polygon, Strides }
 import ./geometry/region { State }
@@ -23,20 +23,6 @@ internal type Choices { pub readonly allowance: Allowance, polygons: Map<List<Ve
   // There are only so many keys this short, however long the run is.
   claim every verdicts, _ in @polygons { verdicts.size < 16 }
 
-// From `low` to `high`, in the grid's steps.
-internal data Values { low: Coordinate, high: Coordinate } where -extent <= low <= high <= extent
-
-internal spec fn Values.has(self, state: State) -> Bool {
-  @low * state.scale <= state.value <= @high * state.scale
-}
-
-// Whether a sighting has no delay, and its values are among these.
-internal spec fn Values.has_all_of(self, sighting: Sighting) -> Bool {
-  sighting.delay == 0
-    and @low <= sighting.low * steps_per_unit
-    and sighting.high * steps_per_unit <= @high
-}
-
 // Whether a state is in the polygon of the choice that gives the readings these verdicts.
 internal spec fn Choices.holds(self, verdicts: [Verdict], state: State) -> Bool {
   @has_under(key_of(@allowance, verdicts), state)
@@ -50,8 +36,8 @@ spec fn key_of(allowance: Allowance, verdicts: [Verdict]) -> [Verdict] {
   latest(verdicts, max(allowance.in_any - 1, least_memory))
 }
 
-internal spec fn Choices.values_are_within(self, values: Values) -> Bool {
-  every _, shape in @polygons { shape.values_are_within(values.low, values.high) }
+internal spec fn Choices.values_are_within(self, sighting: Sighting) -> Bool {
+  every _, shape in @polygons { sighting.has_values_of(shape) }
 }
 
 internal spec fn Choices.has_rates_of(self, other: Polygon, margin: Int) -> Bool {
@@ -136,9 +122,9 @@ internal fn Choices.stretch(
   next
 }
 
-// Splits each choice at a reading. `if_good` holds if the reading is good, and otherwise the value
-// is in `if_bad`. Returns none if no choice lets it be good.
-internal fn Choices.split(self, if_good: Sighting, if_bad: Values) -> Choices? {
+// Splits each choice at a reading. `if_good` is what's known if the reading is good, and `if_bad`
+// is what's known if it isn't. Returns none if no choice lets it be good.
+internal fn Choices.split(self, if_good: Sighting, if_bad: Sighting) -> Choices? {
   claim if result is some(next) { next.allowance == @allowance }
   claim every state: State {
     every verdicts: List<Verdict> {
@@ -210,8 +196,7 @@ internal fn Choices.split(self, if_good: Sighting, if_bad: Values) -> Choices? {
       may_be_good = true
     }
 
-    if @allowance.has_room_after(verdicts)
-        and shape.clip_values(if_bad.low, if_bad.high) is some(clipped) {
+    if @allowance.has_room_after(verdicts) and if_bad.clip(shape) is some(clipped) {
       next.include(verdicts + [:bad], clipped)
     }
   }
@@ -256,9 +241,9 @@ fn Choices.include(edit self, verdicts: [Verdict], shape: Polygon) {
     }
   }
 
-  claim every values: Values {
-    if (old self).values_are_within(values) and shape.values_are_within(values.low, values.high) {
-      @values_are_within(values)
+  claim every sighting: Sighting {
+    if (old self).values_are_within(sighting) and sighting.has_values_of(shape) {
+      @values_are_within(sighting)
     }
   }
 
@@ -320,10 +305,8 @@ internal fn Choices.hull(self) -> Polygon? {
     }
   }
 
-  claim every values: Values {
-    if result is some(hull) and @values_are_within(values) {
-      hull.values_are_within(values.low, values.high)
-    }
+  claim every sighting: Sighting {
+    if result is some(hull) and @values_are_within(sighting) { sighting.has_values_of(hull) }
   }
 
   claim every other: Polygon {
@@ -349,10 +332,8 @@ internal fn Choices.hull(self) -> Polygon? {
       }
     }
 
-    invariant every values: Values {
-      if hull is some(around) and @values_are_within(values) {
-        around.values_are_within(values.low, values.high)
-      }
+    invariant every sighting: Sighting {
+      if hull is some(around) and @values_are_within(sighting) { sighting.has_values_of(around) }
     }
 
     invariant every other: Polygon {

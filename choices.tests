@@ -1,7 +1,7 @@
-import ./geometry/grid { largest }
+import ./geometry/grid { largest, steps_per_unit }
 
 const unit = steps_per_unit
-const anywhere = Values { low: -extent, high: extent }
+const anywhere = seen(-largest, largest)
 
 fn seen(low: Int, high: Int) -> Sighting { Sighting { low, high, delay: 0, acceleration: 0 } }
 

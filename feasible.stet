@@ -10,7 +10,7 @@ must not panic
 part intake, intervals, terms, lemmas
 
 import ./allowance
-import ./choices { Choices, Values, good_choice_fits }
+import ./choices { Choices, good_choice_fits }
 import ./geometry/climb { Fraction, parts_per_step, reaches_first }
 import ./geometry/forecast {
   Quantity, is_worst, is_worst_corner, was_worst, worst_case, worst_cases_before,
@@ -66,12 +66,6 @@ pub data Interval { low: Amount, high: Amount }
 
 Interval is Shown {
   fn text(self) -> Text { "{@low} to {@high}" }
-}
-
-fn Interval.in_steps(self) -> Values {
-  require @low <= @high
-
-  Values { low: @low * steps_per_unit, high: @high * steps_per_unit }
 }
 
 // Something that a safety check wants to stay clear of. Touching a limit counts as reaching it.

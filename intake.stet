@@ -75,7 +75,7 @@ fn Tracker.split_at(self, reading: Reading, ticks: Ticks, choices: Choices) -> T
   contradiction = Contradiction { reading, expected }
   if_good = @sighting_after(reading, ticks, expected) else fail contradiction
   stretched = choices.stretch(ticks, @bounds.max_acceleration, strides_for(ticks, @bounds))
-  @with_split(stretched, if_good, expected.in_steps(), reading.time) else fail contradiction
+  @with_split(stretched, if_good, @forecast_after(ticks), reading.time) else fail contradiction
 }
 
 // The tracker after a reading from before its time. An allowance counts it as the next reading.
@@ -142,8 +142,7 @@ fn Tracker.with_late(self, reading: Reading) -> Tracker fails Contradiction | Ou
   var narrowed = if_good.clip(@polygon) else fail contradiction
   proof corners_reach(if_good, @polygon, @corners())
   if @choices is some(choices) {
-    if_bad = Values { low: -extent, high: extent }
-    return @with_split(choices, if_good, if_bad, @time) else fail contradiction
+    return @with_split(choices, if_good, @forecast_after(0), @time) else fail contradiction
   }
 
   narrowed.simplify(max(@max_corners, least_room))
@@ -156,7 +155,7 @@ fn Tracker.with_split(
   self,
   choices: Choices,
   if_good: Sighting,
-  if_bad: Values,
+  if_bad: Sighting,
   time: Duration,
 ) -> Tracker? {
   proved require choices.allowance == @bounds.allowance
@@ -195,7 +194,7 @@ fn Tracker.with_split(
   }
 
   claim if result is some(next) and if_bad.has_all_of(if_good) {
-    next.polygon.values_are_within(if_bad.low, if_bad.high)
+    if_bad.has_values_of(next.polygon)
   }
 
   claim every margin: Int {
@@ -223,6 +222,14 @@ fn Tracker.with_split(
   }
 
   Tracker { ..self, time, polygon: around, choices: split }
+}
+
+// All that's known of the value after this long, if a reading is bad. A stretched polygon
+// overshoots this a little, so clipping to it keeps the answers inside what was forecast. After a
+// late reading no time has passed, so it clips nothing.
+fn Tracker.forecast_after(self, ticks: Ticks) -> Sighting {
+  values = @value_after(ticks)
+  Sighting { low: values.low, high: values.high, delay: 0, acceleration: @bounds.max_acceleration }
 }
 
 // What a reading that's in order says, or none if the polygon can't get to any of its values.

@@ -18,6 +18,8 @@ import ./slant { Slant }
 const rounding = 3
 
 // The value was from `low` to `high`, `delay` ticks ago, and has kept to `acceleration` since.
+// Every range of values that narrows a polygon is one of these. It's in whole units, and only this
+// file turns it into the grid's steps.
 pub data Sighting { low: Amount, high: Amount, delay: Ticks, acceleration: Acceleration }
   where low <= high
 
@@ -46,6 +48,16 @@ pub spec fn Sighting.confines(self, shape: Polygon) -> Bool {
     and shape.mirrored().is_behind(@mirrored().ceiling().plane(2))
 }
 
+// Whether a polygon's values are all from `low` to `high`.
+pub spec fn Sighting.has_values_of(self, shape: Polygon) -> Bool {
+  shape.values_are_within(@low * steps_per_unit, @high * steps_per_unit)
+}
+
+// Whether neither sighting has a delay, and the other's values are among this one's.
+pub spec fn Sighting.has_all_of(self, other: Sighting) -> Bool {
+  @delay == 0 and other.delay == 0 and @low <= other.low and other.high <= @high
+}
+
 // Whether a polygon has a corner that can have been high enough, and one that can have been low
 // enough.
 pub spec fn Sighting.touches(self, shape: Polygon) -> Bool {
@@ -72,9 +84,7 @@ pub fn Sighting.clip(self, shape: Polygon) -> Polygon? {
   }
 
   claim if result is some(clipped) and @delay > 0 { @confines(clipped) }
-  claim if result is some(clipped) and @delay == 0 {
-    clipped.values_are_within(@low * steps_per_unit, @high * steps_per_unit)
-  }
+  claim if result is some(clipped) and @delay == 0 { @has_values_of(clipped) }
 
   // However little the polygon misses the values by, it's noticed.
   claim if result is not none and @delay > 0 { @touches(shape) }
