@@ -283,11 +283,7 @@ internal fn Choices.simplify(edit self, max_corners: CornerLimit) {
     if (old self).is_in_box_of(other) { @is_in_box_of(other) }
   }
 
-  claim every sighting: Sighting {
-    if max_corners == Int.max_value() and (old self).good_ones_fit(sighting) {
-      @good_ones_fit(sighting)
-    }
-  }
+  claim if max_corners == Int.max_value() { identical(self, old self) }
 
   for _, edit shape in @polygons { shape.simplify(max_corners) }
 }

@@ -11,15 +11,16 @@ part intake, intervals, terms, lemmas
 
 import ./allowance
 import ./choices { Choices, good_choice_fits }
-import ./geometry/climb { Fraction, parts_per_step, reaches_first }
+import ./geometry/climb { Climb, Fraction, parts_per_step, reaches_first }
 import ./geometry/forecast {
-  Quantity, is_worst, is_worst_corner, was_worst, worst_case, worst_cases_before,
+  Quantity, gets_as_far, is_worst, is_worst_corner, was_worst, was_worst_corner, worst_case,
+  worst_cases_before,
 }
 import ./geometry/grid { Ticks, extent }
 import ./geometry/motion { flat_out }
 import ./geometry/polygon { Polygon, Strides }
 import ./geometry/region { encloses, is_convex_outline }
-import ./geometry/sighting { Sighting, corners_reach, is_sighted }
+import ./geometry/sighting { Sighting, is_sighted }
 
 // The true value has to stay within this many units of 0, and its rate within this many per second.
 pub const largest = grid.largest
@@ -180,8 +181,7 @@ pub fn Tracker.new(bounds: Bounds, first: Reading, max_corners: CornerLimit = 32
   }
 
   proof could_be_honest(first, bounds)
-  if unknown.choices is some(choices) { return unknown.split_at(first, 0, choices) }
-  Tracker { ..unknown, polygon: unknown.polygon_with(first, 0) }
+  unknown.after(first)
 }
 
 // Moves on to a reading's time, and narrows the polygon to the states that could have given it.
@@ -310,8 +310,7 @@ pub fn Tracker.add(edit self, reading: Reading) fails Contradiction | OutOfOrder
   // Nothing is simplified away while there's room for it.
   claim if succeeds
       and trusts_all
-      and is_in_order
-      and (old self).polygon_with(reading, (old self).ticks_until(reading.time)) returns exact
+      and (old self).unsimplified(reading) is some(exact)
       and exact.fits_in(max(@max_corners, 8)) {
     identical(@polygon, exact)
   }
@@ -319,24 +318,8 @@ pub fn Tracker.add(edit self, reading: Reading) fails Contradiction | OutOfOrder
   claim @bounds == old @bounds and @max_corners == old @max_corners
   claim terminates
 
-  if reading.time < @time {
-    self = @with_late(reading)
-    return
-  }
-
-  ticks = @ticks_until(reading.time)
-  if @bounds.max_gap is some(max_gap) and ticks > max_gap.micros() {
-    fail TooFarAhead { time: reading.time, latest: @time, max_gap }
-  }
-
-  if @choices is some(choices) {
-    self = @split_at(reading, ticks, choices)
-    return
-  }
-
-  @polygon = @polygon_with(reading, ticks)
-  @polygon.simplify(max(@max_corners, least_room))
-  @time = reading.time
+  @check_time(reading.time)
+  self = @after(reading)
 }
 
 // What the value can be at the latest reading.

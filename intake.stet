@@ -1,4 +1,11 @@
-// How a tracker takes a reading, for `new` and `add`.
+// How a tracker takes a reading, for `new` and `add`. Every reading goes the same way, whether it's
+// late or not, and with an allowance or without:
+//
+// 1. `check_time` refuses it if it's too old or too far ahead.
+// 2. `sighting_of` turns it into the values that it allows, unless the polygon can't get to any.
+// 3. `narrowed_to` moves the polygon or the choices on, clips them to those values, and simplifies.
+//
+// What this promises is on `add`. The claims here are each step's share of the proof.
 
 part of feasible
 
@@ -13,257 +20,201 @@ const least_room = 8
 // that's thin beside the whole can be most of what's left.
 const least_choice_room = 32
 
-fn Tracker.polygon_with(self, reading: Reading, ticks: Ticks) -> Polygon fails Contradiction {
-  proved require reading.time.micros() == @time.micros() + ticks
-  claim every truth: Motion {
-    if @follows(truth) and reading.is_honest(truth, @bounds) {
-      succeeds and result.holds(truth.at(reading.time.micros()))
-    }
+fn Tracker.check_time(self, time: Duration) fails OutOfOrder | TooFarAhead {
+  // Subtracting the Durations themselves would shorten a gap that's too long for one.
+  ticks = time.micros() - @time.micros()
+  if -ticks > (@bounds.max_delay else 0s).micros() { fail OutOfOrder { time, latest: @time } }
+  if @bounds.max_gap is some(max_gap) and ticks > max_gap.micros() {
+    fail TooFarAhead { time, latest: @time, max_gap }
   }
-
-  claim if reading.is_beyond(@drives(@corners(), reading.time.micros()), @bounds) { fails }
-  claim if succeeds and ticks == 0 { result.corner_count() <= @polygon.corner_count() + 4 }
-  claim if succeeds {
-    result.has_rates_of(@polygon, @bounds.max_acceleration * ticks + max_strides)
-  }
-
-  expected = @value_after(ticks)
-  contradiction = Contradiction { reading, expected }
-  sighting = @sighting_after(reading, ticks, expected) else fail contradiction
-  strides = strides_for(ticks, @bounds)
-  stretched = @polygon.stretch(ticks, @bounds.max_acceleration, strides) else fail contradiction
-  sighting.clip(stretched) else fail contradiction
 }
 
-// The tracker after a reading that its choices may call good or bad. A reading that none of them
-// lets be good is refused, so that it doesn't use up the allowance.
-fn Tracker.split_at(self, reading: Reading, ticks: Ticks, choices: Choices) -> Tracker
-    fails Contradiction {
-  proved require reading.time.micros() == @time.micros() + ticks and identical(@choices, choices)
-  claim every truth: Motion {
-    every verdicts: List<Verdict> {
-      if @follows_under(truth, verdicts) and reading.is_honest(truth, @bounds) {
-        succeeds and result.follows_under(truth, verdicts + [:good])
-      }
-    }
-  }
+// The tracker after a reading whose time has been checked. This and `narrowed_to` are inline, so
+// that a Tracker isn't moved on the way out of each.
+inline fn Tracker.after(self, reading: Reading) -> Tracker fails Contradiction {
+  reach = @reach_at(reading.time)
+  contradiction = Contradiction { reading, expected: reach.rounded }
+  sighting = @sighting_of(reading, reach) else fail contradiction
 
-  claim every truth: Motion {
-    every verdicts: List<Verdict> {
-      if succeeds
-          and @follows_under(truth, verdicts)
-          and @bounds.allows_bad_after(verdicts)
-          and truth.covers(reading.time.micros()) {
-        result.follows_under(truth, verdicts + [:bad])
-      }
-    }
-  }
-
-  claim if reading.is_beyond(@drives(@corners(), reading.time.micros()), @bounds) { fails }
-  claim if succeeds {
-    result.polygon.has_rates_of(@polygon, @bounds.max_acceleration * ticks + max_strides)
-  }
-
-  claim if succeeds {
-    result.polygon.values_are_within(
-      @value_after(ticks).low * steps_per_unit,
-      @value_after(ticks).high * steps_per_unit,
-    )
-  }
-
-  expected = @value_after(ticks)
-  contradiction = Contradiction { reading, expected }
-  if_good = @sighting_after(reading, ticks, expected) else fail contradiction
-  stretched = choices.stretch(ticks, @bounds.max_acceleration, strides_for(ticks, @bounds))
-  @with_split(stretched, if_good, @forecast_after(ticks), reading.time) else fail contradiction
+  // A late reading doesn't move the time on. Its sighting has a delay instead.
+  @narrowed_to(sighting, max(@time, reading.time)) else fail contradiction
 }
 
-// The tracker after a reading from before its time. An allowance counts it as the next reading.
-fn Tracker.with_late(self, reading: Reading) -> Tracker fails Contradiction | OutOfOrder {
-  require reading.time < @time
-
-  spec is_timely = not reading.is_too_far_before(@time, @bounds)
-  claim (fails OutOfOrder) == not is_timely
+// The values that are within the largest error of a reading, and within the polygon's reach at its
+// time. Returns none if there aren't any.
+fn Tracker.sighting_of(self, reading: Reading, reach: Reach) -> Sighting? {
+  spec now = max(@time, reading.time).micros()
   claim every truth: Motion {
-    every verdicts: List<Verdict> {
-      if @follows_under(truth, verdicts) and reading.is_honest(truth, @bounds) and is_timely {
-        succeeds and result.follows_under(truth, verdicts + [:good])
-      }
+    if @follows(truth)
+        and reading.is_honest(truth, @bounds)
+        and reach.has(truth.at(reading.time.micros())) {
+      result is some(sighting) and sighting.has(truth.at(now))
     }
-  }
-
-  claim every truth: Motion {
-    every verdicts: List<Verdict> {
-      if succeeds and @follows_under(truth, verdicts) and @bounds.allows_bad_after(verdicts) {
-        result.follows_under(truth, verdicts + [:bad])
-      }
-    }
+  } by {
+    if result is some(sighting) { is_sighted(sighting, truth, now) }
   }
 
   claim every state: State {
-    every verdicts: List<Verdict> {
-      if succeeds and @max_corners == Int.max_value() and result.trusts_in(verdicts, state) {
-        reading.nearly_fits(state, @time, @bounds)
-      }
-    }
-  }
-
-  claim if reading.is_beyond(@drives(@corners(), reading.time.micros()), @bounds) { fails }
-  claim if succeeds {
-    result.bounds == @bounds
-      and result.max_corners == @max_corners
-      and result.time == @time
-      and result.polygon.is_in_box_of(@polygon)
-  }
-
-  delay = @time.micros() - reading.time.micros()
-  if delay > (@bounds.max_delay else 0s).micros() {
-    fail OutOfOrder { time: reading.time, latest: @time }
-  }
-
-  expected = @value_before(delay)
-  contradiction = Contradiction { reading, expected }
-  if_good = reading.as_sighting(expected, delay, @bounds) else fail contradiction
-  prove every truth: Motion {
-    if @follows(truth) and reading.is_honest(truth, @bounds) {
-      if_good.has(truth.at(@time.micros()))
+    if result is some(sighting) and reading.time < @time and sighting.nearly_has(state) {
+      reading.nearly_fits(state, @time, @bounds)
     }
   } by {
-    is_sighted(if_good, truth, @time.micros())
+    if result is some(sighting) { fits_its_reading(sighting, reading, state, @time, @bounds) }
   }
 
-  prove every state: State {
-    if if_good.nearly_has(state) { reading.nearly_fits(state, @time, @bounds) }
-  } by {
-    fits_its_reading(if_good, reading, state, @time, @bounds)
+  claim every states: List<State> {
+    if reach.is_matched_by(states) and reading.is_beyond(states, @bounds) { result is none }
   }
 
-  // Even with an allowance, this is what reports a reading that contradicts the polygon itself.
-  var narrowed = if_good.clip(@polygon) else fail contradiction
-  proof corners_reach(if_good, @polygon, @corners())
-  if @choices is some(choices) {
-    return @with_split(choices, if_good, @forecast_after(0), @time) else fail contradiction
-  }
+  low = max(i128(reading.value) - @bounds.max_error, reach.rounded.low)
+  high = min(i128(reading.value) + @bounds.max_error, reach.rounded.high)
+  if low > high { return none }
 
-  narrowed.simplify(max(@max_corners, least_room))
-  Tracker { ..self, polygon: narrowed, choices: none }
+  // This catches a reading that contradicts the polygon, however little it misses by. Clipping
+  // could let it in, since a stretched polygon is rounded outward, and a simplified choice may
+  // stick out of the polygon.
+  if reach.falls_short_of(Int(low), Int(high)) { return none }
+
+  delay = max(@time.micros() - reading.time.micros(), 0)
+  Sighting { low: Int(low), high: Int(high), delay, acceleration: @bounds.max_acceleration }
 }
 
-// Splits the choices at some time, draws the polygon around them, and simplifies them all. Returns
-// none if no choice lets the reading be good.
-fn Tracker.with_split(
-  self,
-  choices: Choices,
-  if_good: Sighting,
-  if_bad: Sighting,
-  time: Duration,
-) -> Tracker? {
-  proved require choices.allowance == @bounds.allowance
+// Moves the tracker on to a time, and narrows it to a sighting that's made then. Returns none if
+// that leaves nothing.
+inline fn Tracker.narrowed_to(self, sighting: Sighting, time: Duration) -> Tracker? {
+  require time >= @time
+
+  spec now = time.micros()
+  spec wait = now - @time.micros()
   claim if result is some(next) {
     next.bounds == @bounds and next.max_corners == @max_corners and next.time == time
   }
 
-  claim every state: State {
+  // The truth is kept if the sighting has it, and also if there's room for the reading to be bad.
+  claim every truth: Motion {
     every verdicts: List<Verdict> {
-      if choices.holds(verdicts, state) and if_good.has(state) {
-        result is some(next) and next.holds_under(verdicts + [:good], state)
+      if @follows_under(truth, verdicts) and truth.covers(now) and sighting.has(truth.at(now)) {
+        result is some(next) and next.follows_under(truth, verdicts + [:good])
       }
     }
   }
 
-  claim every state: State {
+  claim every truth: Motion {
     every verdicts: List<Verdict> {
       if result is some(next)
-          and choices.holds(verdicts, state)
-          and if_bad.has(state)
+          and @follows_under(truth, verdicts)
+          and truth.covers(now)
           and @bounds.allows_bad_after(verdicts) {
-        next.holds_under(verdicts + [:bad], state)
+        next.follows_under(truth, verdicts + [:bad])
       }
     }
   }
 
+  // A sighting with a delay leaves only its own band, under the choices that call it good.
   claim every state: State {
     every verdicts: List<Verdict> {
       if result is some(next)
-          and if_good.delay > 0
+          and sighting.delay > 0
           and @max_corners == Int.max_value()
           and next.trusts_in(verdicts, state) {
-        if_good.nearly_has(state)
-      }
-    }
-  }
-
-  claim if result is some(next) and if_bad.has_all_of(if_good) {
-    if_bad.has_values_of(next.polygon)
-  }
-
-  claim every margin: Int {
-    if result is some(next) and choices.has_rates_of(@polygon, margin) {
-      next.polygon.has_rates_of(@polygon, margin)
-    }
-  }
-
-  claim if result is some(next) and choices.is_in_box_of(@polygon) {
-    next.polygon.is_in_box_of(@polygon)
-  }
-
-  var split = try choices.split(if_good, if_bad)
-  var around = try split.hull()
-  split.simplify(max(@max_corners, least_choice_room))
-  around.simplify(max(@max_corners, least_room))
-  prove every state: State {
-    every verdicts: List<Verdict> {
-      if split.good_ones_fit(if_good) and split.holds(verdicts + [:good], state) {
-        if_good.nearly_has(state)
+        sighting.nearly_has(state)
       }
     }
   } by {
-    good_choice_fits(split, if_good, verdicts, state)
+    if result is some(next) and next.choices is some(split) {
+      good_choice_fits(split, sighting, verdicts, state)
+    }
   }
 
-  Tracker { ..self, time, polygon: around, choices: split }
+  // The rates spread no more than the wait allows, and the values stay within the sighting, or with
+  // an allowance, within the forecast.
+  claim if result is some(next) {
+    next.polygon.has_rates_of(@polygon, @bounds.max_acceleration * wait + max_strides)
+      and if wait == 0 { next.polygon.is_in_box_of(@polygon) }
+  }
+
+  claim if result is some(next) and sighting.delay == 0 and @choices is none {
+    sighting.has_values_of(next.polygon)
+  }
+
+  claim if result is some(next) and @forecast_after(wait).has_all_of(sighting) {
+    @forecast_after(wait).has_values_of(next.polygon)
+  }
+
+  // Simplifying only happens if it has to.
+  claim if result is some(next)
+      and @choices is none
+      and @clip_polygon(wait, sighting) is some(exact)
+      and exact.fits_in(max(@max_corners, 8)) {
+    identical(next.polygon, exact)
+  }
+
+  ticks = time.micros() - @time.micros()
+  var choices: Choices? = none
+  var polygon = if @choices is some(earlier) {
+    var split = try @split_choices(earlier, ticks, sighting)
+    around = try split.hull()
+    split.simplify(max(@max_corners, least_choice_room))
+    choices = split
+    around
+  } else {
+    try @clip_polygon(ticks, sighting)
+  }
+
+  polygon.simplify(max(@max_corners, least_room))
+  Tracker { ..self, time, polygon, choices }
+}
+
+// With no allowance, the reading is good. Returns none if it leaves no state.
+fn Tracker.clip_polygon(self, ticks: Ticks, sighting: Sighting) -> Polygon? {
+  // Stretching by no time would only make a copy.
+  if ticks == 0 { return sighting.clip(@polygon) }
+  sighting.clip(try @polygon.stretch(ticks, @bounds.max_acceleration, strides_for(ticks, @bounds)))
+}
+
+// With an allowance, each choice may call the reading good, or bad if it has room. Returns none if
+// no choice lets it be good, so that it's refused and doesn't use up the allowance.
+fn Tracker.split_choices(self, choices: Choices, ticks: Ticks, if_good: Sighting) -> Choices? {
+  proved require identical(@choices, choices)
+
+  spec now = @time.micros() + ticks
+  claim every truth: Motion {
+    every verdicts: List<Verdict> {
+      if @follows_under(truth, verdicts) and truth.covers(now) {
+        if result is some(split) {
+          (if if_good.has(truth.at(now)) { split.holds(verdicts + [:good], truth.at(now)) })
+            and if @bounds.allows_bad_after(verdicts) {
+              split.holds(verdicts + [:bad], truth.at(now))
+            }
+        } else {
+          not if_good.has(truth.at(now))
+        }
+      }
+    }
+  }
+
+  claim if result is some(split) {
+    split.has_rates_of(@polygon, @bounds.max_acceleration * ticks + max_strides)
+  }
+
+  if_bad = @forecast_after(ticks)
+  if ticks == 0 { return choices.split(if_good, if_bad) }
+  stretched = choices.stretch(ticks, @bounds.max_acceleration, strides_for(ticks, @bounds))
+  stretched.split(if_good, if_bad)
 }
 
 // All that's known of the value after this long, if a reading is bad. A stretched polygon
-// overshoots this a little, so clipping to it keeps the answers inside what was forecast. After a
-// late reading no time has passed, so it clips nothing.
+// overshoots this a little, so clipping to it keeps the answers inside what was forecast. A late
+// reading stretches nothing, and then this clips nothing.
 fn Tracker.forecast_after(self, ticks: Ticks) -> Sighting {
   values = @value_after(ticks)
   Sighting { low: values.low, high: values.high, delay: 0, acceleration: @bounds.max_acceleration }
 }
 
-// What a reading that's in order says, or none if the polygon can't get to any of its values.
-fn Tracker.sighting_after(self, reading: Reading, ticks: Ticks, expected: Interval) -> Sighting? {
-  spec tick = @time.micros() + ticks
-  claim every truth: Motion {
-    if @follows(truth)
-        and reading.time.micros() == tick
-        and reading.is_honest(truth, @bounds)
-        and expected.has_value(truth.at(tick)) {
-      result is some(sighting) and sighting.has(truth.at(tick))
-    }
-  }
-
-  claim if reading.is_beyond(@drives(@corners(), tick), @bounds) { result is none }
-
-  sighting = try reading.as_sighting(expected, 0, @bounds)
-
-  // `expected` is rounded outward, and so is the stretched polygon, so either may let in a reading
-  // that's just out of reach.
-  if @falls_short(:value, sighting.low, ticks)
-      or @falls_short(:negated_value, -sighting.high, ticks) {
-    return none
-  }
-
-  sighting
-}
-
-// The expected values that are within the largest error of a reading, if there are any.
-fn Reading.as_sighting(self, expected: Interval, delay: Ticks, bounds: Bounds) -> Sighting? {
-  low = max(i128(@value) - bounds.max_error, expected.low)
-  high = min(i128(@value) + bounds.max_error, expected.high)
-  if low > high { return none }
-  Sighting { low: Int(low), high: Int(high), delay, acceleration: bounds.max_acceleration }
+// What a reading would leave of the polygon with no allowance, if it weren't simplified.
+spec fn Tracker.unsimplified(self, reading: Reading) -> Polygon? {
+  sighting = try @sighting_of(reading, @reach_at(reading.time))
+  @clip_polygon(max(reading.time.micros() - @time.micros(), 0), sighting)
 }
 
 // A stride of time t overstates the value by up to acceleration * t² / 4. This takes enough of them

@@ -18,18 +18,6 @@ fn Tracker.value_after(self, ticks: Ticks) -> Interval {
   Interval { low: -@highest_after(:negated_value, ticks), high: @highest_after(:value, ticks) }
 }
 
-fn Tracker.value_before(self, ticks: Ticks) -> Interval {
-  spec tick = @time.micros() - ticks
-  claim every truth: Motion {
-    if @follows(truth) and truth.covers(tick) { result.has_value(truth.at(tick)) }
-  } by {
-    was_worst(@polygon, @bounds.max_acceleration, truth, @time.micros(), ticks)
-  }
-
-  (value, negated_value) = worst_cases_before(@polygon, @bounds.max_acceleration, ticks)
-  Interval { low: -negated_value.highest_after(ticks), high: value.highest_after(ticks) }
-}
-
 fn Tracker.rate_after(self, ticks: Ticks) -> Interval {
   spec tick = @time.micros() + ticks
   claim every truth: Motion {
@@ -37,25 +25,6 @@ fn Tracker.rate_after(self, ticks: Ticks) -> Interval {
   }
 
   Interval { low: -@highest_after(:negated_rate, ticks), high: @highest_after(:rate, ticks) }
-}
-
-fn Tracker.falls_short(self, quantity: Quantity, amount: Amount, ticks: Ticks) -> Bool {
-  spec tick = @time.micros() + ticks
-  claim every truth: Motion {
-    if result and @follows(truth) and truth.covers(tick) {
-      quantity.of(truth.at(tick)).steps < amount * steps_per_unit * truth.at(tick).scale
-    }
-  } by {
-    is_worst(@polygon, quantity, @bounds.max_acceleration, truth, @time.micros(), tick)
-  }
-
-  claim result == every state in @drives(@corners(), tick) {
-    quantity.of(state).steps < amount * steps_per_unit * state.scale
-  } by {
-    is_worst_corner(@polygon, @corners(), quantity, @bounds.max_acceleration, ticks)
-  }
-
-  worst_case(@polygon, quantity, @bounds.max_acceleration).is_below(amount, ticks)
 }
 
 fn Tracker.highest_after(self, quantity: Quantity, ticks: Ticks) -> Amount {
@@ -73,4 +42,71 @@ fn Tracker.highest_after(self, quantity: Quantity, ticks: Ticks) -> Amount {
   }
 
   worst_case(@polygon, quantity, @bounds.max_acceleration).highest_after(ticks)
+}
+
+// How high and how low the value can be at a time that's `ticks` before or after the tracker's. The
+// climbs say it exactly, and `rounded` says it in whole units.
+type Reach { value: Climb, negated_value: Climb, ticks: Ticks, rounded: Interval }
+  claim @rounded.high == @value.highest_after(@ticks)
+  claim -@rounded.low == @negated_value.highest_after(@ticks)
+
+fn Tracker.reach_at(self, time: Duration) -> Reach {
+  spec tick = time.micros()
+  claim every truth: Motion {
+    if @follows(truth) and truth.covers(tick) { result.has(truth.at(tick)) }
+  } by {
+    if time < @time {
+      was_worst(@polygon, @bounds.max_acceleration, truth, @time.micros(), @time.micros() - tick)
+    } else {
+      is_worst(@polygon, :value, @bounds.max_acceleration, truth, @time.micros(), tick)
+      is_worst(@polygon, :negated_value, @bounds.max_acceleration, truth, @time.micros(), tick)
+    }
+  }
+
+  claim if time >= @time { result.rounded == @value_after(tick - @time.micros()) }
+  claim result.is_matched_by(@drives(@corners(), tick)) by {
+    if time < @time {
+      was_worst_corner(@polygon, @corners(), @bounds.max_acceleration, @time.micros() - tick)
+    } else {
+      is_worst_corner(@polygon, @corners(), :value, @bounds.max_acceleration, tick - @time.micros())
+      is_worst_corner(
+        @polygon,
+        @corners(),
+        :negated_value,
+        @bounds.max_acceleration,
+        tick - @time.micros(),
+      )
+    }
+  }
+
+  (ticks, acceleration) = ((time.micros() - @time.micros()).abs(), @bounds.max_acceleration)
+  (value, negated_value) = if time < @time {
+    worst_cases_before(@polygon, acceleration, ticks)
+  } else {
+    (worst_case(@polygon, :value, acceleration), worst_case(@polygon, :negated_value, acceleration))
+  }
+
+  rounded = Interval { low: -negated_value.highest_after(ticks), high: value.highest_after(ticks) }
+  Reach { value, negated_value, ticks, rounded }
+}
+
+// Whether the value can't be as high as `low`, or can't be as low as `high`, by however little.
+fn Reach.falls_short_of(self, low: Amount, high: Amount) -> Bool {
+  claim result == (@value.is_below(low, @ticks) or @negated_value.is_below(-high, @ticks))
+
+  // Only the ends of the rounded interval are in doubt, so most readings need no exact test.
+  (low >= @rounded.high and @value.is_below(low, @ticks))
+    or (high <= @rounded.low and @negated_value.is_below(-high, @ticks))
+}
+
+spec fn Reach.has(self, state: State) -> Bool {
+  @rounded.has_value(state)
+    and @value.is_above(Quantity.value.of(state), @ticks)
+    and @negated_value.is_above(Quantity.negated_value.of(state), @ticks)
+}
+
+// Whether one of some states gets as high, and one gets as low.
+spec fn Reach.is_matched_by(self, states: [State]) -> Bool {
+  gets_as_far(states, :value, @value.exact_height(@ticks))
+    and gets_as_far(states, :negated_value, @negated_value.exact_height(@ticks))
 }

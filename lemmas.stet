@@ -72,29 +72,8 @@ internal proof fn forecasts_narrow(tracker: Tracker, wider: Tracker, time: Durat
 }
 
 // A longest gap or delay decides whether a reading is taken, and not what it does.
-internal proof fn take_late_alike(a: Tracker, b: Tracker, reading: Reading) {
-  claim if a.is_like(b)
-      and reading.time < a.time
-      and a.with_late(reading) returns one
-      and b.with_late(reading) returns other {
+internal proof fn take_alike(a: Tracker, b: Tracker, reading: Reading) {
+  claim if a.is_like(b) and a.after(reading) returns one and b.after(reading) returns other {
     one.is_like(other)
-  }
-}
-
-internal proof fn take_in_order_alike(a: Tracker, b: Tracker, reading: Reading) {
-  spec ticks = reading.time.micros() - a.time.micros()
-  claim if a.is_like(b)
-      and ticks >= 0
-      and a.choices is some(choices)
-      and a.split_at(reading, ticks, choices) returns one
-      and b.split_at(reading, ticks, choices) returns other {
-    one.is_like(other)
-  }
-
-  claim if a.is_like(b)
-      and ticks >= 0
-      and a.polygon_with(reading, ticks) returns one
-      and b.polygon_with(reading, ticks) returns other {
-    identical(one, other)
   }
 }

@@ -15,11 +15,6 @@ pub spec fn Tracker.follows_under(self, truth: Motion, verdicts: [Verdict]) -> B
     and if @choices is some(choices) { choices.holds(verdicts, truth.at(@time.micros())) }
 }
 
-// Whether a state is inside the polygon, and inside that of one of an allowance's choices.
-spec fn Tracker.holds_under(self, verdicts: [Verdict], state: State) -> Bool {
-  @polygon.holds(state) and @choices is some(choices) and choices.holds(verdicts, state)
-}
-
 // Whether a state is inside the polygon, or with an allowance, inside that of a choice that gives
 // the readings these verdicts and calls one more good.
 pub spec fn Tracker.trusts_in(self, verdicts: [Verdict], state: State) -> Bool {

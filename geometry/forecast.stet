@@ -6,7 +6,7 @@ import ./climb { Climb, Fraction, parts_per_step }
 import ./grid { Corner, Ticks, steps_per_unit }
 import ./motion { Motion, can_become, driven, flat_out, is_in_range, obeys_over }
 import ./polygon { Acceleration, Polygon }
-import ./region { State }
+import ./region { HalfPlane, State, encloses, exactly }
 
 // A lower limit on something is an upper limit on its negative.
 pub type Quantity = value | negated_value | rate | negated_rate
@@ -67,6 +67,64 @@ pub proof fn was_worst(
   claim worst.1.is_above(Quantity.negated_value.of(state), ticks)
 
   obeys_over(motion, acceleration, end - ticks, ticks)
+}
+
+// Those are no worse than they have to be: corners that are around the polygon can have been as
+// far.
+pub proof fn was_worst_corner(
+  shape: Polygon,
+  corners: [Corner],
+  acceleration: Acceleration,
+  ticks: Ticks,
+) {
+  require every state: State {
+    if shape.holds(state) { encloses(corners, state) }
+  }
+
+  spec (value, negated_value) = (
+    worst_cases_before(shape, acceleration, ticks).0,
+    worst_cases_before(shape, acceleration, ticks).1,
+  )
+  spec starts = flat_out(corners, acceleration, -ticks)
+  claim gets_as_far(starts, :value, value.exact_height(ticks))
+  claim gets_as_far(starts, :negated_value, negated_value.exact_height(ticks))
+
+  (high, low) = (shape.highest_before(ticks), shape.mirrored_lowest_before(ticks).mirrored())
+  one_reaches(corners, acceleration, ticks, high, 1, value.exact_height(ticks))
+  one_reaches(corners, acceleration, ticks, low, -1, negated_value.exact_height(ticks))
+}
+
+// Whether a quantity is at least this high in one of some states, in parts of a step.
+pub spec fn gets_as_far(states: [State], quantity: Quantity, height: Int) -> Bool {
+  any state in states {
+    state.scale == parts_per_step and quantity.of(state).steps >= height
+  }
+}
+
+// The states that fall short of a target, on either side, make a half-plane. So if one that's among
+// some corners doesn't fall short, one of those doesn't either.
+proof fn one_reaches(
+  corners: [Corner],
+  acceleration: Int,
+  ticks: Int,
+  inner: Corner,
+  sign: Int,
+  target: Int,
+) {
+  require encloses(corners, exactly(inner)), sign == 1 or sign == -1
+  require sign * driven(inner, sign * acceleration, -ticks).value >= target
+
+  claim any start in flat_out(corners, acceleration, -ticks) {
+    start.scale == parts_per_step and sign * start.value >= target
+  }
+
+  short = HalfPlane {
+    value_weight: sign * parts_per_step,
+    rate_weight: -2 * sign * ticks,
+    limit: target - acceleration * ticks * ticks - 1,
+  }
+
+  prove not short.has_state(exactly(inner))
 }
 
 // No motion that starts in the polygon ever gets above the worst case.

@@ -9,9 +9,9 @@ part proofs/sighting
 import ./climb { parts_per_step }
 import ./forecast { worst_cases_before }
 import ./grid { Amount, Corner, Ticks, extent, steps_per_unit, ticks_per_second }
-import ./motion { Motion, driven, flat_out, is_in_range, obeys_over }
+import ./motion { Motion, is_in_range, obeys_over }
 import ./polygon { Acceleration, Polygon }
-import ./region { HalfPlane, State, encloses, exactly }
+import ./region { State, exactly }
 import ./slant { Slant }
 
 // How many of the grid's steps a clipped polygon may stray beyond the band.

@@ -1,9 +1,7 @@
 // A longest gap only decides which readings are accepted. Two trackers that differ in nothing else
 // start alike, stay alike through each reading that both accept, and give the same answers.
 
-import /feasible {
-  Bounds, CornerLimit, Limit, Reading, Tracker, take_in_order_alike, take_late_alike,
-}
+import /feasible { Bounds, CornerLimit, Limit, Reading, Tracker, take_alike }
 
 pub proof fn start_alike(a: Bounds, b: Bounds, first: Reading, max_corners: CornerLimit) {
   require a.max_error == b.max_error, a.max_acceleration == b.max_acceleration
@@ -16,11 +14,7 @@ pub proof fn start_alike(a: Bounds, b: Bounds, first: Reading, max_corners: Corn
 pub fn stay_alike(edit a: Tracker, edit b: Tracker, reading: Reading) {
   claim if succeeds and (old a).is_like(old b) { a.is_like(b) }
 
-  proof {
-    take_late_alike(a, b, reading)
-    take_in_order_alike(a, b, reading)
-  }
-
+  proof take_alike(a, b, reading)
   a.add(reading)
   b.add(reading)
 }

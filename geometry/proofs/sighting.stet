@@ -55,46 +55,3 @@ proof fn is_clear_of_band(sighting: Sighting, slant: Slant, change: Int) {
     }
   }
 }
-
-// If a sighting touches a polygon, then corners that are around the polygon can reach it too.
-pub proof fn corners_reach(sighting: Sighting, shape: Polygon, corners: [Corner]) {
-  require sighting.touches(shape),
-    every state: State {
-      if shape.holds(state) { encloses(corners, state) }
-    }
-
-  spec starts = flat_out(corners, sighting.acceleration, -sighting.delay)
-  claim any start in starts { start.value >= sighting.low * steps_per_unit * start.scale }
-  claim any start in starts { start.value <= sighting.high * steps_per_unit * start.scale }
-
-  one_reaches(sighting, corners, shape.highest_before(sighting.delay), 1, sighting.low)
-  one_reaches(
-    sighting,
-    corners,
-    shape.mirrored_lowest_before(sighting.delay).mirrored(),
-    -1,
-    -sighting.high,
-  )
-}
-
-// The states that fall short of a limit, on either side, make a half-plane. So if one that's among
-// some corners doesn't fall short, one of those doesn't either.
-proof fn one_reaches(sighting: Sighting, corners: [Corner], inner: Corner, sign: Int, limit: Int) {
-  spec (delay, acceleration) = (sighting.delay, sighting.acceleration)
-  spec target = limit * steps_per_unit * parts_per_step
-
-  require encloses(corners, exactly(inner)), sign == 1 or sign == -1
-  require sign * driven(inner, sign * acceleration, -delay).value >= target
-
-  claim any start in flat_out(corners, acceleration, -delay) {
-    start.scale == parts_per_step and sign * start.value >= target
-  }
-
-  short = HalfPlane {
-    value_weight: sign * parts_per_step,
-    rate_weight: -2 * sign * delay,
-    limit: target - acceleration * delay * delay - 1,
-  }
-
-  prove not short.has_state(exactly(inner))
-}
