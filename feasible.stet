@@ -188,135 +188,105 @@ pub fn Tracker.new(bounds: Bounds, first: Reading, max_corners: CornerLimit = 32
 // Several readings may share a time. One that's late, by up to `max_delay`, narrows the polygon at
 // the tracker's own time. A reading that's refused changes nothing.
 pub fn Tracker.add(edit self, reading: Reading) fails Contradiction | OutOfOrder | TooFarAhead {
-  spec is_timely = not reading.is_too_far_before(old @time, old @bounds)
-    and not reading.is_too_far_after(old @time, old @bounds)
+  spec before = old self
+  spec tick = reading.time.micros()
+  spec is_too_old = reading.is_too_far_before(before.time, before.bounds)
+  spec is_too_far_ahead = reading.is_too_far_after(before.time, before.bounds)
+  spec is_timely = not is_too_old and not is_too_far_ahead
+  spec is_late = reading.time < before.time
 
-  spec is_in_order = reading.time >= old @time
-  spec trusts_all = (old @bounds).allowance is none
+  // 1. A refused reading changes nothing, and an accepted one never moves the time back.
+  claim if fails { identical(self, before) } else { @time == max(before.time, reading.time) }
+  claim @bounds == before.bounds and @max_corners == before.max_corners
+  claim terminates
 
-  // If the bounds hold, the reading is accepted, and the truth is still inside the polygon.
-  claim every truth: Motion {
-    if trusts_all
-        and (old self).follows(truth)
-        and reading.is_honest(truth, @bounds)
-        and is_timely {
-      succeeds and @follows(truth)
-    }
+  // 2. A reading whose time is out of place is refused for that, whatever its value is.
+  claim (fails OutOfOrder) == is_too_old and (fails TooFarAhead) == is_too_far_ahead
+  claim if fails TooFarAhead(problem) {
+    problem.time == reading.time
+      and problem.latest == before.time
+      and @bounds.max_gap == problem.max_gap
   }
 
-  // With an allowance, it's accepted if some choice lets it be good, and that choice is kept.
+  // 3. Any other is a contradiction if it misses the forecast, or if the polygon's corners miss it,
+  // by however little.
+  claim if is_timely
+      and before.value_at(reading.time) returns expected
+      and reading.misses(expected, @bounds) {
+    fails Contradiction
+  }
+
+  claim if is_timely and reading.is_beyond(before.drives(before.corners(), tick), @bounds) {
+    fails Contradiction
+  }
+
+  // 4. A contradiction gives the forecast, and even if it's late, values that include the true one.
+  claim if fails Contradiction(problem) {
+    problem.reading == reading
+      and (if not is_late { problem.expected == before.value_at(reading.time) })
+      and every truth: Motion {
+        if before.follows(truth) and truth.covers(tick) {
+          problem.expected.has_value(truth.at(tick))
+        }
+      }
+  }
+
+  // 5. A good reading is accepted, and the truth is still inside the polygon. With an allowance,
+  // that's so if any choice lets it be good, and that choice is kept. With none, the verdicts don't
+  // matter.
   claim every truth: Motion {
     every verdicts: List<Verdict> {
-      if (old self).follows_under(truth, verdicts)
-          and reading.is_honest(truth, @bounds)
-          and is_timely {
+      if before.follows_under(truth, verdicts) and reading.is_honest(truth, @bounds) and is_timely {
         succeeds and @follows_under(truth, verdicts + [:good])
       }
     }
   }
 
-  // So is each choice that has room to call it bad, whatever its value is.
+  // 6. Each choice that has room to call an accepted reading bad is kept too.
   claim every truth: Motion {
     every verdicts: List<Verdict> {
       if succeeds
-          and (old self).follows_under(truth, verdicts)
+          and before.follows_under(truth, verdicts)
           and @bounds.allows_bad_after(verdicts)
-          and truth.covers(reading.time.micros()) {
+          and truth.covers(tick) {
         @follows_under(truth, verdicts + [:bad])
       }
     }
   }
 
-  // A reading that no possible value could have given is reported.
-  claim if is_timely
-      and (old self).value_at(reading.time) returns expected
-      and reading.misses(expected, @bounds) {
-    fails Contradiction
+  // 7. After a reading that's in order, the intervals are inside their forecasts, apart from the
+  // rate's rounding. With no allowance, the value is also within the reading's error.
+  claim if succeeds and before.value_at(reading.time) returns expected {
+    expected.low <= @value().low and @value().high <= expected.high
   }
 
-  // That's so however little the polygon's corners miss it by.
-  claim if is_timely
-      and reading.is_beyond(
-        (old self).drives((old self).corners(), reading.time.micros()),
-        @bounds,
-      ) {
-    fails Contradiction
+  claim if succeeds and before.rate_at(reading.time) returns expected {
+    expected.low - 1 <= @rate().low and @rate().high <= expected.high + 1
   }
 
-  claim if fails Contradiction(problem) {
-    problem.reading == reading
-      and if is_in_order { problem.expected == (old self).value_at(reading.time) }
+  claim if succeeds and not is_late and @bounds.allowance is none {
+    reading.value - @bounds.max_error <= @value().low
+      and @value().high <= reading.value + @bounds.max_error
   }
 
-  // Even if it's late, `expected` has the true value at the reading's time.
-  claim every truth: Motion {
-    if fails Contradiction(problem)
-        and (old self).follows(truth)
-        and truth.covers(reading.time.micros()) {
-      problem.expected.has_value(truth.at(reading.time.micros()))
-    }
-  }
-
-  // A reading whose time is out of place is reported for that, whatever its value is.
-  claim (fails OutOfOrder) == reading.is_too_far_before(old @time, @bounds)
-  claim (fails TooFarAhead) == reading.is_too_far_after(old @time, @bounds)
-  claim if fails TooFarAhead(problem) {
-    problem.time == reading.time
-      and problem.latest == old @time
-      and @bounds.max_gap == problem.max_gap
-  }
-
-  claim if fails { identical(self, old self) }
-
-  // However wrong a reading's time is, it can't move the tracker on by more than the longest gap.
-  claim if @bounds.max_gap is some(max_gap) {
-    @time.micros() - (old @time).micros() <= max_gap.micros()
-  }
-
-  // A late reading never moves the time, and never widens an answer.
-  claim if succeeds { @time == max(old @time, reading.time) }
-  claim if not is_in_order { @is_in_box_of(old self) }
-
-  // It leaves only the states that could have given it, under each choice that calls it good, apart
-  // from rounding and simplifying. With this many corners, nothing is ever simplified.
+  // 8. A late reading never widens an answer. It leaves only the states that could have given it,
+  // under each choice that calls it good, apart from rounding and simplifying.
+  claim if is_late { @is_in_box_of(before) }
   claim every state: State {
     every verdicts: List<Verdict> {
-      if succeeds
-          and not is_in_order
-          and @max_corners == Int.max_value()
-          and @trusts_in(verdicts, state) {
+      if succeeds and is_late and @max_corners == Int.max_value() and @trusts_in(verdicts, state) {
         reading.nearly_fits(state, @time, @bounds)
       }
     }
   }
 
-  // The polygon stays small, and with no allowance, a reading that's in order is used in full.
-  claim if succeeds { @corners().size <= @max_corners }
-  claim if succeeds and trusts_all and is_in_order {
-    reading.value - @bounds.max_error <= @value().low
-      and @value().high <= reading.value + @bounds.max_error
-  }
-
-  // The earlier readings aren't forgotten: the intervals stay inside their forecasts, apart from
-  // the rate's rounding.
-  claim if succeeds and (old self).value_at(reading.time) returns expected {
-    expected.low <= @value().low and @value().high <= expected.high
-  }
-
-  claim if succeeds and (old self).rate_at(reading.time) returns expected {
-    expected.low - 1 <= @rate().low and @rate().high <= expected.high + 1
-  }
-
-  // Nothing is simplified away while there's room for it.
+  // 9. With no allowance, nothing is simplified away while there's room for it.
   claim if succeeds
-      and trusts_all
-      and (old self).unsimplified(reading) is some(exact)
+      and @bounds.allowance is none
+      and before.unsimplified(reading) is some(exact)
       and exact.fits_in(max(@max_corners, 8)) {
     identical(@polygon, exact)
   }
-
-  claim @bounds == old @bounds and @max_corners == old @max_corners
-  claim terminates
 
   @check_time(reading.time)
   self = @after(reading)

@@ -101,6 +101,11 @@ pub fn with_reading(tracker: Tracker, reading: Reading) -> Tracker {
     ticks < 0
   }
 
+  // However wrong its time is, it can't move the tracker on by more than the longest gap.
+  claim if succeeds and tracker.bounds.max_gap is some(max_gap) {
+    result.time.micros() - tracker.time.micros() <= max_gap.micros()
+  }
+
   claim (fails TooFarAhead) == is_too_far and (fails OutOfOrder) == is_too_old
   claim if not is_too_old and not is_too_far and every corner in tracker.corners() {
     coasted(corner, ticks) + swerve < (reading.value - error) * parts
