@@ -7,7 +7,7 @@
 import ./allowance { Allowance, Verdict, latest }
 import ./geometry/grid { Ticks, extent }
 import ./geometry/motion { Motion }
-import ./geometry/polygon { Acceleration, CornerLimit, Polygon, Strides }
+import ./geometry/polygon { Acceleration, CornerLimit, Polygon, Strides, no_corner_limit }
 import ./geometry/region { State }
 import ./geometry/sighting { Sighting, is_confined }
 
@@ -283,7 +283,7 @@ internal fn Choices.simplify(edit self, max_corners: CornerLimit) {
     if (old self).is_in_box_of(other) { @is_in_box_of(other) }
   }
 
-  claim if max_corners == Int.max_value() { identical(self, old self) }
+  claim if max_corners == no_corner_limit { identical(self, old self) }
 
   for _, edit shape in @polygons { shape.simplify(max_corners) }
 }

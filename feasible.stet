@@ -18,7 +18,7 @@ import ./geometry/forecast {
 }
 import ./geometry/grid { Ticks, extent }
 import ./geometry/motion { flat_out }
-import ./geometry/polygon { Polygon, Strides }
+import ./geometry/polygon { Polygon, Strides, no_corner_limit }
 import ./geometry/region { encloses, is_convex_outline }
 import ./geometry/sighting { Sighting, is_sighted }
 
@@ -274,7 +274,7 @@ pub fn Tracker.add(edit self, reading: Reading) fails Contradiction | OutOfOrder
   claim if is_late { @is_in_box_of(before) }
   claim every state: State {
     every verdicts: List<Verdict> {
-      if succeeds and is_late and @max_corners == Int.max_value() and @trusts_in(verdicts, state) {
+      if succeeds and is_late and @max_corners == no_corner_limit and @trusts_in(verdicts, state) {
         reading.nearly_fits(state, @time, @bounds)
       }
     }

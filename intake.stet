@@ -115,7 +115,7 @@ inline fn Tracker.narrowed_to(self, sighting: Sighting, time: Duration) -> Track
     every verdicts: List<Verdict> {
       if result is some(next)
           and sighting.delay > 0
-          and @max_corners == Int.max_value()
+          and @max_corners == no_corner_limit
           and next.trusts_in(verdicts, state) {
         sighting.nearly_has(state)
       }

@@ -58,7 +58,8 @@ pub spec fn Reading.is_honest(self, truth: Motion, bounds: Bounds) -> Bool {
 }
 
 // Whether a state at a later time can have come from within the largest error of a reading, if its
-// value and its rate are moved by up to 3 of the grid's steps.
+// value and its rate are moved by up to 3 of the grid's steps. That's README.md's figure, written
+// out so that the code can't change it. geometry/sighting.stet shows how it adds up.
 pub spec fn Reading.nearly_fits(self, state: State, time: Duration, bounds: Bounds) -> Bool {
   delay = time.micros() - @time.micros()
   unit = steps_per_unit * parts_per_step

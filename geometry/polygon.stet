@@ -13,7 +13,7 @@ import ./region {
   is_edge_of,
 }
 import ./side { Side }
-import ./slant { Slant }
+import ./slant { Slant, cut_rounding }
 
 // In units per second, per second. That's also steps of the rate per tick.
 pub type Acceleration = Int where 0 <= it <= largest
@@ -22,6 +22,10 @@ pub type Strides = Int where it >= 1
 
 // A box is the simplest shape that a polygon can be reduced to.
 pub type CornerLimit = Int where it >= 4
+
+// No polygon has this many corners, so with this limit nothing is ever simplified. A claim about
+// how tight a polygon is can suppose it, since how much simplifying adds isn't proved.
+pub const no_corner_limit = Int.max_value()
 
 // `ahead` limits how high the value can be for each rate. `behind` limits how low, and is mirrored.
 pub type Polygon { ahead: Side, behind: Side }
@@ -247,19 +251,20 @@ pub fn Polygon.clip_along(self, slant: Slant) -> Polygon? {
   }
 
   claim every state: State {
-    if @holds(state) and slant.plane(0).has_state(state) {
+    if @holds(state) and slant.plane().has_state(state) {
       result is some(clipped) and clipped.holds(state)
     }
   }
 
-  // Rounding leaves it at most a step beyond the line, and takes it no more than a step further the
-  // other way.
-  claim if result is some(clipped) { clipped.is_behind(slant.plane(1)) }
+  // Rounding may leave it a little beyond the line.
+  claim if result is some(clipped) { clipped.is_behind(slant.plane_within(cut_rounding)) }
+
+  // If an earlier cut bounded it from the other side, this one's rounding adds to that one's.
   claim every other: Slant {
     if result is some(clipped)
         and other.ticks == slant.ticks
-        and @mirrored().is_behind(other.plane(1)) {
-      clipped.mirrored().is_behind(other.plane(2))
+        and @mirrored().is_behind(other.plane_within(cut_rounding)) {
+      clipped.mirrored().is_behind(other.plane_within(2 * cut_rounding))
     }
   }
 
@@ -269,12 +274,12 @@ pub fn Polygon.clip_along(self, slant: Slant) -> Polygon? {
   corners = @corners()
   kept = slant.cut(corners)
   prove every other: Slant {
-    if other.ticks == slant.ticks and @mirrored().is_behind(other.plane(1)) {
-      every point in kept { other.plane(2).has(point.mirrored()) }
+    if other.ticks == slant.ticks and @mirrored().is_behind(other.plane_within(cut_rounding)) {
+      every point in kept { other.plane_within(2 * cut_rounding).has(point.mirrored()) }
     }
   } by {
-    prove every corner in corners { other.plane(1).has(corner.mirrored()) } by {
-      prove other.plane(1).has_state(exactly(corner).mirrored())
+    prove every corner in corners { other.plane_within(cut_rounding).has(corner.mirrored()) } by {
+      prove other.plane_within(cut_rounding).has_state(exactly(corner).mirrored())
     }
   }
 

@@ -12,10 +12,17 @@ import ./grid { Amount, Corner, Ticks, extent, steps_per_unit, ticks_per_second 
 import ./motion { Motion, is_in_range, obeys_over }
 import ./polygon { Acceleration, Polygon }
 import ./region { State, exactly }
-import ./slant { Slant }
+import ./slant { Slant, cut_rounding }
 
-// How many of the grid's steps a clipped polygon may stray beyond the band.
-const rounding = 3
+// A polygon is cut once along each of the band's edges, and the second cut may move the corners
+// that the first one made.
+const clip_rounding = 2 * cut_rounding
+
+// Each edge is itself drawn through a point of the grid, whose rate is rounded outward.
+const edge_rounding = 1
+
+// How many of the grid's steps a clipped polygon may stray beyond the band, in all.
+const rounding = clip_rounding + edge_rounding
 
 // The value was from `low` to `high`, `delay` ticks ago, and has kept to `acceleration` since.
 // Every range of values that narrows a polygon is one of these. It's in whole units, and only this
@@ -44,8 +51,8 @@ pub spec fn Sighting.nearly_has(self, state: State) -> Bool {
 // Whether a polygon is between the band's edges, apart from rounding. A hull of such polygons is
 // too.
 pub spec fn Sighting.confines(self, shape: Polygon) -> Bool {
-  shape.is_behind(@ceiling().plane(2))
-    and shape.mirrored().is_behind(@mirrored().ceiling().plane(2))
+  shape.is_behind(@ceiling().plane_within(clip_rounding))
+    and shape.mirrored().is_behind(@mirrored().ceiling().plane_within(clip_rounding))
 }
 
 // Whether a polygon's values are all from `low` to `high`.
@@ -99,7 +106,7 @@ pub fn Sighting.clip(self, shape: Polygon) -> Polygon? {
   (top, bottom) = (@ceiling(), @mirrored().ceiling())
   prove every state: State {
     if shape.holds(state) and @has(state) {
-      top.plane(0).has_state(state) and bottom.plane(0).has_state(state.mirrored())
+      top.plane().has_state(state) and bottom.plane().has_state(state.mirrored())
     }
   } by {
     stays_in_range(shape, state)
@@ -117,12 +124,12 @@ fn Sighting.ceiling(self) -> Slant {
   claim result.ticks == @delay
   claim every state: State {
     if is_in_range(state) and @mirrored().is_reached_from(state.mirrored()) {
-      result.plane(0).has_state(state)
+      result.plane().has_state(state)
     }
   }
 
   claim every state: State {
-    if result.plane(2).has_state(state) {
+    if result.plane_within(clip_rounding).has_state(state) {
       @mirrored().is_reached_from(state.mirrored().nudged(rounding))
     }
   }

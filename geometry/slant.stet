@@ -7,11 +7,18 @@ import ./region {
   HalfPlane, State, between, encloses, exactly, is_convex_outline, is_edge_of, left_of,
 }
 
+// A cut puts new corners on the grid, which moves each by up to this many steps in value and in
+// rate.
+pub const cut_rounding = 1
+
 // The states whose value was no higher than a corner's this long ago, if all have kept their rates.
 pub data Slant { through: Corner, ticks: Ticks }
 
+// Exactly those states.
+pub spec fn Slant.plane(self) -> HalfPlane { @plane_within(0) }
+
 // Those states, and the ones that are up to this many steps higher in value and lower in rate.
-pub spec fn Slant.plane(self, steps: Int) -> HalfPlane {
+pub spec fn Slant.plane_within(self, steps: Int) -> HalfPlane {
   HalfPlane {
     value_weight: ticks_per_second,
     rate_weight: -@ticks,
@@ -29,7 +36,7 @@ pub fn Slant.excess(self, corner: Corner) -> i128 {
 pub fn Slant.cut(self, outline: [Corner]) -> List<Corner> {
   proved require is_convex_outline(outline)
   claim every state: State {
-    if encloses(outline, state) and @plane(0).has_state(state) {
+    if encloses(outline, state) and @plane().has_state(state) {
       result.size > 0 and encloses(result, state)
     }
   }
@@ -55,7 +62,7 @@ pub fn Slant.cut(self, outline: [Corner]) -> List<Corner> {
   }
 
   prove every state: State {
-    if encloses(outline, state) and @plane(0).has_state(state) {
+    if encloses(outline, state) and @plane().has_state(state) {
       kept.size > 0 and encloses(kept, state)
     }
   } by {

@@ -43,7 +43,7 @@ proof fn is_clear_of_band(sighting: Sighting, slant: Slant, change: Int) {
     or (change == 2 * extent and sighting.delay >= 2 * ticks_per_second)
   claim every state: State {
     if is_in_range(state) and sighting.mirrored().is_reached_from(state.mirrored()) {
-      slant.plane(0).has_state(state)
+      slant.plane().has_state(state)
     }
   } by {
     if 2 * change >= sighting.acceleration * sighting.delay {

@@ -32,11 +32,11 @@ spec fn overshoot(plane: HalfPlane, state: State) -> Int {
 
 proof fn crossing_is_on_line(slant: Slant, inside: Corner, outside: Corner) {
   require slant.excess(inside) < slant.excess(outside)
-  claim overshoot(slant.plane(0), slant.exact_crossing(inside, outside)) == 0
+  claim overshoot(slant.plane(), slant.exact_crossing(inside, outside)) == 0
 }
 
 proof fn is_near_line(slant: Slant, exact: State, point: Corner) {
-  require overshoot(slant.plane(0), exact) == 0
+  require overshoot(slant.plane(), exact) == 0
   require -exact.scale <= point.value * exact.scale - exact.value <= exact.scale
   require -exact.scale <= point.rate * exact.scale - exact.rate <= exact.scale
 
@@ -58,7 +58,7 @@ proof fn cell_encloses(plane: HalfPlane, low: Corner, high: Corner, state: State
 }
 
 proof fn cutting_keeps(slant: Slant, outline: [Corner], kept: [Corner], state: State) {
-  require is_convex_outline(outline), encloses(outline, state), slant.plane(0).has_state(state)
+  require is_convex_outline(outline), encloses(outline, state), slant.plane().has_state(state)
   require every plane: HalfPlane {
     if plane.has_all(kept) {
       every at in 0..outline.size { slant.has_cut_edge(plane, before(outline, at), outline[at]) }
@@ -77,14 +77,14 @@ proof fn cutting_keeps(slant: Slant, outline: [Corner], kept: [Corner], state: S
 }
 
 proof fn cut_edges_enclose(slant: Slant, outline: [Corner], plane: HalfPlane, state: State) {
-  require is_convex_outline(outline), encloses(outline, state), slant.plane(0).has_state(state)
+  require is_convex_outline(outline), encloses(outline, state), slant.plane().has_state(state)
   require every at in 0..outline.size {
     slant.has_cut_edge(plane, before(outline, at), outline[at])
   }
 
   claim plane.has_state(state)
 
-  line = slant.plane(0)
+  line = slant.plane()
   beyond = HalfPlane {
     value_weight: -line.value_weight,
     rate_weight: -line.rate_weight,
@@ -140,13 +140,13 @@ proof fn one_end_is_inside(
   d: Corner,
 ) {
   require slant.excess(a) <= 0 < slant.excess(b), slant.excess(d) <= 0 < slant.excess(c)
-  require slant.plane(0).has_state(state), slant.excess(corner) > 0
+  require slant.plane().has_state(state), slant.excess(corner) > 0
   require left_of(a, b).has_state(state), left_of(c, d).has_state(state)
   require bend(a, b, corner) >= 0, bend(c, d, corner) >= 0
   require plane.has_state(slant.exact_crossing(a, b)), plane.has_state(slant.exact_crossing(d, c))
   claim plane.has(corner) or plane.has_state(state)
 
-  line = slant.plane(0)
+  line = slant.plane()
   (near, far) = (slant.excess(corner), -overshoot(line, state))
   meeting = blend(state, near, corner, far)
   blend_overshoots(plane, state, near, corner, far)
