@@ -6,10 +6,10 @@ import ./feasible {
 import ./geometry/region { encloses }
 import ./laws/answers
 import ./laws/course { Course, is_honest, obeys_the_bounds }
-import ./laws/delays
-import ./laws/gaps
+import ./laws/gap_and_delay
 import ./laws/glitches
 import ./laws/instants
+import ./laws/readings
 
 // However many readings come, in whatever order and however far apart, none is called a
 // contradiction, and the truth is inside the polygon at the end.

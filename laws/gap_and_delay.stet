@@ -1,5 +1,6 @@
-// A longest gap only decides which readings are accepted. Two trackers that differ in nothing else
-// start alike, stay alike through each reading that both accept, and give the same answers.
+// The longest gap and the longest delay only decide which readings are accepted. Two trackers are
+// alike if they differ in nothing but those. They start alike, stay alike through each reading that
+// both accept, and give the same answers.
 
 import /feasible { Bounds, CornerLimit, Limit, Reading, Tracker, take_alike }
 
@@ -17,6 +18,23 @@ pub fn stay_alike(edit a: Tracker, edit b: Tracker, reading: Reading) {
   proof take_alike(a, b, reading)
   a.add(reading)
   b.add(reading)
+}
+
+// Whatever their longest delays are, two trackers both accept a reading that's in order, or neither
+// does, and they stay alike.
+pub fn agree_in_order(edit a: Tracker, edit b: Tracker, reading: Reading) -> Bool {
+  claim if (old a).is_like(old b)
+      and old a.bounds.max_gap == old b.bounds.max_gap
+      and reading.time >= old a.time {
+    result and a.is_like(b)
+  }
+
+  accepts(edit a, reading) == accepts(edit b, reading)
+}
+
+fn accepts(edit tracker: Tracker, reading: Reading) -> Bool {
+  tracker.add(reading) catch _ { return false }
+  true
 }
 
 pub proof fn answer_alike(a: Tracker, b: Tracker, time: Duration, limit: Limit) {
