@@ -52,30 +52,25 @@ type Reach { value: Climb, negated_value: Climb, ticks: Ticks, rounded: Interval
 
 fn Tracker.reach_at(self, time: Duration) -> Reach {
   spec tick = time.micros()
+  spec wait = tick - @time.micros()
   claim every truth: Motion {
     if @follows(truth) and truth.covers(tick) { result.has(truth.at(tick)) }
   } by {
     if time < @time {
-      was_worst(@polygon, @bounds.max_acceleration, truth, @time.micros(), @time.micros() - tick)
+      was_worst(@polygon, @bounds.max_acceleration, truth, @time.micros(), -wait)
     } else {
       is_worst(@polygon, :value, @bounds.max_acceleration, truth, @time.micros(), tick)
       is_worst(@polygon, :negated_value, @bounds.max_acceleration, truth, @time.micros(), tick)
     }
   }
 
-  claim if time >= @time { result.rounded == @value_after(tick - @time.micros()) }
+  claim if time >= @time { result.rounded == @value_after(wait) }
   claim result.is_matched_by(@drives(@corners(), tick)) by {
     if time < @time {
-      was_worst_corner(@polygon, @corners(), @bounds.max_acceleration, @time.micros() - tick)
+      was_worst_corner(@polygon, @corners(), @bounds.max_acceleration, -wait)
     } else {
-      is_worst_corner(@polygon, @corners(), :value, @bounds.max_acceleration, tick - @time.micros())
-      is_worst_corner(
-        @polygon,
-        @corners(),
-        :negated_value,
-        @bounds.max_acceleration,
-        tick - @time.micros(),
-      )
+      is_worst_corner(@polygon, @corners(), :value, @bounds.max_acceleration, wait)
+      is_worst_corner(@polygon, @corners(), :negated_value, @bounds.max_acceleration, wait)
     }
   }
 

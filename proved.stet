@@ -9,7 +9,7 @@ part proofs/proved
 import ./feasible { Bounds, Contradiction, CornerLimit, Motion, Reading, Tracker, Verdict }
 import ./geometry/region { encloses }
 import ./laws/answers
-import ./laws/course { Course, is_honest, obeys_the_bounds }
+import ./laws/course { Course, obeys_the_bounds }
 import ./laws/gap_and_delay
 import ./laws/instants
 import ./laws/readings
@@ -54,14 +54,6 @@ pub fn track(bounds: Bounds, max_corners: CornerLimit, first: Reading, later: [R
   claim if succeeds and result.contradictions.is_empty() and gap_holds(bounds, first, later) {
     result.accepted == within_the_delay(bounds, first, later)
       and result.tracker.time == latest_time(first, later)
-  }
-
-  prove every course: Course {
-    if course.keeps_to(bounds.max_acceleration) and course.lasts_through(first.time) {
-      is_in_terms(bounds, course, first)
-    }
-  } by {
-    in_terms(bounds, course, first)
   }
 
   prove every course: Course {

@@ -185,9 +185,6 @@ pub proof fn is_worst_corner(
   prove every corner in corners {
     is_between(driven(corner, acceleration, ticks), bottom, top)
       and is_between(driven(corner, -acceleration, ticks), bottom, top)
-  } by {
-    mul_monotonic(lowest.rate, corner.rate, ticks)
-    mul_monotonic(corner.rate, highest.rate, ticks)
   }
 
   prove every state in states { is_between(state, bottom, top) }

@@ -433,7 +433,6 @@ fn Polygon.stride(self, ticks: Ticks, acceleration: Acceleration) -> Polygon? {
   } by {
     // This is the third, which ends at the final state, over a larger denominator.
     splits_in_three(move, ticks, acceleration, change, top_speed)
-    if stretched is some(shape) { rescaling_keeps(shape, move.to, ticks) }
   }
 
   stretched

@@ -151,8 +151,6 @@ pub fn Side.around(take corners: List<Corner>) -> Side {
   var hull = Side.new(corners[0])
   hull.corners.reserve(corners.size)
   for at, corner in corners {
-    invariant hull.last().value == corners[max(at - 1, 0)].value
-    invariant corners.has(hull.first()) and corners.has(hull.last())
     invariant every done in corners[..at] { hull.first().rate <= done.rate }
     invariant every plane: HalfPlane {
       hull.is_behind(plane) == (plane.is_outward() and plane.has_all(corners[..max(at, 1)]))

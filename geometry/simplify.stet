@@ -47,7 +47,6 @@ fn Side.without_edge(self, at: Size) -> Side {
   var simpler = Side.new(if at == 0 { apex } else { @first() })
   simpler.corners.reserve(@corners.size)
   for index in 1..@corners.size {
-    invariant simpler.is_within_box_of(self)
     invariant simpler.last().value
       == if at < index <= at + 2 { apex.value } else { @corners[index - 1].value }
     invariant simpler.corners.size <= if index > at + 1 { index - 1 } else { index }

@@ -49,7 +49,6 @@ fn Run.add(edit self, reading: Reading) {
   } by {
     one_more(bounds, course, @accepted, reading)
     in_terms(bounds, course, reading)
-    prove before.tracker.follows_under(course.as_motion(), verdicts_on(@accepted, course, bounds))
   }
 
   @accepted.push(reading)
@@ -120,10 +119,4 @@ proof fn good_runs_are_honest(bounds: Bounds, course: Course, first: Reading, la
   claim are_all_honest(bounds, course.as_motion(), first, later)
 
   obeys_the_bounds(course, bounds.max_acceleration)
-  is_honest(course, first, bounds)
-
-  // The later readings are honest for the same reason as the first.
-  prove every reading in later { reading.is_honest(course.as_motion(), bounds) } by {
-    is_honest(course, reading, bounds)
-  }
 }

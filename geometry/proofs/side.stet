@@ -108,7 +108,6 @@ proof fn edge_holds(side: Side, at: Int, state: State) {
   claim if state.value == b.value * state.scale { state.rate >= b.rate * state.scale }
   claim if state.rate == a.rate * state.scale { state.value <= a.value * state.scale }
 
-  prove every other in side.corners { left_of(a, b).has(other) }
   prove rises(a, b) and side.is_behind(left_of(a, b))
 }
 
@@ -353,12 +352,6 @@ pub proof fn allows_above(side: Side, state: State, point: Corner) {
     point.value * state.scale == state.value,
     point.rate * state.scale >= state.rate
   claim side.allows(State { value: point.value, rate: point.rate, scale: 1 })
-
-  prove every plane: HalfPlane {
-    if side.is_behind(plane) {
-      plane.has_state(State { value: point.value, rate: point.rate, scale: 1 })
-    }
-  }
 }
 
 // A state that a side allows is never straight below one of its corners.

@@ -27,13 +27,9 @@ proof fn stays_in_range(shape: Polygon, state: State) {
   require shape.is_within(extent, extent), shape.holds(state)
   claim is_in_range(state) and is_in_range(state.mirrored())
 
+  // The state is between the lowest corner and the highest, which are both in range.
   (highest, lowest) = (shape.highest(), shape.mirrored_lowest())
-  mul_monotonic(highest.value, extent, state.scale)
-  mul_monotonic(highest.rate, extent, state.scale)
-
-  // The lowest corner does the same for the other end of the range.
-  mul_monotonic(lowest.value, extent, state.scale)
-  mul_monotonic(lowest.rate, extent, state.scale)
+  prove state.is_at_most(highest) and state.mirrored().is_at_most(lowest)
 }
 
 proof fn is_clear_of_band(sighting: Sighting, slant: Slant, change: Int) {

@@ -224,10 +224,12 @@ proof fn is_inside_along(
   rise = state.rate * crossing.scale - crossing.rate * state.scale
   prove line.weigh(run, rise)
     == overshoot(line, state) * crossing.scale - overshoot(line, crossing) * state.scale
-  prove edge.weigh(run, rise)
-    == overshoot(edge, state) * crossing.scale - overshoot(edge, crossing) * state.scale
   prove plane.weigh(run, rise)
     == overshoot(plane, state) * crossing.scale - overshoot(plane, crossing) * state.scale
+
+  // So does the edge's, which is what ties the three together below.
+  prove edge.weigh(run, rise)
+    == overshoot(edge, state) * crossing.scale - overshoot(edge, crossing) * state.scale
   prove plane.weigh(run, rise) * tilt(line, edge)
     == edge.weigh(run, rise) * tilt(line, plane) - line.weigh(run, rise) * tilt(edge, plane)
   prove edge.weigh(run, rise) <= 0
