@@ -25,4 +25,5 @@ README.md explains the terms, such as "the bounds hold", "late", "choice" and "t
 - With an allowance, a reading that's inside the polygon but fits no choice is a contradiction, though the allowance might have covered it, and its `expected` then seems to fit it. One that fits the margin around a choice, or lies between choices that have been merged, is accepted.
 - `earliest` gives the tracker's time if the limit may be reached already, and looks as far ahead as the longest Duration, about 36,000 years.
 - Corners are rounded outward by millionths, so an interval whose exact end is a whole number may come out one unit wider.
+- With no allowance, the polygon is only simplified if one of its two sides needs more than half of the room for corners.
 - `max_corners` is at least 4, and an odd one acts as the even number below it. Under 8 it only shortens `corners()`: the tracker still keeps up to 8, and gives the same intervals and times as with 8. Each of an allowance's choices keeps up to `max_corners`, or 32 if that's more.
