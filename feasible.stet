@@ -197,14 +197,14 @@ pub fn Tracker.add(edit self, reading: Reading) fails Contradiction | OutOfOrder
 
   // 1. A refused reading changes nothing, and an accepted one never moves the time back.
   claim if fails { identical(self, before) } else { @time == max(before.time, reading.time) }
-  claim @bounds == before.bounds and @max_corners == before.max_corners
+  claim @bounds == old @bounds and @max_corners == old @max_corners
   claim terminates
 
   // 2. A reading whose time is out of place is refused for that, whatever its value is.
   claim (fails OutOfOrder) == is_too_old and (fails TooFarAhead) == is_too_far_ahead
   claim if fails TooFarAhead(problem) {
     problem.time == reading.time
-      and problem.latest == before.time
+      and problem.latest == old @time
       and @bounds.max_gap == problem.max_gap
   }
 
